@@ -1,0 +1,6 @@
+// Anyone who joins is a panelist. The head of the lab comes from the settings.
+pub table Role | rank: Int {
+  panelist     | 0
+  lab          | 1
+  head         | 2
+}
