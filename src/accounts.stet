@@ -1,11 +1,15 @@
-// Joining, and logging in and out.
-import server/http { Anyone, NoLimit, Request, Response, SignedIn }
+// Joining, logging in and out, and who is in the lab.
+import error
+import json { Json }
+import server/http { Anyone, NoLimit, Request, Response, SignedIn, Staff }
 import server/members
 import server/verbs { Verbs }
+import ./roles { Role }
 import ./state { database }
 
 pub fn add_routes(edit router: http.Router<Text>) {
   router.write("POST /logout", log_out)
+  router.write("PUT /members/:name/role", set_role)
 
   // These hash a password, so they get a longer time limit.
   router.with(members.slow, group => {
@@ -25,4 +29,17 @@ fn log_in(_: Anyone<NoLimit>, request: Request) -> Response {
 
 fn log_out(caller: SignedIn<Text>, request: Request) -> Response {
   members.log_out(request, caller, database)
+}
+
+data NewRole is Json { role: Role }
+
+fn set_role(caller: Staff<Text>, request: Request, name: Str, new: NewRole) -> Response {
+  if caller.role < Role.head.rank { fail error.forbidden("only the head of the lab sets roles") }
+  error.check(new.role is not :head, "the role must be panelist or lab")
+  permission = members.as_staff(caller)
+  database.write(request, caller, (_, tx) => {
+    member = error.found(tx.members.by_name(name))
+    members.set_role(edit tx, member.id, new.role.rank, permission, database)
+    http.empty(204)
+  })
 }

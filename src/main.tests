@@ -29,3 +29,30 @@ test "only the lab enters a color, and its reading has to be in range" with scen
     expect anonymous().post("/colors", yellow).status() == 401
   })
 }
+
+test "the lab lists its colors a page at a time" with scenarios {
+  with_server(() => {
+    lab = log_in("head")
+    ids = [0, 1, 2].map(_ => lab.post("/colors", yellow).text_at("id"))
+    first = lab.get("/colors?limit=2")
+    expect first.int_at("colors.size") == 2
+    expect lab.get("/colors?from={first.text_at("next")}").text_at("colors.0.id") == ids[2]
+    expect lab.get("/colors/{ids[1]}").text_at("name") == "Cadmium Yellow"
+    expect lab.get("/colors/missing").status() == 404
+  })
+}
+
+test "only the head says who is in the lab" with scenarios {
+  with_server(() => {
+    (head, lee, _) = (log_in("head"), sign_up("lee"), sign_up("ann"))
+    expect lee.put("/members/lee/role", `{"role":"lab"}`).status() == 403
+    expect head.put("/members/lee/role", `{"role":"lab"}`).status() == 204
+    expect lee.post("/colors", yellow).status() == 201
+    expect lee.put("/members/ann/role", `{"role":"lab"}`).status() == 403
+
+    expect head.put("/members/lee/role", `{"role":"head"}`).status() == 400
+    expect head.put("/members/head/role", `{"role":"lab"}`).status() == 403
+    expect head.put("/members/lee/role", `{"role":"panelist"}`).status() == 204
+    expect lee.get("/colors").status() == 403
+  })
+}
