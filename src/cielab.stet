@@ -8,3 +8,92 @@ pub type Opponent = Hundredths where -200 <= it <= 200
 // L* runs from black to white, a* from green to red, and b* from blue to yellow.
 pub data Reading { l: Lightness, a: Opponent, b: Opponent }
 pub Reading is Json
+
+// No two readings are this far apart.
+pub type Offset = Hundredths where -600 <= it <= 600
+pub type Amount = Hundredths where 0 <= it <= 600
+
+// How a sample differs from its standard.
+pub data Difference { lightness: Offset, intensity: Offset, hue: Offset }
+pub Difference is Json
+
+// `hue_plus` goes around the hue circle from red through yellow, green and blue.
+pub type Direction = lighter | darker | stronger | duller | hue_plus | hue_minus
+
+// How far the sample is off in one direction, which is 0 if it's off the opposite way.
+pub fn Difference.amount(self, direction: Direction) -> Amount {
+  offset: Hundredths = match direction {
+    :lighter => @lightness
+    :darker => -@lightness
+    :stronger => @intensity
+    :duller => -@intensity
+    :hue_plus => @hue
+    :hue_minus => -@hue
+  }
+
+  if offset > 0 { offset } else { 0 }
+}
+
+// Whether a trial with this difference tests a direction, which has to make up at least half of
+// its distance from the standard. A smaller error may be masked by the others.
+pub fn Difference.tests(self, direction: Direction) -> Bool {
+  claim if result { @amount(direction) > 0 }
+
+  part = @amount(direction).units
+  (l, c, h) = (@lightness.units, @intensity.units, @hue.units)
+  part > 0 and 4 * part * part >= l * l + c * c + h * h
+}
+
+const least_chroma = 5  // Below this C*, a standard counts as a white, a gray or a black.
+
+fn Reading.chroma_squared(self) -> Int { @a.units * @a.units + @b.units * @b.units }
+
+fn Reading.is_neutral(self) -> Bool { @chroma_squared() < (100 * least_chroma).pow(2) }
+
+// Returns CIE's ΔL*, ΔC* and ΔH*, rounded to hundredths.
+//
+// A neutral has no hue to speak of, and ΔC* would call a bluish gray and a reddish one the same
+// error, so that testing one would pass the other. It gets Δb* and -Δa* instead, as a yellow would.
+pub fn difference(standard: Reading, sample: Reading) -> Difference {
+  lightness = sample.l - standard.l
+  (delta_a, delta_b) = (sample.a - standard.a, sample.b - standard.b)
+  if standard.is_neutral() {
+    return Difference { lightness, intensity: delta_b, hue: -delta_a }
+  }
+
+  intensity = F64(sample.chroma_squared()).sqrt() - F64(standard.chroma_squared()).sqrt()
+  across = F64(delta_a.units * delta_a.units + delta_b.units * delta_b.units)
+
+  // Rounding can leave the square just under 0 when the hues are the same.
+  hue = max(across - intensity * intensity, 0.0).sqrt()
+  is_plus = standard.a.units * sample.b.units >= standard.b.units * sample.a.units
+  Difference {
+    lightness,
+    intensity: rounded(intensity),
+    hue: rounded(if is_plus { hue } else { -hue }),
+  }
+}
+
+fn rounded(hundredths: F64) -> Offset {
+  Hundredths.units(hundredths.round().to_int(-60_000, 60_000) else panic("readings are in range"))
+}
+
+// What a painter would call an error in this direction, for this standard.
+pub fn Reading.looks(self, direction: Direction) -> Str {
+  (a, b) = (@a.units, @b.units)
+  match direction {
+    :lighter | :darker => direction.name
+    :stronger => if @is_neutral() { "yellower" } else { "stronger" }
+    :duller => if @is_neutral() { "bluer" } else { "duller" }
+    :hue_plus => if @is_neutral() { "greener" } else { word_for_shift(-b, a) }
+    :hue_minus => if @is_neutral() { "redder" } else { word_for_shift(b, -a) }
+  }
+}
+
+fn word_for_shift(a: Int, b: Int) -> Str {
+  if a.abs() >= b.abs() {
+    if a > 0 { "redder" } else { "greener" }
+  } else {
+    if b > 0 { "yellower" } else { "bluer" }
+  }
+}

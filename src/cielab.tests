@@ -1,0 +1,77 @@
+import math { tau }
+
+const yellow = Reading { l: 80, a: 0, b: 80 }
+const gray = Reading { l: 50, a: 0, b: 0 }
+
+fn directions_off(standard: Reading, sample: Reading) -> List<Text> {
+  off = difference(standard, sample)
+  Direction.all.filter(each => off.amount(each) > 0).map(each => standard.looks(each))
+}
+
+test "each error in a yellow has its own direction" {
+  expect directions_off(yellow, yellow) == []
+  expect directions_off(yellow, Reading { ..yellow, l: 80.01 }) == ["lighter"]
+  expect directions_off(yellow, Reading { ..yellow, l: 79 }) == ["darker"]
+  expect directions_off(yellow, Reading { ..yellow, b: 81 }) == ["stronger"]
+  expect directions_off(yellow, Reading { ..yellow, b: 79 }) == ["duller"]
+  expect directions_off(yellow, Reading { ..yellow, a: -0.5 }) == ["greener"]
+  expect directions_off(yellow, Reading { ..yellow, a: 0.5 }) == ["redder"]
+}
+
+test "a gray's four tints are four directions" {
+  expect directions_off(gray, Reading { ..gray, a: 1 }) == ["redder"]
+  expect directions_off(gray, Reading { ..gray, a: -1 }) == ["greener"]
+  expect directions_off(gray, Reading { ..gray, b: 1 }) == ["yellower"]
+  expect directions_off(gray, Reading { ..gray, b: -1 }) == ["bluer"]
+}
+
+test "a red's hue wraps around at 0 degrees" {
+  red = Reading { l: 45, a: 60, b: 0 }
+  expect difference(red, Reading { ..red, b: -0.5 }).hue == -0.5
+  expect directions_off(red, Reading { ..red, b: -0.5 }) == ["bluer"]
+  expect directions_off(red, Reading { ..red, b: 0.5 }) == ["yellower"]
+}
+
+test "the farthest readings have a difference" {
+  off = difference(Reading { l: 0, a: -200, b: -200 }, Reading { l: 100, a: 200, b: 200 })
+  expect off == Difference { lightness: 100, intensity: 0, hue: 565.69 }
+}
+
+test "a trial tests only the directions that are a large part of it" {
+  mostly_darker = Difference { lightness: -2, intensity: 0, hue: 1.15 }
+  expect Direction.all.filter(each => mostly_darker.tests(each)) == [:darker]
+  expect Difference { ..mostly_darker, hue: 1.16 }.tests(:hue_plus)
+}
+
+test "a sample that isn't the standard tests some direction" (standard: Reading, sample: Reading) {
+  nudged = Reading {
+    ..standard,
+    a: if standard.a > 0 { standard.a - 0.01 } else { standard.a + 0.01 },
+  }
+
+  for other in [sample, nudged] {
+    off = difference(standard, other)
+    expect Direction.all.any(each => off.tests(each)) == (other != standard)
+  }
+}
+
+test "differences agree with the textbook's formula, which uses hue angles" (
+  standard: Reading,
+  sample: Reading,
+) {
+  (a1, b1) = (F64(standard.a.units), F64(standard.b.units))
+  (a2, b2) = (F64(sample.a.units), F64(sample.b.units))
+  (c1, c2) = (a1.hypot(b1), a2.hypot(b2))
+  if c1 < 500.0 { return }
+
+  var turn = b2.atan2(a2) - b1.atan2(a1)
+  turn -= tau * (turn / tau).round()
+  hue = 2.0 * (c1 * c2).sqrt() * (turn / 2.0).sin()
+
+  off = difference(standard, sample)
+  expect (F64(off.intensity.units) - (c2 - c1)).abs() < 0.501
+
+  // An exactly opposite hue is as far one way around as the other.
+  is_opposite = a1 * b2 == b1 * a2 and a1 * a2 + b1 * b2 < 0.0
+  expect (F64(off.hue.units) - if is_opposite { hue.abs() } else { hue }).abs() < 0.501
+}
