@@ -1,0 +1,83 @@
+// A color's limits, and what they say about a batch.
+import ./cielab { Amount, Difference, Direction }
+
+// What's known about one direction. An error between the two amounts is in doubt.
+pub data Limit { is_tested: Bool = false, pass_up_to: Amount = 0, fail_from: Amount? = none }
+
+pub data Tolerance {
+  lighter: Limit = Limit {},
+  darker: Limit = Limit {},
+  stronger: Limit = Limit {},
+  duller: Limit = Limit {},
+  hue_plus: Limit = Limit {},
+  hue_minus: Limit = Limit {},
+}
+
+pub fn Tolerance.limit(self, direction: Direction) -> edit Limit {
+  match direction {
+    :lighter => @lighter
+    :darker => @darker
+    :stronger => @stronger
+    :duller => @duller
+    :hue_plus => @hue_plus
+    :hue_minus => @hue_minus
+  }
+}
+
+pub type Outcome = passed | failed | referred
+
+pub table Reason     | outcome: Outcome {
+  within_limits      | :passed
+  beyond_limit       | :failed
+  between_limits     | :referred
+  untested_direction | :referred
+}
+
+pub const whole_allowance = 1_000_000
+
+// How much of the whole allowance an error uses: the square of its ratio to the limit, rounded up.
+// Adding squares makes the passing region an ellipsoid, so errors that would each just pass alone
+// don't pass together.
+pub fn share(amount: Amount, limit: Amount) -> Int {
+  claim 0 <= result <= whole_allowance + 1
+  claim (result == 0) == (amount == 0)
+  claim (result > whole_allowance) == (amount > limit)
+
+  if amount == 0 { return 0 }
+  if amount > limit { return whole_allowance + 1 }
+  (whole_allowance * amount.units * amount.units).ceil_div(limit.units * limit.units)
+}
+
+pub fn Tolerance.share_of(self, off: Difference, direction: Direction) -> Int {
+  share(off.amount(direction), @limit(direction).pass_up_to)
+}
+
+pub fn Tolerance.is_within(self, off: Difference) -> Bool {
+  Direction.all.sum(direction => @share_of(off, direction)) <= whole_allowance
+}
+
+pub fn Tolerance.is_untested(self, off: Difference, direction: Direction) -> Bool {
+  off.amount(direction) > 0 and not @limit(direction).is_tested
+}
+
+pub fn Tolerance.is_beyond(self, off: Difference, direction: Direction) -> Bool {
+  @limit(direction).fail_from is some(least) and off.amount(direction) >= least
+}
+
+pub fn Tolerance.judge(self, off: Difference) -> Reason {
+  claim every direction: Direction {
+    if off.amount(direction) > 0 and not @limit(direction).is_tested { result.outcome is :referred }
+  }
+
+  claim if result.outcome is :passed {
+    every direction: Direction { off.amount(direction) <= @limit(direction).pass_up_to }
+  }
+
+  // A batch that matches its standard always passes.
+  claim if off.lightness == 0 and off.intensity == 0 and off.hue == 0 { result.outcome is :passed }
+
+  if Direction.all.any(direction => @is_untested(off, direction)) { return :untested_direction }
+  if @is_within(off) { return :within_limits }
+  if Direction.all.any(direction => @is_beyond(off, direction)) { return :beyond_limit }
+  :between_limits
+}
