@@ -13,6 +13,17 @@ pub data Tolerance {
   hue_minus: Limit = Limit {},
 }
 
+pub fn Tolerance.from_limits(limit_for: fn(Direction) -> Limit) -> Tolerance {
+  Tolerance {
+    lighter: limit_for(:lighter),
+    darker: limit_for(:darker),
+    stronger: limit_for(:stronger),
+    duller: limit_for(:duller),
+    hue_plus: limit_for(:hue_plus),
+    hue_minus: limit_for(:hue_minus),
+  }
+}
+
 pub fn Tolerance.limit(self, direction: Direction) -> edit Limit {
   match direction {
     :lighter => @lighter
@@ -80,4 +91,19 @@ pub fn Tolerance.judge(self, off: Difference) -> Reason {
   if @is_within(off) { return :within_limits }
   if Direction.all.any(direction => @is_beyond(off, direction)) { return :beyond_limit }
   :between_limits
+}
+
+proof fn share_grows(near: Amount, far: Amount, limit: Amount) {
+  require near <= far
+  claim share(near, limit) <= share(far, limit)
+}
+
+// Making an error worse never gets it within the limits.
+pub proof fn worse_stays_outside(limits: Tolerance, near: Difference, far: Difference) {
+  require every direction: Direction { near.amount(direction) <= far.amount(direction) }
+  claim if limits.is_within(far) { limits.is_within(near) }
+
+  prove every direction: Direction {
+    limits.share_of(near, direction) <= limits.share_of(far, direction)
+  } by { share_grows(near.amount(direction), far.amount(direction), limits.limit(direction).pass_up_to) }
 }

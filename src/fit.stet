@@ -1,0 +1,185 @@
+// Fitting a tolerance to what panels made of their trials.
+//
+// Nothing is interpolated: each limit is an amount that a panel really saw.
+import ./cielab { Amount, Difference, Direction }
+import ./panel { Consensus }
+import ./tolerance { Limit, Tolerance, whole_allowance, worse_stays_outside }
+
+// What a panel made of one trial.
+pub data Finding { difference: Difference, consensus: Consensus }
+  where Direction.all.any(direction => difference.tests(direction))
+
+pub fn fit(findings: [Finding]) -> Tolerance {
+  claim every direction: Direction {
+    result.limit(direction).is_tested == findings.any(each => each.difference.tests(direction))
+  }
+
+  claim every direction: Direction {
+    was_accepted(findings, direction, result.limit(direction).pass_up_to)
+  }
+
+  claim every finding in findings {
+    if finding.consensus is not :accepted { not result.is_within(finding.difference) }
+  }
+
+  claim every finding in findings {
+    if finding.consensus is not :rejected {
+      result.judge(finding.difference).outcome is not :failed
+    }
+  }
+
+  var passing = Tolerance.from_limits(direction => Limit {
+    pass_up_to: largest_accepted(findings, direction, below: none),
+  })
+
+  narrow(edit passing, findings)
+  Tolerance.from_limits(direction => Limit {
+    is_tested: findings.any(each => each.difference.tests(direction)),
+    pass_up_to: passing.limit(direction).pass_up_to,
+    fail_from: least_rejected(findings, direction, passing),
+  })
+}
+
+// The harms that a fit must never do, whatever the panels said and whatever batch comes.
+pub proof fn nothing_passes_on_a_guess(findings: [Finding], batch: Difference) {
+  claim every direction: Direction {
+    if batch.amount(direction) > 0 and not findings.any(each => each.difference.tests(direction)) {
+      fit(findings).judge(batch).outcome is :referred
+    }
+  }
+
+  claim if fit(findings).judge(batch).outcome is :passed {
+    every direction: Direction {
+      batch.amount(direction) == 0 or any finding in findings {
+        finding.consensus is :accepted
+          and finding.difference.tests(direction)
+          and finding.difference.amount(direction) >= batch.amount(direction)
+      }
+    }
+  }
+}
+
+pub proof fn nothing_passes_past_a_doubt(findings: [Finding], doubted: Finding, batch: Difference) {
+  require findings.has(doubted), doubted.consensus is not :accepted
+  require every direction: Direction {
+    doubted.difference.amount(direction) <= batch.amount(direction)
+  }
+
+  claim fit(findings).judge(batch).outcome is not :passed
+
+  worse_stays_outside(fit(findings), doubted.difference, batch)
+}
+
+// A panel accepted a trial that tested the direction by this amount, unless it's no error at all.
+spec fn was_accepted(findings: [Finding], direction: Direction, amount: Amount) -> Bool {
+  amount == 0 or any finding in findings {
+    finding.consensus is :accepted
+      and finding.difference.tests(direction)
+      and finding.difference.amount(direction) == amount
+  }
+}
+
+// Returns 0 if no such trial was accepted.
+fn largest_accepted(findings: [Finding], direction: Direction, below: Amount?) -> Amount {
+  claim was_accepted(findings, direction, result)
+
+  var largest: Amount = 0
+  for finding in findings {
+    if finding.consensus is not :accepted or not finding.difference.tests(direction) { continue }
+    amount = finding.difference.amount(direction)
+    if below is some(ceiling) and amount >= ceiling { continue }
+    largest = max(largest, amount)
+  }
+
+  largest
+}
+
+// Lowers the limits until they leave out every trial that wasn't accepted. The trial that's deepest
+// inside them goes first, and the direction that used most of its limit takes the blame.
+fn narrow(edit fitted: Tolerance, findings: [Finding]) {
+  proved require every direction: Direction {
+    was_accepted(findings, direction, fitted.limit(direction).pass_up_to)
+  }
+
+  claim every direction: Direction {
+    was_accepted(findings, direction, fitted.limit(direction).pass_up_to)
+  }
+
+  claim every finding in findings {
+    if finding.consensus is not :accepted { not fitted.is_within(finding.difference) }
+  }
+
+  loop {
+    off = deepest_doubt(findings, fitted) else return
+    blamed = Direction.all.max_by(direction => telling_share(fitted, off, direction))
+      else panic("there are six directions")
+    fitted.limit(blamed).pass_up_to = largest_accepted(findings, blamed, below: off.amount(blamed))
+  }
+}
+
+// Returns the trial that wasn't accepted and is deepest inside the limits, if any is inside.
+fn deepest_doubt(findings: [Finding], fitted: Tolerance) -> Difference? {
+  claim if result is none {
+    every finding in findings {
+      if finding.consensus is not :accepted { not fitted.is_within(finding.difference) }
+    }
+  }
+
+  inside =
+    findings.filter(each => each.consensus is not :accepted and is_inside(fitted, each.difference))
+
+  // The difference breaks a tie, so that the order of the trials doesn't matter.
+  inside
+    .map(each => each.difference)
+    .min_by(off => (load(fitted, off), off.lightness, off.intensity, off.hue))
+}
+
+fn is_inside(fitted: Tolerance, off: Difference) -> Bool {
+  claim if fitted.is_within(off) { result }
+
+  load(fitted, off) <= whole_allowance
+}
+
+// A trace of an error in a direction that has no allowance would put any trial outside the limits.
+// That mustn't explain away its rejection, so it counts for nothing here.
+fn telling_share(fitted: Tolerance, off: Difference, direction: Direction) -> Int {
+  is_trace = fitted.limit(direction).pass_up_to == 0 and not off.tests(direction)
+  if is_trace { 0 } else { fitted.share_of(off, direction) }
+}
+
+fn load(fitted: Tolerance, off: Difference) -> Int {
+  Direction.all.sum(direction => telling_share(fitted, off, direction))
+}
+
+// Returns the smallest error that was rejected with no other direction to blame, and that's larger
+// than any which got by a panel or split it.
+fn least_rejected(findings: [Finding], direction: Direction, fitted: Tolerance) -> Amount? {
+  claim if result is some(least) {
+    every finding in findings {
+      if finding.consensus is not :rejected { finding.difference.amount(direction) < least }
+    }
+  }
+
+  var survived: Amount = 0
+  for finding in findings {
+    if finding.consensus is :rejected { continue }
+    survived = max(survived, finding.difference.amount(direction))
+  }
+
+  var least: Amount? = none
+  for finding in findings {
+    invariant if least is some(so_far) { so_far > survived }
+
+    amount = finding.difference.amount(direction)
+    if amount <= survived or not is_only_suspect(fitted, finding.difference, direction) { continue }
+    least = min(least else amount, amount)
+  }
+
+  least
+}
+
+fn is_only_suspect(fitted: Tolerance, off: Difference, direction: Direction) -> Bool {
+  off.tests(direction) and Direction.all.all(other => {
+    other == direction or telling_share(fitted, off, other) <= whole_allowance
+  })
+}

@@ -1,0 +1,117 @@
+import ./cielab { Hundredths, Offset }
+
+fn found(consensus: Consensus, lightness: Offset, intensity: Offset, hue: Offset) -> Finding {
+  Finding { difference: Difference { lightness, intensity, hue }, consensus }
+}
+
+fn limit(pass_up_to: Amount, fail_from: Amount?) -> Limit {
+  Limit { is_tested: true, pass_up_to, fail_from }
+}
+
+test "a greener yellow gets a tighter limit than a darker one" {
+  fitted = fit([
+    found(:accepted, -1, 0, 0),
+    found(:accepted, -2, 0, 0),
+    found(:rejected, -3, 0, 0),
+    found(:accepted, 0, 0, 0.4),
+    found(:split, 0, 0, 0.7),
+    found(:rejected, 0, 0, 1),
+    found(:rejected, 0, 0, 2),
+  ])
+
+  expect fitted == Tolerance { darker: limit(2, 3), hue_plus: limit(0.4, 1) }
+}
+
+test "with nothing accepted nothing passes, and with nothing rejected nothing fails" {
+  expect fit([]) == Tolerance {}
+  expect fit([found(:rejected, 1, 0, 0)]) == Tolerance { lighter: limit(0, 1) }
+  expect fit([found(:accepted, 1, 0, 0)]) == Tolerance { lighter: limit(1, none) }
+  expect fit([found(:split, 1, 0, 0)]) == Tolerance { lighter: limit(0, none) }
+}
+
+test "where findings disagree, the whole disputed range is in doubt" {
+  fitted = fit([
+    found(:accepted, 0, 1, 0),
+    found(:rejected, 0, 2, 0),
+    found(:accepted, 0, 3, 0),
+    found(:rejected, 0, 3, 0),
+    found(:rejected, 0, 4, 0),
+  ])
+
+  expect fitted == Tolerance { stronger: limit(1, 4) }
+}
+
+test "a rejection is blamed on the direction that explains it" {
+  known = [found(:accepted, -3, 0, 0), found(:accepted, 0, 0, 0.5), found(:accepted, 0, 0, 0.2)]
+  expect fit(known + [found(:rejected, -1.5, 0, 1)])
+    == Tolerance { darker: limit(3, none), hue_plus: limit(0.5, 1) }
+  expect fit(known + [found(:rejected, -0.6, 0, 0.45)])
+    == Tolerance { darker: limit(3, none), hue_plus: limit(0.2, none) }
+}
+
+test "a rejection with two suspects sets no limit for failing" {
+  expect fit([found(:rejected, -2, 0, 2)])
+    == Tolerance { darker: limit(0, none), hue_plus: limit(0, none) }
+}
+
+test "a trace of another error neither tests its direction nor explains a rejection" {
+  fitted = fit([
+    found(:accepted, -0.5, 0.02, 0),
+    found(:rejected, -1, 0, 0.01),
+    found(:accepted, -2, 0, 0.1),
+    found(:rejected, -3, -0.03, 0.05),
+  ])
+
+  expect fitted == Tolerance { darker: limit(0.5, 3) }
+}
+
+// With so few sizes, generated trials often tie and contradict each other.
+type Step = Int where -4 <= it <= 4
+data Trial { consensus: Consensus, l: Step, c: Step, h: Step }
+
+fn findings_of(trials: [Trial]) -> List<Finding> {
+  trials.filter(each => (each.l, each.c, each.h) != (0, 0, 0)).map(each => {
+    found(
+      each.consensus,
+      Hundredths.units(each.l),
+      Hundredths.units(each.c),
+      Hundredths.units(each.h),
+    )
+  })
+}
+
+test "the order of the trials, or entering them twice, changes nothing" (trials: List<Trial>) {
+  findings = findings_of(trials)
+  expect fit(findings.reversed()) == fit(findings)
+  expect fit(findings + findings) == fit(findings)
+}
+
+test "a direction's limit for failing is above its limit for passing" (trials: List<Trial>) {
+  fitted = fit(findings_of(trials))
+  for direction in Direction.all {
+    each = fitted.limit(direction)
+    if each.fail_from is some(least) { expect each.is_tested and least > each.pass_up_to }
+  }
+}
+
+type Threshold = Int where 1 <= it <= 9
+
+test "a panel's true thresholds are recovered from a ladder of trials" (
+  thresholds: [Threshold; 6],
+) {
+  var findings = List<Finding>()
+  axes = [(1, 0, 0), (-1, 0, 0), (0, 1, 0), (0, -1, 0), (0, 0, 1), (0, 0, -1)]
+  for at, (l, c, h) in axes {
+    for rung in 1..=10 {
+      step = Hundredths.units(25 * rung)
+      consensus: Consensus = if rung <= thresholds[at] { :accepted } else { :rejected }
+      findings.push(found(consensus, step * l, step * c, step * h))
+    }
+  }
+
+  fitted = fit(findings)
+  for at, direction in Direction.all {
+    last = Hundredths.units(25 * thresholds[at])
+    expect fitted.limit(direction) == limit(last, last + 0.25)
+  }
+}
