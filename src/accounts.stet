@@ -37,8 +37,15 @@ fn set_role(caller: Staff<Text>, request: Request, name: Str, new: NewRole) -> R
   if caller.role < Role.head.rank { fail error.forbidden("only the head of the lab sets roles") }
   error.check(new.role is not :head, "the role must be panelist or lab")
   permission = members.as_staff(caller)
-  database.write(request, caller, (_, tx) => {
+  database.write(request, caller, (state, tx) => {
     member = error.found(tx.members.by_name(name))
+
+    // The lab can see what's behind each code.
+    seats = state.sheets.all().under(member.id).keys()
+    if new.role is :lab and seats.any(((_, study_id)) => state.is_open(study_id)) {
+      fail error.conflict("they're on the panel of an open study", code: "on_panel")
+    }
+
     members.set_role(edit tx, member.id, new.role.rank, permission, database)
     http.empty(204)
   })

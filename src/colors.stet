@@ -5,7 +5,8 @@ import server/http { Created, Reply, Request, Response, Staff }
 import server/verbs { Verbs }
 import ./cielab { Reading }
 import ./paging { Paging }
-import ./state { Color, database, Name }
+import ./state { Color, database }
+import ./study { Name }
 
 pub fn add_routes(edit router: http.Router<Text>) {
   router.write("POST /colors", create)

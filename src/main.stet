@@ -13,10 +13,12 @@ import ./accounts
 import ./colors
 import ./roles { Role }
 import ./state { database }
+import ./studies
 
 fn add_routes(edit router: http.Router<Text>) {
   accounts.add_routes(edit router)
   colors.add_routes(edit router)
+  studies.add_routes(edit router)
   router.health("/healthz", () => true)
 }
 
@@ -28,7 +30,7 @@ fn main() {
   system.private_file_modes()  // so that this machine's other users can't read what it saves
   host = settings.host("HOST") else "127.0.0.1"
   port = settings.port("PORT") else 8080
-  http_config = http.Config { max_body: 65_536, staff_role: Role.lab.rank, logged_params: ["id"] }
+  http_config = http.Config { max_body: 262_144, staff_role: Role.lab.rank, logged_params: ["id"] }
 
   // Check the settings first, since opening the data may upgrade it, and that can't be undone.
   http_config.validate(host)

@@ -1,20 +1,10 @@
 // These tests run the real server on a simulated network, disk and clock.
-import server/scenarios { TestClient, anonymous, as_user }
+import server/scenarios { anonymous }
+import ./scenes { log_in, set_up, sign_up, study_body, study_path, yellow }
 
 fn with_server(scene: fn()) {
   scenarios.run(main, settings: ["HEAD_NAME=head", "HEAD_PASSWORD=head password"], scene)
 }
-
-fn sign_up(name: Str) -> TestClient {
-  as_user(name).with_login(anonymous().post("/join", "name={name}&password={name}+password", :form))
-}
-
-fn log_in(name: Str) -> TestClient {
-  as_user(name)
-    .with_login(anonymous().post("/login", "name={name}&password={name}+password", :form))
-}
-
-const yellow = `{"name":"Cadmium Yellow","standard":{"l":80,"a":0,"b":80}}`
 
 test "only the lab enters a color, and its reading has to be in range" with scenarios {
   with_server(() => {
@@ -54,5 +44,45 @@ test "only the head says who is in the lab" with scenarios {
     expect head.put("/members/head/role", `{"role":"lab"}`).status() == 403
     expect head.put("/members/lee/role", `{"role":"panelist"}`).status() == 204
     expect lee.get("/colors").status() == 403
+  })
+}
+
+test "a color has one open study at a time, and only the lab sees its key" with scenarios {
+  with_server(() => {
+    scene = set_up(["ann", "bo", "cy"])
+    study = scene.open(["79 0 80", "80 -0.5 80"])
+    expect study.json_at("trials.1.difference") == `{"lightness":0.00,"intensity":0.00,"hue":0.50}`
+    expect study.json_at("trials.1.tests") == `["hue_plus"]`
+    expect scene.lab.get(study_path(study)).body == study.body
+    expect scene.judges[0].get(study_path(study)).status() == 403
+    expect scene.open(["78 0 80"]).status() == 409
+
+    expect scene.lab.post("{study_path(study)}/cancel", "").text_at("status") == "canceled"
+    expect scene.lab.post("{study_path(study)}/cancel", "").status() == 409
+    expect scene.open(["78 0 80"]).status() == 201
+    expect scene.lab.get("{scene.color}/studies").text_at("studies.1.status") == "open"
+  })
+}
+
+test "a study needs real trials, and three different people from outside the lab" with scenarios {
+  with_server(() => {
+    scene = set_up(["ann", "bo", "cy"])
+    expect scene.open([]).status() == 400
+    expect scene.open(["80 0 80"]).status() == 400
+    expect scene.open(List.filled(101, "79 0 80"[..])).status() == 400
+    for names in ["ann bo", "ann bo ANN", "ann bo head", "ann bo nobody"] {
+      body = study_body(["79 0 80"], names.words().map(name => "{name}"))
+      expect scene.lab.post("{scene.color}/studies", body).status() == 400
+    }
+  })
+}
+
+test "a judge can't join the lab until their study has ended" with scenarios {
+  with_server(() => {
+    scene = set_up(["ann", "bo", "cy"])
+    study = scene.open(["79 0 80"])
+    expect scene.lab.put("/members/ann/role", `{"role":"lab"}`).status() == 409
+    _ = scene.lab.post("{study_path(study)}/cancel", "")
+    expect scene.lab.put("/members/ann/role", `{"role":"lab"}`).status() == 204
   })
 }

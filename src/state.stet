@@ -1,28 +1,72 @@
 // The stored data, and the rules that every change to it has to pass.
+import error
 import server/saved_state { Tx }
 import server/store
 import ./cielab { Reading }
 import ./roles { Role }
-
-pub type Name = Text
-  where 1 <= it.char_count() <= 100 and not it.is_blank(),
-    "must be 1 to 100 characters, and not blank"
+import ./study { Name, Sheet, Study }
 
 pub data Color { name: Name, standard: Reading }
 
-pub type State { pub colors: store.Table<Text, Color> = store.Table() }
+pub data StudyIndexes { color: store.Index<Text>, open_color: store.Index<Text> }
+
+pub StudyIndexes is store.Indexes<Text, Study> {
+  fn add_keys(edit self, _id: Text, study: Study) {
+    @color.add(study.color)
+    if study.status is :open { @open_color.add_unique(study.color) }
+  }
+}
+
+pub type State {
+  pub colors: store.Table<Text, Color> = store.Table(),
+  pub studies: store.Table<Text, Study, store.InMemory, StudyIndexes> = store.Table(),
+  pub sheets: store.Table<(Text, Text), Sheet> = store.Table(),  // by judge and study
+}
+
 pub State is store.Tables
 
 pub const database = saved_state.Database<State>.new()
+
+pub fn State.color_of(self, study: Study) -> Color {
+  @colors.get(study.color) else panic("a study's color is never removed")
+}
+
+pub fn State.is_open(self, study_id: Str) -> Bool {
+  @studies.get(study_id) is some(study) and study.status is :open
+}
+
+pub fn State.open_study(self, id: Str) -> Study {
+  study = error.found(@studies.get(id))
+  if study.status is not :open {
+    fail error.conflict("the study has ended", code: "study_ended")
+  }
+
+  study
+}
 
 pub State is saved_state.Stored {
   keeps_members = true
 
   fn rules(before: State, after: State, edit tx: Tx) {
-    State { colors } = after  // A new table won't compile until it's listed here.
+    // A new table won't compile until it's listed here.
+    State { colors, studies, sheets } = after
     by_lab = tx.role >= Role.lab.rank
 
     colors_are_fixed = colors.all_changes(before.colors, (_, was, _) => by_lab and was is none)
     tx.guard_rule("only the lab adds a color, and its standard never changes", colors_are_fixed)
+
+    studies_only_end = studies.all_changes(before.studies, (_, was, now) => {
+      study = now else return false
+      earlier = was else return by_lab and colors.has(study.color)
+      by_lab and Study { ..study, status: :open } == earlier
+    })
+
+    tx.guard_rule("only the lab opens a study, and all it can do then is end it", studies_only_end)
+
+    sheets_are_fixed = sheets.all_changes(before.sheets, ((_, study_id), was, _) => {
+      was is none and studies.has(study_id) and not before.studies.has(study_id)
+    })
+
+    tx.guard_rule("a panel is seated as its study opens, and never changes", sheets_are_fixed)
   }
 }

@@ -2,10 +2,15 @@
 // would notice if a rule were weakened or removed.
 
 const yellow = Color { name: "Yellow", standard: Reading { l: 80, a: 0, b: 80 } }
+const running = Study { color: "yellow", trials: [], identical_codes: ["1111", "2222"], panel: [] }
+const sheet = Sheet { codes: ["1111", "2222"] }
 
 fn sample_state() -> State {
   var state = State {}
   state.colors.insert("yellow", yellow)
+  state.studies.insert("open", running)
+  state.studies.insert("ended", Study { ..running, status: :canceled })
+  for id in ["open", "ended"] { state.sheets.insert(("ann", id), sheet) }
   state
 }
 
@@ -25,4 +30,21 @@ test "only the lab adds a color, and its standard never changes" {
   expect not is_allowed("lee", :lab, state => {
     _ = state.colors.update("yellow", color => { color.standard.l = 70 })
   })
+}
+
+test "only the lab opens a study, and all it can do then is end it" {
+  canceled = Study { ..running, status: :canceled }
+  expect is_allowed("lee", :lab, state => state.studies.put("open", canceled))
+  expect not is_allowed("ann", :panelist, state => state.studies.put("open", canceled))
+  expect not is_allowed("ann", :panelist, state => state.studies.put("new", canceled))
+  expect not is_allowed("lee", :lab, state => state.studies.put("ended", running))
+  expect not is_allowed("lee", :lab, state => state.studies.remove("ended"))
+  expect not is_allowed("lee", :lab, state => {
+    state.studies.put("open", Study { ..running, identical_codes: [] })
+  })
+}
+
+test "a panel is seated as its study opens, and never changes" {
+  expect not is_allowed("lee", :lab, state => state.sheets.insert(("bo", "open"), sheet))
+  expect not is_allowed("lee", :lab, state => state.sheets.remove(("ann", "open")))
 }

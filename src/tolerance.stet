@@ -105,5 +105,7 @@ pub proof fn worse_stays_outside(limits: Tolerance, near: Difference, far: Diffe
 
   prove every direction: Direction {
     limits.share_of(near, direction) <= limits.share_of(far, direction)
-  } by { share_grows(near.amount(direction), far.amount(direction), limits.limit(direction).pass_up_to) }
+  } by {
+    share_grows(near.amount(direction), far.amount(direction), limits.limit(direction).pass_up_to)
+  }
 }

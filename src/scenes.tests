@@ -1,0 +1,39 @@
+// Steps that the scenes share.
+import json
+import server/scenarios { Reply, TestClient, anonymous, as_user }
+
+pub fn sign_up(name: Str) -> TestClient {
+  as_user(name).with_login(anonymous().post("/join", "name={name}&password={name}+password", :form))
+}
+
+pub fn log_in(name: Str) -> TestClient {
+  as_user(name)
+    .with_login(anonymous().post("/login", "name={name}&password={name}+password", :form))
+}
+
+pub const yellow = `{"name":"Cadmium Yellow","standard":{"l":80,"a":0,"b":80}}`
+
+// Takes a reading as "L a b", and uses that as its label too.
+pub fn sample(reading: Str) -> Text {
+  [l, a, b] = reading.words().list() else panic("a reading has three numbers")
+  "\{\"label\":\"{reading}\",\"measured\":\{\"l\":{l},\"a\":{a},\"b\":{b}}}"
+}
+
+// A lab with one color, and some people who have joined.
+pub data Scene { lab: TestClient, color: Text, judges: List<TestClient> }
+
+pub fn set_up(names: [Str]) -> Scene {
+  lab = log_in("head")
+  color = "/colors/{lab.post("/colors", yellow).text_at("id")}"
+  Scene { lab, color, judges: names.map(name => sign_up(name)) }
+}
+
+pub fn study_body(readings: [Str], names: [Text]) -> Text {
+  "\{\"trials\":[{readings.map(each => sample(each)).join(",")}],\"panel\":{json.encode(names)}}"
+}
+
+pub fn Scene.open(self, readings: [Str]) -> Reply {
+  @lab.post("{@color}/studies", study_body(readings, @judges.map(judge => judge.name)))
+}
+
+pub fn study_path(study: Reply) -> Text { "/studies/{study.text_at("id")}" }

@@ -1,0 +1,84 @@
+// The lab's routes for running a study.
+import error
+import json { Json }
+import server/http { Created, Reply, Request, Response, Staff }
+import server/saved_state { Tx }
+import server/verbs { Verbs }
+import ./paging { Paging }
+import ./panel { quorum }
+import ./roles { Role }
+import ./state { database, State }
+import ./study { Judge, max_judges, max_trials, plan, Sample }
+import ./study_view { StudyView }
+
+pub fn add_routes(edit router: http.Router<Text>) {
+  router.write("POST /colors/:id/studies", open)
+  router.read("GET /colors/:id/studies", list)
+  router.read("GET /studies/:id", show)
+  router.write("POST /studies/:id/cancel", cancel)
+}
+
+data NewStudy is Json { trials: List<Sample>, panel: List<Text> }
+
+fn open(caller: Staff<Text>, request: Request, id: Str, new: NewStudy) -> Response {
+  database.write(request, caller, (state, tx) => {
+    color = error.found(state.colors.get(id))
+    error.check(1 <= new.trials.size <= max_trials, "a study has 1 to {max_trials} trials")
+    error.check(
+      new.trials.all(sample => sample.measured != color.standard),
+      "a trial has to differ from the standard",
+    )
+
+    study = plan(id, new.trials, seat(tx, new.panel))
+    study_id = tx.new_id()
+    if state.studies.has_conflict(study_id, study) {
+      fail error.conflict("this color already has an open study", code: "study_open")
+    }
+
+    for judge in study.panel { state.sheets.insert((judge.id, study_id), study.new_sheet()) }
+    state.studies.insert(study_id, study)
+    Created(study_view.of(state, study_id)).respond()
+  })
+}
+
+fn seat(tx: Tx, names: [Text]) -> List<Judge> {
+  error.check(quorum <= names.size <= max_judges, "a panel has {quorum} to {max_judges} judges")
+
+  var judges = List<Judge>()
+  for at, name in names {
+    member = tx.members.by_name(name) else fail error.bad_request("panel[{at}] hasn't joined")
+    error.check(member.role == Role.panelist.rank, "panel[{at}] is in the lab, and sees the codes")
+    error.check(not judges.any(judge => judge.id == member.id), "panel[{at}] is listed twice")
+    judges.push(Judge { id: member.id, name: member.name })
+  }
+
+  judges
+}
+
+data StudySummary is Json { id: Text, status: Text }
+data StudyList is Json { studies: List<StudySummary>, next: Text? }
+
+fn list(_: Staff<Text>, request: Request, id: Str, paging: Paging) -> StudyList {
+  database.read(request, state => {
+    _ = error.found(state.colors.get(id))
+    rows = state.studies.all_with_key(it => it.color, id)
+    page = rows.page(paging.from, paging.limit, (study_id, study) => {
+      StudySummary { id: study_id, status: study.status.word() }
+    })
+
+    StudyList { studies: page.items, next: page.next }
+  })
+}
+
+fn show(_: Staff<Text>, request: Request, id: Str) -> StudyView {
+  database.read(request, state => study_view.of(state, id))
+}
+
+fn cancel(caller: Staff<Text>, request: Request, id: Str) -> Response {
+  database.write(request, caller, (state, _) => {
+    var study = state.open_study(id)
+    study.status = :canceled
+    state.studies.put(id, study)
+    http.json_of(200, study_view.of(state, id))
+  })
+}

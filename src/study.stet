@@ -1,0 +1,69 @@
+// A study is one blind viewing: its trials, the codes that hide them, and its panel.
+import json { Json }
+import random
+import ./cielab { Reading }
+import ./panel { quorum }
+
+pub type Name = Text
+  where 1 <= it.char_count() <= 100 and not it.is_blank(),
+    "must be 1 to 100 characters, and not blank"
+
+pub const max_trials = 100
+pub const max_judges = 100
+
+pub data Sample { label: Name, measured: Reading }
+pub Sample is Json
+
+// The sample goes beside the standard on two cards. The answer to `code` is the judge's vote.
+pub data Trial { sample: Sample, code: Text, repeat_code: Text }
+
+pub data Judge { id: Text, name: Text }
+
+pub type Status = open | canceled
+
+pub fn Status.word(self) -> Str {
+  match self {
+    :open => "open"
+    :canceled => "canceled"
+  }
+}
+
+pub data Study {
+  color: Text,
+  trials: List<Trial>,
+  identical_codes: List<Text>,  // Cards with the standard on both sides.
+  panel: List<Judge>,
+  status: Status = :open,
+}
+
+// The order in which one judge sees the cards. It says nothing about what's on them.
+pub data Sheet { codes: List<Text> }
+
+pub fn plan(color: Str, samples: [Sample], panel: [Judge]) -> Study {
+  require 1 <= samples.size <= max_trials, quorum <= panel.size <= max_judges
+
+  identical_count = max(4, samples.size / 3)
+  codes = draw_codes(2 * samples.size + identical_count)
+  trials = List.filled_by(samples.size, i => {
+    Trial { sample: samples[i], code: codes[2 * i], repeat_code: codes[2 * i + 1] }
+  })
+
+  Study { color, trials, identical_codes: codes[2 * samples.size..], panel }
+}
+
+// Every code is drawn in the same way, so none hints at its kind of card.
+fn draw_codes(count: Int) -> List<Text> {
+  var codes = Set<Text>()
+  while codes.size < count { codes.add("{1_000 + Random.below(9_000)}") }
+  codes.keys()
+}
+
+// Each judge gets an order of their own, so that tired eyes don't always fall on the same cards.
+pub fn Study.new_sheet(self) -> Sheet {
+  var codes = @trials.map(trial => trial.code) + @trials.map(trial => trial.repeat_code)
+  codes.extend(@identical_codes)
+
+  var rng = random.new(Random.below(Int.max_value()))
+  rng.shuffle(edit codes)
+  Sheet { codes }
+}
