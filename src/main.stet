@@ -8,17 +8,24 @@ import server/auth
 import server/config
 import server/http
 import server/members
+import server/private_rows
 import server/saved_state
 import ./accounts
+import ./ballot_box
 import ./colors
 import ./roles { Role }
+import ./sheets
 import ./state { database }
 import ./studies
+
+// A saved answer is only read for the judge who gave it.
+claim never uses private_rows.read_as except [ballot_box.own_answer]
 
 fn add_routes(edit router: http.Router<Text>) {
   accounts.add_routes(edit router)
   colors.add_routes(edit router)
   studies.add_routes(edit router)
+  sheets.add_routes(edit router)
   router.health("/healthz", () => true)
 }
 

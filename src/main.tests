@@ -1,6 +1,7 @@
 // These tests run the real server on a simulated network, disk and clock.
+import tasks
 import server/scenarios { anonymous }
-import ./scenes { log_in, set_up, sign_up, study_body, study_path, yellow }
+import ./scenes { answer, log_in, set_up, sheet_path, sign_up, study_body, study_path, yellow }
 
 fn with_server(scene: fn()) {
   scenarios.run(main, settings: ["HEAD_NAME=head", "HEAD_PASSWORD=head password"], scene)
@@ -84,5 +85,42 @@ test "a judge can't join the lab until their study has ended" with scenarios {
     expect scene.lab.put("/members/ann/role", `{"role":"lab"}`).status() == 409
     _ = scene.lab.post("{study_path(study)}/cancel", "")
     expect scene.lab.put("/members/ann/role", `{"role":"lab"}`).status() == 204
+  })
+}
+
+test "a judge answers each of their cards once, and only they see the answer" with scenarios {
+  with_server(() => {
+    scene = set_up(["ann", "bo", "cy"])
+    (ann, bo, stranger) = (scene.judges[0], scene.judges[1], sign_up("dee"))
+    study = scene.open(["79 0 80"])
+    code = ann.get(sheet_path(study)).text_at("pairs.0.code")
+    for _ in 0..2 { expect answer(ann, study, code, "reject").status() == 204 }
+    expect answer(ann, study, code, "accept").status() == 409
+    expect answer(ann, study, "0", "accept").status() == 404
+    expect answer(stranger, study, code, "accept").status() == 404
+    expect answer(scene.lab, study, code, "accept").status() == 404
+    expect stranger.get(sheet_path(study)).status() == 404
+
+    expect ann.get(sheet_path(study)).text_at("pairs.0.answer") == "reject"
+    expect ann.get("/sheets").int_at("sheets.0.answered") == 1
+    expect not bo.get(sheet_path(study)).contains("reject")
+    expect scene.lab.get(study_path(study)).json_at("panel.0") == `{"name":"ann","answered":1}`
+
+    _ = scene.lab.post("{study_path(study)}/cancel", "")
+    expect answer(bo, study, code, "accept").status() == 409
+  })
+}
+
+test "when a judge sends both answers at once, one of them stands" with scenarios {
+  with_server(() => {
+    scene = set_up(["ann", "bo", "cy"])
+    (ann, study) = (scene.judges[0], scene.open(["79 0 80"]))
+    code = ann.get(sheet_path(study)).text_at("pairs.0.code")
+    words = ["accept", "reject"]
+    statuses =
+      simulate(only: [], () => tasks.map_index(2, i => answer(ann, study, code, words[i]).status()))
+    expect statuses.sorted() == [204, 409]
+    expect ann.get(sheet_path(study)).text_at("pairs.0.answer")
+      == words[if statuses[0] == 204 { 0 } else { 1 }]
   })
 }

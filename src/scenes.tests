@@ -37,3 +37,9 @@ pub fn Scene.open(self, readings: [Str]) -> Reply {
 }
 
 pub fn study_path(study: Reply) -> Text { "/studies/{study.text_at("id")}" }
+
+pub fn sheet_path(study: Reply) -> Text { "/sheets/{study.text_at("id")}" }
+
+pub fn answer(judge: TestClient, study: Reply, code: Str, word: Str) -> Reply {
+  judge.put("{sheet_path(study)}/pairs/{code}", json.object().put("answer", word).finish())
+}

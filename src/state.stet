@@ -1,8 +1,10 @@
 // The stored data, and the rules that every change to it has to pass.
 import error
+import server/private_rows { Private }
 import server/saved_state { Tx }
 import server/store
 import ./cielab { Reading }
+import ./panel { Answer }
 import ./roles { Role }
 import ./study { Name, Sheet, Study }
 
@@ -21,6 +23,9 @@ pub type State {
   pub colors: store.Table<Text, Color> = store.Table(),
   pub studies: store.Table<Text, Study, store.InMemory, StudyIndexes> = store.Table(),
   pub sheets: store.Table<(Text, Text), Sheet> = store.Table(),  // by judge and study
+
+  // By study, judge and code.
+  pub answers: store.Table<(Text, Text, Text), Private<Answer>> = store.Table(),
 }
 
 pub State is store.Tables
@@ -44,12 +49,20 @@ pub fn State.open_study(self, id: Str) -> Study {
   study
 }
 
+pub fn State.is_on_sheet(self, judge_id: Str, study_id: Str, code: Str) -> Bool {
+  @sheets.get((judge_id, study_id)) is some(sheet) and sheet.codes.has(code)
+}
+
+pub fn State.answered(self, study_id: Str, judge_id: Str) -> Int {
+  @answers.count_under((study_id, judge_id))
+}
+
 pub State is saved_state.Stored {
   keeps_members = true
 
   fn rules(before: State, after: State, edit tx: Tx) {
     // A new table won't compile until it's listed here.
-    State { colors, studies, sheets } = after
+    State { colors, studies, sheets, answers } = after
     by_lab = tx.role >= Role.lab.rank
 
     colors_are_fixed = colors.all_changes(before.colors, (_, was, _) => by_lab and was is none)
@@ -68,5 +81,19 @@ pub State is saved_state.Stored {
     })
 
     tx.guard_rule("a panel is seated as its study opens, and never changes", sheets_are_fixed)
+
+    answers_are_own = answers.all_changes(
+      before.answers,
+      ((study_id, judge_id, code), was, now) => {
+        stored = now else return false
+        was is none
+          and judge_id == tx.user_id
+          and stored.owner == tx.user_id
+          and before.is_on_sheet(judge_id, study_id, code)
+          and before.is_open(study_id)
+      },
+    )
+
+    tx.guard_rule("a judge answers their own cards, once, in an open study", answers_are_own)
   }
 }

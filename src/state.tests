@@ -11,6 +11,7 @@ fn sample_state() -> State {
   state.studies.insert("open", running)
   state.studies.insert("ended", Study { ..running, status: :canceled })
   for id in ["open", "ended"] { state.sheets.insert(("ann", id), sheet) }
+  state.answers.insert(("open", "ann", "1111"), Private("ann", Answer.accept))
   state
 }
 
@@ -47,4 +48,18 @@ test "only the lab opens a study, and all it can do then is end it" {
 test "a panel is seated as its study opens, and never changes" {
   expect not is_allowed("lee", :lab, state => state.sheets.insert(("bo", "open"), sheet))
   expect not is_allowed("lee", :lab, state => state.sheets.remove(("ann", "open")))
+}
+
+fn may_answer(user_id: Str, key: (Text, Text, Text), owner: Str) -> Bool {
+  is_allowed(user_id, :panelist, state => state.answers.put(key, Private(owner, Answer.reject)))
+}
+
+test "a judge answers their own cards, once, in an open study" {
+  expect may_answer("ann", ("open", "ann", "2222"), "ann")
+  expect not may_answer("bo", ("open", "ann", "2222"), "bo")
+  expect not may_answer("ann", ("open", "ann", "2222"), "bo")
+  expect not may_answer("ann", ("open", "ann", "1111"), "ann")
+  expect not may_answer("ann", ("open", "ann", "3333"), "ann")
+  expect not may_answer("ann", ("ended", "ann", "2222"), "ann")
+  expect not is_allowed("ann", :panelist, state => state.answers.remove(("open", "ann", "1111")))
 }

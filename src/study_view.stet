@@ -13,7 +13,7 @@ pub data TrialView {
   repeat_code: Text,
 }
 
-pub data JudgeView { name: Text }
+pub data JudgeView { name: Text, answered: Int }
 
 pub data StudyView {
   id: Text,
@@ -47,6 +47,9 @@ pub fn of(state: State, id: Str) -> StudyView {
     status: study.status.word(),
     trials,
     identical_codes: study.identical_codes,
-    panel: study.panel.map(judge => JudgeView { name: judge.name }),
+    panel: study.panel.map(judge => JudgeView {
+      name: judge.name,
+      answered: state.answered(id, judge.id),
+    }),
   }
 }
