@@ -17,15 +17,17 @@ import ./roles { Role }
 import ./sheets
 import ./state { database }
 import ./studies
+import ./versions
 
-// A saved answer is only read for the judge who gave it.
-claim never uses private_rows.read_as except [ballot_box.own_answer]
+// A saved answer is only read for the judge who gave it, or to be counted.
+claim never uses private_rows.read_as except [ballot_box.own_answer, ballot_box.count]
 
 fn add_routes(edit router: http.Router<Text>) {
   accounts.add_routes(edit router)
   colors.add_routes(edit router)
   studies.add_routes(edit router)
   sheets.add_routes(edit router)
+  versions.add_routes(edit router)
   router.health("/healthz", () => true)
 }
 

@@ -1,7 +1,10 @@
 // These tests run the real server on a simulated network, disk and clock.
 import tasks
 import server/scenarios { anonymous }
-import ./scenes { answer, log_in, set_up, sheet_path, sign_up, study_body, study_path, yellow }
+import ./scenes {
+  answer, fill_in, ladder, ladder_votes, log_in, set_up, sheet_path, sign_up, study_body,
+  study_path, yellow,
+}
 
 fn with_server(scene: fn()) {
   scenarios.run(main, settings: ["HEAD_NAME=head", "HEAD_PASSWORD=head password"], scene)
@@ -122,5 +125,65 @@ test "when a judge sends both answers at once, one of them stands" with scenario
     expect statuses.sorted() == [204, 409]
     expect ann.get(sheet_path(study)).text_at("pairs.0.answer")
       == words[if statuses[0] == 204 { 0 } else { 1 }]
+  })
+}
+
+test "closing screens out erratic judges, and fits limits to the rest" with scenarios {
+  with_server(() => {
+    scene = set_up(["ann", "bo", "cy", "dee", "eve", "flo"])
+    study = scene.open(ladder)
+    fill_in(scene.judges[0], study, "ynyn")
+    fill_in(scene.judges[1], study, "ynyn", repeats: "nnyn", identical: "yyyn")
+    fill_in(scene.judges[2], study, "yyyn")
+    fill_in(scene.judges[3], study, "nyny", repeats: "ynny")
+    fill_in(scene.judges[4], study, "nyny", identical: "yynn")
+    fill_in(scene.judges[5], study, "nyny", identical: "yyy")
+    expect not scene.lab.get(study_path(study)).contains("accepts")
+
+    closed = scene.close(study)
+    expect List.filled_by(6, at => closed.text_at("panel.{at}.standing"))
+      == ["kept", "kept", "kept", "contradicted_self", "rejected_identical", "unfinished"]
+    expect closed.json_at("trials.0.votes") == `{"accepts":3,"rejects":0}`
+    expect closed.json_at("trials.1.votes") == `{"accepts":1,"rejects":2}`
+    expect closed.int_at("tolerance_version") == 1
+    expect scene.close(study).status() == 409
+
+    version = scene.lab.get("{scene.color}/tolerances/1")
+    expect version.json_at("limits.darker")
+      == `{"looks":"darker","is_tested":true,"pass_up_to":2.00,"fail_from":3.00}`
+    expect version.json_at("limits.hue_plus")
+      == `{"looks":"greener","is_tested":true,"pass_up_to":0.40,"fail_from":0.80}`
+    expect version.json_at("limits.hue_minus")
+      == `{"looks":"redder","is_tested":false,"pass_up_to":0.00,"fail_from":null}`
+  })
+}
+
+test "with fewer than three sound judges, there are no tallies and no tolerance" with scenarios {
+  with_server(() => {
+    scene = set_up(["ann", "bo", "cy"])
+    study = scene.open(ladder)
+    for judge in scene.judges[..2] { fill_in(judge, study, ladder_votes) }
+    expect scene.close(study).status() == 409
+
+    fill_in(scene.judges[2], study, "nnnn", identical: "nnnn")
+    closed = scene.close(study)
+    expect closed.text_at("status") == "inconclusive" and not closed.contains("accepts")
+    expect scene.lab.get("{scene.color}/tolerances").int_at("tolerances.size") == 0
+  })
+}
+
+test "a later study adds to the earlier ones, in a new version" with scenarios {
+  with_server(() => {
+    scene = set_up(["ann", "bo", "cy"])
+    _ = scene.agree(scene.open(ladder), ladder_votes)
+    first = scene.lab.get("{scene.color}/tolerances/1")
+    _ = scene.agree(scene.open(["81 0 80"]), "y")
+
+    listed = scene.lab.get("{scene.color}/tolerances")
+    expect listed.int_at("tolerances.0.version") == 2
+    expect listed.json_at("tolerances.0.limits.lighter.pass_up_to") == "1.00"
+    expect listed.json_at("tolerances.0.limits.darker") == first.json_at("limits.darker")
+    expect listed.json_at("tolerances.1") == first.body
+    expect scene.lab.get("{scene.color}/tolerances/3").status() == 404
   })
 }

@@ -43,3 +43,36 @@ pub fn sheet_path(study: Reply) -> Text { "/sheets/{study.text_at("id")}" }
 pub fn answer(judge: TestClient, study: Reply, code: Str, word: Str) -> Reply {
   judge.put("{sheet_path(study)}/pairs/{code}", json.object().put("answer", word).finish())
 }
+
+// Answers every card. Each string has a y or an n for each trial, or for each identical pair.
+pub fn fill_in(
+  judge: TestClient,
+  study: Reply,
+  votes: Str,
+  repeats: Str? = none,
+  identical: Str = "yyyy",
+) {
+  for (letters, list, field) in [
+    (votes, "trials"[..], ".code"[..]),
+    (repeats else votes, "trials"[..], ".repeat_code"[..]),
+    (identical, "identical_codes"[..], ""[..]),
+  ] {
+    for at, letter in letters.bytes {
+      code = study.text_at("{list}.{at}{field}")
+      expect answer(judge, study, code, if letter == 'y' { "accept" } else { "reject" }).status()
+        == 204
+    }
+  }
+}
+
+pub fn Scene.close(self, study: Reply) -> Reply { @lab.post("{study_path(study)}/close", "") }
+
+// Has every judge vote the same way, and closes the study.
+pub fn Scene.agree(self, study: Reply, votes: Str) -> Reply {
+  for judge in @judges { fill_in(judge, study, votes) }
+  @close(study)
+}
+
+// Two darker yellows and two greener ones. Of each, `ladder_votes` accepts the nearer.
+pub const ladder: List<Str> = ["78 0 80", "77 0 80", "80 -0.4 80", "80 -0.8 80"]
+pub const ladder_votes = "ynyn"

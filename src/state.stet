@@ -4,11 +4,16 @@ import server/private_rows { Private }
 import server/saved_state { Tx }
 import server/store
 import ./cielab { Reading }
+import ./fit { Finding }
 import ./panel { Answer }
 import ./roles { Role }
 import ./study { Name, Sheet, Study }
+import ./tolerance { Tolerance }
 
 pub data Color { name: Name, standard: Reading }
+
+// A published tolerance. It was fitted to these findings and to those of every earlier version.
+pub data Version { study: Text, published: Moment, findings: List<Finding>, tolerance: Tolerance }
 
 pub data StudyIndexes { color: store.Index<Text>, open_color: store.Index<Text> }
 
@@ -26,6 +31,9 @@ pub type State {
 
   // By study, judge and code.
   pub answers: store.Table<(Text, Text, Text), Private<Answer>> = store.Table(),
+
+  // By color and number, counting from 1.
+  pub versions: store.Table<(Text, Int), Version> = store.Table(),
 }
 
 pub State is store.Tables
@@ -57,12 +65,19 @@ pub fn State.answered(self, study_id: Str, judge_id: Str) -> Int {
   @answers.count_under((study_id, judge_id))
 }
 
+// Returns 0 if the color has no tolerance yet.
+pub fn State.latest_version(self, color_id: Str) -> Int { @versions.count_under(color_id) }
+
+pub fn State.findings(self, color_id: Str) -> List<Finding> {
+  @versions.all().under(color_id).values().flat_map(version => version.findings)
+}
+
 pub State is saved_state.Stored {
   keeps_members = true
 
   fn rules(before: State, after: State, edit tx: Tx) {
     // A new table won't compile until it's listed here.
-    State { colors, studies, sheets, answers } = after
+    State { colors, studies, sheets, answers, versions } = after
     by_lab = tx.role >= Role.lab.rank
 
     colors_are_fixed = colors.all_changes(before.colors, (_, was, _) => by_lab and was is none)
@@ -95,5 +110,20 @@ pub State is saved_state.Stored {
     )
 
     tx.guard_rule("a judge answers their own cards, once, in an open study", answers_are_own)
+
+    versions_are_fixed = versions.all_changes(before.versions, (_, was, _) => was is none)
+    tx.guard_rule("a published tolerance never changes", versions_are_fixed)
+
+    versions_have_studies = versions.all_changes(before.versions, ((color_id, number), _, now) => {
+      version = now else return true
+      study = studies.get(version.study) else return false
+      before.is_open(version.study)
+        and study.color == color_id
+        and study.status is :closed(_, published)
+        and published == number
+        and number == before.latest_version(color_id) + 1
+    })
+
+    tx.guard_rule("each version is the next, and comes from closing a study", versions_have_studies)
   }
 }

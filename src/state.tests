@@ -1,9 +1,17 @@
 // These tests break each rule in `State.rules` on purpose. The routes never do, so nothing else
 // would notice if a rule were weakened or removed.
+import ./study { Report }
 
 const yellow = Color { name: "Yellow", standard: Reading { l: 80, a: 0, b: 80 } }
 const running = Study { color: "yellow", trials: [], identical_codes: ["1111", "2222"], panel: [] }
 const sheet = Sheet { codes: ["1111", "2222"] }
+
+const version = Version {
+  study: "ended",
+  published: Moment.epoch(),
+  findings: [],
+  tolerance: Tolerance {},
+}
 
 fn sample_state() -> State {
   var state = State {}
@@ -12,6 +20,7 @@ fn sample_state() -> State {
   state.studies.insert("ended", Study { ..running, status: :canceled })
   for id in ["open", "ended"] { state.sheets.insert(("ann", id), sheet) }
   state.answers.insert(("open", "ann", "1111"), Private("ann", Answer.accept))
+  state.versions.insert(("yellow", 1), version)
   state
 }
 
@@ -62,4 +71,22 @@ test "a judge answers their own cards, once, in an open study" {
   expect not may_answer("ann", ("open", "ann", "3333"), "ann")
   expect not may_answer("ann", ("ended", "ann", "2222"), "ann")
   expect not is_allowed("ann", :panelist, state => state.answers.remove(("open", "ann", "1111")))
+}
+
+fn close_as(edit state: State, number: Int) {
+  state.studies.put("open", Study {
+    ..running,
+    status: :closed(Report { standings: [], tallies: [] }, number),
+  })
+
+  state.versions.put(("yellow", number), Version { ..version, study: "open" })
+}
+
+test "a version comes from closing a study, is the next, and never changes" {
+  expect is_allowed("lee", :lab, state => close_as(edit state, 2))
+  expect not is_allowed("lee", :lab, state => close_as(edit state, each(1, 3)))
+  expect not is_allowed("lee", :lab, state => state.versions.remove(("yellow", 1)))
+  expect not is_allowed("lee", :lab, state => {
+    state.versions.put(("yellow", 2), Version { ..version, study: "open" })
+  })
 }

@@ -4,6 +4,7 @@ import json { Json }
 import server/http { Created, Reply, Request, Response, Staff }
 import server/saved_state { Tx }
 import server/verbs { Verbs }
+import ./closing
 import ./paging { Paging }
 import ./panel { quorum }
 import ./roles { Role }
@@ -15,8 +16,12 @@ pub fn add_routes(edit router: http.Router<Text>) {
   router.write("POST /colors/:id/studies", open)
   router.read("GET /colors/:id/studies", list)
   router.read("GET /studies/:id", show)
+  router.write("POST /studies/:id/close", close)
   router.write("POST /studies/:id/cancel", cancel)
 }
+
+// Each closing fits all of a color's trials again, and other writers wait for it.
+const max_trials_per_color = 10_000
 
 data NewStudy is Json { trials: List<Sample>, panel: List<Text> }
 
@@ -28,6 +33,10 @@ fn open(caller: Staff<Text>, request: Request, id: Str, new: NewStudy) -> Respon
       new.trials.all(sample => sample.measured != color.standard),
       "a trial has to differ from the standard",
     )
+
+    if state.findings(id).size + new.trials.size > max_trials_per_color {
+      fail error.conflict("a color has at most {max_trials_per_color} trials", code: "too_many")
+    }
 
     study = plan(id, new.trials, seat(tx, new.panel))
     study_id = tx.new_id()
@@ -72,6 +81,13 @@ fn list(_: Staff<Text>, request: Request, id: Str, paging: Paging) -> StudyList 
 
 fn show(_: Staff<Text>, request: Request, id: Str) -> StudyView {
   database.read(request, state => study_view.of(state, id))
+}
+
+fn close(caller: Staff<Text>, request: Request, id: Str) -> Response {
+  database.write(request, caller, (state, tx) => {
+    closing.close(edit state, tx, id)
+    http.json_of(200, study_view.of(state, id))
+  })
 }
 
 fn cancel(caller: Staff<Text>, request: Request, id: Str) -> Response {

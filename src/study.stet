@@ -2,7 +2,7 @@
 import json { Json }
 import random
 import ./cielab { Reading }
-import ./panel { quorum }
+import ./panel { Answer, Ballot, quorum, Showings, Standing, Tally }
 
 pub type Name = Text
   where 1 <= it.char_count() <= 100 and not it.is_blank(),
@@ -19,12 +19,21 @@ pub data Trial { sample: Sample, code: Text, repeat_code: Text }
 
 pub data Judge { id: Text, name: Text }
 
-pub type Status = open | canceled
+// These are in the order of the study's panel, and of its trials.
+pub data Report { standings: List<Standing>, tallies: List<Tally> }
+
+pub type Status =
+  | open
+  | canceled
+  | inconclusive(standings: List<Standing>)
+  | closed(report: Report, version: Int)
 
 pub fn Status.word(self) -> Str {
   match self {
     :open => "open"
     :canceled => "canceled"
+    :inconclusive(_) => "inconclusive"
+    :closed(_, _) => "closed"
   }
 }
 
@@ -66,4 +75,18 @@ pub fn Study.new_sheet(self) -> Sheet {
   var rng = random.new(Random.below(Int.max_value()))
   rng.shuffle(edit codes)
   Sheet { codes }
+}
+
+// Decodes one judge's answers. Returns none unless they answered every card.
+pub fn Study.ballot(self, answer_to: fn(Str) -> Answer?) -> Ballot? {
+  var ballot = Ballot { trials: [], identical: [] }
+  for trial in @trials {
+    ballot.trials.push(Showings {
+      vote: try answer_to(trial.code),
+      repeat: try answer_to(trial.repeat_code),
+    })
+  }
+
+  for code in @identical_codes { ballot.identical.push(try answer_to(code)) }
+  ballot
 }

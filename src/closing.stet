@@ -1,0 +1,48 @@
+// Closing a study: screening its judges, and publishing the color's next tolerance.
+import error
+import server/saved_state { Tx }
+import ./ballot_box
+import ./cielab { difference }
+import ./fit { Finding, fit }
+import ./panel { quorum, Tally }
+import ./state { State, Version }
+import ./study { Report, Study }
+
+pub fn close(edit state: State, tx: Tx, study_id: Str) {
+  var study = state.open_study(study_id)
+  report = ballot_box.count(state, study_id, study)
+
+  // Refuse an early close, which would throw away the answers so far.
+  if report.standings.count(standing => standing is not :unfinished) < quorum {
+    fail error.conflict("at least {quorum} judges have to finish first", code: "too_few_finished")
+  }
+
+  if report.standings.count(standing => standing is :kept) < quorum {
+    // The tallies would give away the answers of the one or two who are left.
+    study.status = :inconclusive(report.standings)
+  } else {
+    number = publish(edit state, tx, study_id, findings_of(state, study, report.tallies))
+    study.status = :closed(report, number)
+  }
+
+  state.studies.put(study_id, study)
+}
+
+fn findings_of(state: State, study: Study, tallies: [Tally]) -> List<Finding> {
+  standard = state.color_of(study).standard
+  List.filled_by(study.trials.size, at => Finding {
+    difference: difference(standard, study.trials[at].sample.measured),
+    consensus: tallies[at].consensus(),
+  })
+}
+
+// Fits the new findings together with all of the color's earlier ones. Returns the version's
+// number.
+fn publish(edit state: State, tx: Tx, study_id: Str, findings: [Finding]) -> Int {
+  color = state.open_study(study_id).color
+  evidence = state.findings(color) + findings
+  number = state.latest_version(color) + 1
+  version = Version { study: study_id, published: tx.now, findings, tolerance: fit(evidence) }
+  state.versions.insert((color, number), version)
+  number
+}
