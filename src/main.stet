@@ -12,6 +12,7 @@ import server/private_rows
 import server/saved_state
 import ./accounts
 import ./ballot_box
+import ./batches
 import ./colors
 import ./roles { Role }
 import ./sheets
@@ -28,6 +29,7 @@ fn add_routes(edit router: http.Router<Text>) {
   studies.add_routes(edit router)
   sheets.add_routes(edit router)
   versions.add_routes(edit router)
+  batches.add_routes(edit router)
   router.health("/healthz", () => true)
 }
 

@@ -2,8 +2,8 @@
 import tasks
 import server/scenarios { anonymous }
 import ./scenes {
-  answer, fill_in, ladder, ladder_votes, log_in, set_up, sheet_path, sign_up, study_body,
-  study_path, yellow,
+  answer, batch_path, verdict, fill_in, ladder, ladder_votes, log_in, set_up, sheet_path, sign_up,
+  study_body, study_path, yellow,
 }
 
 fn with_server(scene: fn()) {
@@ -185,5 +185,58 @@ test "a later study adds to the earlier ones, in a new version" with scenarios {
     expect listed.json_at("tolerances.0.limits.darker") == first.json_at("limits.darker")
     expect listed.json_at("tolerances.1") == first.body
     expect scene.lab.get("{scene.color}/tolerances/3").status() == 404
+  })
+}
+
+test "a batch is passed, failed or referred by the direction of its error" with scenarios {
+  with_server(() => {
+    scene = set_up(["ann", "bo", "cy"])
+    expect scene.submit("80 0 80").status() == 409
+    _ = scene.agree(scene.open(ladder), ladder_votes)
+
+    expect verdict(scene.submit("80 0 80")) == "passed within_limits v1"
+    expect verdict(scene.submit("79 0 80")) == "passed within_limits v1"
+    expect verdict(scene.submit("77.5 0 80")) == "referred between_limits v1"
+
+    greener = scene.submit("79 -0.8 80")
+    expect verdict(greener) == "failed beyond_limit v1"
+    expect greener.json_at("verdict.directions") == `["hue_plus"]`
+
+    redder = scene.submit("79 0.01 80")
+    expect verdict(redder) == "referred untested_direction v1"
+    expect redder.json_at("verdict.directions") == `["hue_minus"]`
+
+    expect scene.lab.get("{scene.color}/batches").int_at("batches.size") == 5
+    referred = scene.lab.get("{scene.color}/batches?outcome=referred")
+    expect referred.int_at("batches.size") == 2 and referred.json_at("batches.1") == redder.body
+  })
+}
+
+test "a new version leaves earlier verdicts as they were" with scenarios {
+  with_server(() => {
+    scene = set_up(["ann", "bo", "cy"])
+    _ = scene.agree(scene.open(ladder), ladder_votes)
+    earlier = scene.submit("79 0 80")
+    _ = scene.agree(scene.open(["79.5 0 80"]), "n")
+
+    expect verdict(scene.submit("79 0 80")) == "referred between_limits v2"
+    expect verdict(scene.lab.get(batch_path(earlier))) == "passed within_limits v1"
+  })
+}
+
+test "a batch that arrives as a study closes is judged by the version that it names"
+    with scenarios {
+  with_server(() => {
+    scene = set_up(["ann", "bo", "cy"])
+    _ = scene.agree(scene.open(ladder), ladder_votes)
+    study = scene.open(["81 0 80"])
+    for judge in scene.judges { fill_in(judge, study, "y") }
+
+    replies = simulate(only: [], () => {
+      tasks.map_index(3, i => if i == 0 { scene.submit("81 0 80") } else { scene.close(study) })
+    })
+
+    expect verdict(replies[0]) is "referred untested_direction v1" | "passed within_limits v2"
+    expect replies[1..].map(reply => reply.status()).sorted() == [200, 409]
   })
 }

@@ -76,3 +76,13 @@ pub fn Scene.agree(self, study: Reply, votes: Str) -> Reply {
 // Two darker yellows and two greener ones. Of each, `ladder_votes` accepts the nearer.
 pub const ladder: List<Str> = ["78 0 80", "77 0 80", "80 -0.4 80", "80 -0.8 80"]
 pub const ladder_votes = "ynyn"
+
+pub fn Scene.submit(self, reading: Str) -> Reply { @lab.post("{@color}/batches", sample(reading)) }
+
+// Such as "failed beyond_limit v1".
+pub fn verdict(batch: Reply) -> Text {
+  (outcome, reason) = (batch.text_at("verdict.outcome"), batch.text_at("verdict.reason"))
+  "{outcome} {reason} v{batch.int_at("verdict.tolerance_version")}"
+}
+
+pub fn batch_path(batch: Reply) -> Text { "/batches/{batch.text_at("id")}" }

@@ -3,17 +3,30 @@ import error
 import server/private_rows { Private }
 import server/saved_state { Tx }
 import server/store
-import ./cielab { Reading }
+import ./cielab { Difference, Reading }
 import ./fit { Finding }
 import ./panel { Answer }
 import ./roles { Role }
-import ./study { Name, Sheet, Study }
-import ./tolerance { Tolerance }
+import ./study { Name, Sample, Sheet, Study }
+import ./tolerance { Reason, Tolerance }
 
 pub data Color { name: Name, standard: Reading }
 
 // A published tolerance. It was fitted to these findings and to those of every earlier version.
 pub data Version { study: Text, published: Moment, findings: List<Finding>, tolerance: Tolerance }
+
+pub data Verdict { version: Int, reason: Reason, at: Moment }
+
+pub data Batch { color: Text, sample: Sample, difference: Difference, verdict: Verdict }
+
+pub data BatchIndexes { color: store.Index<Text>, outcome: store.Index<(Text, Text)> }
+
+pub BatchIndexes is store.Indexes<Text, Batch> {
+  fn add_keys(edit self, _id: Text, batch: Batch) {
+    @color.add(batch.color)
+    @outcome.add((batch.color, batch.verdict.reason.outcome.name))
+  }
+}
 
 pub data StudyIndexes { color: store.Index<Text>, open_color: store.Index<Text> }
 
@@ -34,6 +47,7 @@ pub type State {
 
   // By color and number, counting from 1.
   pub versions: store.Table<(Text, Int), Version> = store.Table(),
+  pub batches: store.Table<Text, Batch, store.InMemory, BatchIndexes> = store.Table(),
 }
 
 pub State is store.Tables
@@ -77,7 +91,7 @@ pub State is saved_state.Stored {
 
   fn rules(before: State, after: State, edit tx: Tx) {
     // A new table won't compile until it's listed here.
-    State { colors, studies, sheets, answers, versions } = after
+    State { colors, studies, sheets, answers, versions, batches } = after
     by_lab = tx.role >= Role.lab.rank
 
     colors_are_fixed = colors.all_changes(before.colors, (_, was, _) => by_lab and was is none)
@@ -125,5 +139,16 @@ pub State is saved_state.Stored {
     })
 
     tx.guard_rule("each version is the next, and comes from closing a study", versions_have_studies)
+
+    verdicts_are_fixed = batches.all_changes(before.batches, (_, was, _) => by_lab and was is none)
+    tx.guard_rule("only the lab adds a batch, and its verdict never changes", verdicts_are_fixed)
+
+    verdicts_name_versions = batches.all_changes(before.batches, (_, _, now) => {
+      batch = now else return true
+      version = versions.get((batch.color, batch.verdict.version)) else return false
+      batch.verdict.reason == version.tolerance.judge(batch.difference)
+    })
+
+    tx.guard_rule("a verdict is what the version that it names says", verdicts_name_versions)
   }
 }

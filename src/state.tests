@@ -13,6 +13,14 @@ const version = Version {
   tolerance: Tolerance {},
 }
 
+// It's lighter, which version 1 never tested.
+const referred = Batch {
+  color: "yellow",
+  sample: Sample { label: "B1", measured: Reading { l: 81, a: 0, b: 80 } },
+  difference: Difference { lightness: 1, intensity: 0, hue: 0 },
+  verdict: Verdict { version: 1, reason: :untested_direction, at: Moment.epoch() },
+}
+
 fn sample_state() -> State {
   var state = State {}
   state.colors.insert("yellow", yellow)
@@ -21,6 +29,7 @@ fn sample_state() -> State {
   for id in ["open", "ended"] { state.sheets.insert(("ann", id), sheet) }
   state.answers.insert(("open", "ann", "1111"), Private("ann", Answer.accept))
   state.versions.insert(("yellow", 1), version)
+  state.batches.insert("referred", referred)
   state
 }
 
@@ -88,5 +97,24 @@ test "a version comes from closing a study, is the next, and never changes" {
   expect not is_allowed("lee", :lab, state => state.versions.remove(("yellow", 1)))
   expect not is_allowed("lee", :lab, state => {
     state.versions.put(("yellow", 2), Version { ..version, study: "open" })
+  })
+}
+
+fn may_add_batch(role: Role, number: Int, reason: Reason) -> Bool {
+  verdict = Verdict { version: number, reason, at: Moment.epoch() }
+  is_allowed("lee", role, state => state.batches.insert("new", Batch { ..referred, verdict }))
+}
+
+test "a verdict is what the version that it names says" {
+  expect may_add_batch(:lab, 1, :untested_direction)
+  expect not may_add_batch(:lab, 2, :untested_direction)
+  expect not may_add_batch(:lab, 1, :within_limits)
+}
+
+test "only the lab adds a batch, and its verdict never changes" {
+  expect not may_add_batch(:panelist, 1, :untested_direction)
+  expect not is_allowed("lee", :lab, state => state.batches.remove("referred"))
+  expect not is_allowed("lee", :lab, state => {
+    _ = state.batches.update("referred", batch => { batch.verdict.at += 1s })
   })
 }

@@ -93,6 +93,16 @@ pub fn Tolerance.judge(self, off: Difference) -> Reason {
   :between_limits
 }
 
+// The directions that the lab should look at, to see why a batch didn't pass.
+pub fn Tolerance.directions_behind(self, reason: Reason, off: Difference) -> List<Direction> {
+  Direction.all.filter(direction => match reason {
+    :within_limits => false
+    :beyond_limit => @is_beyond(off, direction)
+    :between_limits => off.amount(direction) > 0
+    :untested_direction => @is_untested(off, direction)
+  })
+}
+
 proof fn share_grows(near: Amount, far: Amount, limit: Amount) {
   require near <= far
   claim share(near, limit) <= share(far, limit)

@@ -1,0 +1,94 @@
+// The lab's routes for judging production batches.
+import error
+import json { Json }
+import server/http { Created, Reply, Request, Response, Staff }
+import server/verbs { Verbs }
+import ./cielab { Difference, difference, Direction, Reading }
+import ./paging { PageSize }
+import ./state { Batch, database, State, Verdict }
+import ./study { Sample }
+import ./tolerance { Outcome, Reason }
+
+pub fn add_routes(edit router: http.Router<Text>) {
+  router.write("POST /colors/:id/batches", submit)
+  router.read("GET /colors/:id/batches", list)
+  router.read("GET /batches/:id", show)
+}
+
+data VerdictView {
+  outcome: Outcome,
+  reason: Reason,
+  directions: List<Direction>,
+  tolerance_version: Int,
+  at: Moment,
+}
+
+data BatchView is Json {
+  id: Text,
+  color: Text,
+  label: Text,
+  measured: Reading,
+  difference: Difference,
+  verdict: VerdictView,
+}
+
+fn view(state: State, id: Str, batch: Batch) -> BatchView {
+  BatchView {
+    id,
+    color: batch.color,
+    label: batch.sample.label,
+    measured: batch.sample.measured,
+    difference: batch.difference,
+    verdict: verdict_view(state, batch, batch.verdict),
+  }
+}
+
+fn verdict_view(state: State, batch: Batch, verdict: Verdict) -> VerdictView {
+  version = state.versions.get((batch.color, verdict.version))
+    else panic("a verdict's version is never removed")
+
+  VerdictView {
+    outcome: verdict.reason.outcome,
+    reason: verdict.reason,
+    directions: version.tolerance.directions_behind(verdict.reason, batch.difference),
+    tolerance_version: verdict.version,
+    at: verdict.at,
+  }
+}
+
+fn submit(caller: Staff<Text>, request: Request, id: Str, sample: Sample) -> Response {
+  database.write(request, caller, (state, tx) => {
+    color = error.found(state.colors.get(id))
+    number = state.latest_version(id)
+    version = state.versions.get((id, number))
+      else fail error.conflict("the color has no tolerance yet", code: "no_tolerance")
+
+    off = difference(color.standard, sample.measured)
+    verdict = Verdict { version: number, reason: version.tolerance.judge(off), at: tx.now }
+    batch = Batch { color: id, sample, difference: off, verdict }
+    batch_id = tx.new_id()
+    state.batches.insert(batch_id, batch)
+    Created(view(state, batch_id, batch)).respond()
+  })
+}
+
+data Wanted is http.Query { outcome: Outcome?, from: Text = "", limit: PageSize = 50 }
+data BatchList is Json { batches: List<BatchView>, next: Text? }
+
+fn list(_: Staff<Text>, request: Request, id: Str, wanted: Wanted) -> BatchList {
+  database.read(request, state => {
+    _ = error.found(state.colors.get(id))
+    rows = if wanted.outcome is some(outcome) {
+      state.batches.all_with_key(it => it.outcome, (id, outcome.name))
+    } else {
+      state.batches.all_with_key(it => it.color, id)
+    }
+
+    page = rows.page(wanted.from, wanted.limit, (batch_id, batch) => view(state, batch_id, batch))
+    BatchList { batches: page.items, next: page.next }
+  })
+}
+
+fn show(_: Staff<Text>, request: Request, id: Str) -> BatchView {
+  database.read(request, state => view(state, id, error.found(state.batches.get(id))))
+}
