@@ -30,6 +30,7 @@ data BatchView is Json {
   measured: Reading,
   difference: Difference,
   verdict: VerdictView,
+  earlier_verdicts: List<VerdictView>,
 }
 
 fn view(state: State, id: Str, batch: Batch) -> BatchView {
@@ -40,6 +41,7 @@ fn view(state: State, id: Str, batch: Batch) -> BatchView {
     measured: batch.sample.measured,
     difference: batch.difference,
     verdict: verdict_view(state, batch, batch.verdict),
+    earlier_verdicts: batch.earlier.map(verdict => verdict_view(state, batch, verdict)),
   }
 }
 

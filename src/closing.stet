@@ -1,12 +1,14 @@
-// Closing a study: screening its judges, and publishing the color's next tolerance.
+// Closing a study: screening its judges, publishing the color's next tolerance, and deciding the
+// referred batches that it showed.
 import error
 import server/saved_state { Tx }
 import ./ballot_box
 import ./cielab { difference }
 import ./fit { Finding, fit }
 import ./panel { quorum, Tally }
-import ./state { State, Version }
-import ./study { Report, Study }
+import ./state { State, Verdict, Version }
+import ./study { Study }
+import ./tolerance { after_viewing }
 
 pub fn close(edit state: State, tx: Tx, study_id: Str) {
   var study = state.open_study(study_id)
@@ -22,6 +24,7 @@ pub fn close(edit state: State, tx: Tx, study_id: Str) {
     study.status = :inconclusive(report.standings)
   } else {
     number = publish(edit state, tx, study_id, findings_of(state, study, report.tallies))
+    decide_batches(edit state, tx, study, report.tallies, number)
     study.status = :closed(report, number)
   }
 
@@ -45,4 +48,15 @@ fn publish(edit state: State, tx: Tx, study_id: Str, findings: [Finding]) -> Int
   version = Version { study: study_id, published: tx.now, findings, tolerance: fit(evidence) }
   state.versions.insert((color, number), version)
   number
+}
+
+// Each is still referred, since only a color's one open study can decide its batches.
+fn decide_batches(edit state: State, tx: Tx, study: Study, tallies: [Tally], version: Int) {
+  for at, trial in study.trials {
+    id = trial.batch else continue
+    var batch = state.batches.get(id) else panic("a batch is never removed")
+    batch.earlier.push(batch.verdict)
+    batch.verdict = Verdict { version, reason: after_viewing(tallies[at].consensus()), at: tx.now }
+    state.batches.put(id, batch)
+  }
 }

@@ -2,8 +2,8 @@
 import tasks
 import server/scenarios { anonymous }
 import ./scenes {
-  answer, batch_path, verdict, fill_in, ladder, ladder_votes, log_in, set_up, sheet_path, sign_up,
-  study_body, study_path, yellow,
+  Scene, answer, batch_path, verdict, fill_in, ladder, ladder_votes, log_in, set_up, sheet_path,
+  sign_up, study_body, study_path, yellow,
 }
 
 fn with_server(scene: fn()) {
@@ -238,5 +238,48 @@ test "a batch that arrives as a study closes is judged by the version that it na
 
     expect verdict(replies[0]) is "referred untested_direction v1" | "passed within_limits v2"
     expect replies[1..].map(reply => reply.status()).sorted() == [200, 409]
+  })
+}
+
+test "another viewing decides referred batches, and teaches the tolerance" with scenarios {
+  with_server(() => {
+    scene = set_up(["ann", "bo", "cy", "dee"])
+    _ = scene.agree(scene.open(ladder), ladder_votes)
+    batches = ["81 0 80", "80 0.5 80", "77.5 0 80"].map(reading => scene.submit(reading))
+    study = scene.review(batches)
+    for at, judge in scene.judges {
+      fill_in(judge, study, if at < 2 { "yny" } else { "ynn" })
+    }
+
+    _ = scene.close(study)
+
+    decided = batches.map(batch => scene.lab.get(batch_path(batch)))
+    expect decided.map(batch => verdict(batch))
+      == ["passed panel_accepted v2", "failed panel_rejected v2", "referred panel_split v2"]
+    expect decided[0].json_at("earlier_verdicts") == "[{batches[0].json_at("verdict")}]"
+    expect scene.lab.get("{scene.color}/batches?outcome=referred").int_at("batches.size") == 1
+    expect verdict(scene.submit("80.5 0 80")) == "passed within_limits v2"
+
+    // The one that split the panel can be viewed yet again.
+    _ = scene.agree(scene.review(batches[2..]), "n")
+    last = scene.lab.get(batch_path(batches[2]))
+    expect verdict(last) == "failed panel_rejected v3" and last.int_at("earlier_verdicts.size") == 2
+  })
+}
+
+test "only a color's own referred batches are viewed again, and each once" with scenarios {
+  with_server(() => {
+    scene = set_up(["ann", "bo", "cy"])
+    _ = scene.agree(scene.open(ladder), ladder_votes)
+    (failed, referred) = (scene.submit("70 0 80"), scene.submit("81 0 80"))
+    expect scene.review([failed]).status() == 409
+    expect scene.review([referred, referred]).status() == 400
+    expect Scene { ..scene, color: set_up([]).color }.review([referred]).status() == 400
+
+    // A viewing that comes to nothing leaves the batch as it was.
+    study = scene.review([referred])
+    for judge in scene.judges { fill_in(judge, study, "y", repeats: "n") }
+    expect scene.close(study).text_at("status") == "inconclusive"
+    expect scene.lab.get(batch_path(referred)).body == referred.body
   })
 }

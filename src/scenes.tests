@@ -86,3 +86,12 @@ pub fn verdict(batch: Reply) -> Text {
 }
 
 pub fn batch_path(batch: Reply) -> Text { "/batches/{batch.text_at("id")}" }
+
+// Opens another viewing of these batches.
+pub fn Scene.review(self, batches: [Reply]) -> Reply {
+  body = json.object()
+    .put("batches", batches.map(batch => batch.text_at("id")))
+    .put("panel", @judges.map(judge => judge.name))
+
+  @lab.post("{@color}/studies", body.finish())
+}

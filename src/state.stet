@@ -8,7 +8,7 @@ import ./fit { Finding }
 import ./panel { Answer }
 import ./roles { Role }
 import ./study { Name, Sample, Sheet, Study }
-import ./tolerance { Reason, Tolerance }
+import ./tolerance { after_viewing, Reason, Tolerance }
 
 pub data Color { name: Name, standard: Reading }
 
@@ -17,7 +17,13 @@ pub data Version { study: Text, published: Moment, findings: List<Finding>, tole
 
 pub data Verdict { version: Int, reason: Reason, at: Moment }
 
-pub data Batch { color: Text, sample: Sample, difference: Difference, verdict: Verdict }
+pub data Batch {
+  color: Text,
+  sample: Sample,
+  difference: Difference,
+  verdict: Verdict,
+  earlier: List<Verdict> = [],
+}
 
 pub data BatchIndexes { color: store.Index<Text>, outcome: store.Index<(Text, Text)> }
 
@@ -140,13 +146,31 @@ pub State is saved_state.Stored {
 
     tx.guard_rule("each version is the next, and comes from closing a study", versions_have_studies)
 
-    verdicts_are_fixed = batches.all_changes(before.batches, (_, was, _) => by_lab and was is none)
-    tx.guard_rule("only the lab adds a batch, and its verdict never changes", verdicts_are_fixed)
+    verdicts_are_kept = batches.all_changes(before.batches, (_, was, now) => {
+      batch = now else return false
+      previous = was else return by_lab and batch.earlier.is_empty()
+      by_lab
+        and previous.verdict.reason.outcome is :referred
+        and batch == Batch {
+          ..previous,
+          verdict: batch.verdict,
+          earlier: previous.earlier + [previous.verdict],
+        }
+    })
+
+    tx.guard_rule(
+      "verdicts are the lab's, are kept, and only a referral gets another",
+      verdicts_are_kept,
+    )
 
     verdicts_name_versions = batches.all_changes(before.batches, (_, _, now) => {
       batch = now else return true
       version = versions.get((batch.color, batch.verdict.version)) else return false
-      batch.verdict.reason == version.tolerance.judge(batch.difference)
+      reason = batch.verdict.reason
+      if batch.earlier.is_empty() { return reason == version.tolerance.judge(batch.difference) }
+      version.findings.any(
+        each => each.difference == batch.difference and reason == after_viewing(each.consensus)
+      )
     })
 
     tx.guard_rule("a verdict is what the version that it names says", verdicts_name_versions)

@@ -111,10 +111,28 @@ test "a verdict is what the version that it names says" {
   expect not may_add_batch(:lab, 1, :within_limits)
 }
 
-test "only the lab adds a batch, and its verdict never changes" {
+test "only the lab adds a batch, and its verdict is never rewritten" {
   expect not may_add_batch(:panelist, 1, :untested_direction)
   expect not is_allowed("lee", :lab, state => state.batches.remove("referred"))
   expect not is_allowed("lee", :lab, state => {
     _ = state.batches.update("referred", batch => { batch.verdict.at += 1s })
   })
+}
+
+// Closes the open study, in which the panel accepted the referred batch, and gives it this verdict.
+fn may_decide(reason: Reason, earlier: List<Verdict>) -> Bool {
+  is_allowed("lee", :lab, state => {
+    close_as(edit state, 2)
+    finding = Finding { difference: referred.difference, consensus: :accepted }
+    _ = state.versions.update(("yellow", 2), row => row.findings.push(finding))
+    verdict = Verdict { version: 2, reason, at: Moment.epoch() }
+    state.batches.put("referred", Batch { ..referred, verdict, earlier })
+  })
+}
+
+test "a referred batch gets the panel's verdict, and keeps its earlier one" {
+  expect may_decide(:panel_accepted, [referred.verdict])
+  expect not may_decide(:panel_rejected, [referred.verdict])
+  expect not may_decide(:untested_direction, [])
+  expect not may_add_batch(:lab, 1, :panel_accepted)
 }

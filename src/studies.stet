@@ -9,7 +9,7 @@ import ./paging { Paging }
 import ./panel { quorum }
 import ./roles { Role }
 import ./state { database, State }
-import ./study { Judge, max_judges, max_trials, plan, Sample }
+import ./study { Entry, Judge, max_judges, max_trials, plan, Sample }
 import ./study_view { StudyView }
 
 pub fn add_routes(edit router: http.Router<Text>) {
@@ -23,22 +23,24 @@ pub fn add_routes(edit router: http.Router<Text>) {
 // Each closing fits all of a color's trials again, and other writers wait for it.
 const max_trials_per_color = 10_000
 
-data NewStudy is Json { trials: List<Sample>, panel: List<Text> }
+data NewStudy is Json { trials: List<Sample> = [], batches: List<Text> = [], panel: List<Text> }
 
 fn open(caller: Staff<Text>, request: Request, id: Str, new: NewStudy) -> Response {
   database.write(request, caller, (state, tx) => {
     color = error.found(state.colors.get(id))
-    error.check(1 <= new.trials.size <= max_trials, "a study has 1 to {max_trials} trials")
+    count = new.trials.size + new.batches.size
+    error.check(1 <= count <= max_trials, "a study has 1 to {max_trials} trials and batches")
     error.check(
       new.trials.all(sample => sample.measured != color.standard),
       "a trial has to differ from the standard",
     )
 
-    if state.findings(id).size + new.trials.size > max_trials_per_color {
+    if state.findings(id).size + count > max_trials_per_color {
       fail error.conflict("a color has at most {max_trials_per_color} trials", code: "too_many")
     }
 
-    study = plan(id, new.trials, seat(tx, new.panel))
+    entries = new.trials.map(sample => Entry { sample }) + referred(state, id, new.batches)
+    study = plan(id, entries, seat(tx, new.panel))
     study_id = tx.new_id()
     if state.studies.has_conflict(study_id, study) {
       fail error.conflict("this color already has an open study", code: "study_open")
@@ -48,6 +50,22 @@ fn open(caller: Staff<Text>, request: Request, id: Str, new: NewStudy) -> Respon
     state.studies.insert(study_id, study)
     Created(study_view.of(state, study_id)).respond()
   })
+}
+
+fn referred(state: State, color_id: Str, batch_ids: [Text]) -> List<Entry> {
+  var entries = List<Entry>()
+  for at, id in batch_ids {
+    batch = state.batches.get(id) else fail error.bad_request("batches[{at}] wasn't found")
+    error.check(batch.color == color_id, "batches[{at}] is of another color")
+    error.check(not batch_ids[..at].has(id), "batches[{at}] is listed twice")
+    if batch.verdict.reason.outcome is not :referred {
+      fail error.conflict("batches[{at}] has already been decided", code: "not_referred")
+    }
+
+    entries.push(Entry { sample: batch.sample, batch: id })
+  }
+
+  entries
 }
 
 fn seat(tx: Tx, names: [Text]) -> List<Judge> {

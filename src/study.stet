@@ -14,8 +14,11 @@ pub const max_judges = 100
 pub data Sample { label: Name, measured: Reading }
 pub Sample is Json
 
+// What a trial shows: a trial batch, or a production batch that was referred.
+pub data Entry { sample: Sample, batch: Text? = none }
+
 // The sample goes beside the standard on two cards. The answer to `code` is the judge's vote.
-pub data Trial { sample: Sample, code: Text, repeat_code: Text }
+pub data Trial { sample: Sample, batch: Text?, code: Text, repeat_code: Text }
 
 pub data Judge { id: Text, name: Text }
 
@@ -48,16 +51,17 @@ pub data Study {
 // The order in which one judge sees the cards. It says nothing about what's on them.
 pub data Sheet { codes: List<Text> }
 
-pub fn plan(color: Str, samples: [Sample], panel: [Judge]) -> Study {
-  require 1 <= samples.size <= max_trials, quorum <= panel.size <= max_judges
+pub fn plan(color: Str, entries: [Entry], panel: [Judge]) -> Study {
+  require 1 <= entries.size <= max_trials, quorum <= panel.size <= max_judges
 
-  identical_count = max(4, samples.size / 3)
-  codes = draw_codes(2 * samples.size + identical_count)
-  trials = List.filled_by(samples.size, i => {
-    Trial { sample: samples[i], code: codes[2 * i], repeat_code: codes[2 * i + 1] }
+  identical_count = max(4, entries.size / 3)
+  codes = draw_codes(2 * entries.size + identical_count)
+  trials = List.filled_by(entries.size, i => {
+    Entry { sample, batch } = entries[i]
+    Trial { sample, batch, code: codes[2 * i], repeat_code: codes[2 * i + 1] }
   })
 
-  Study { color, trials, identical_codes: codes[2 * samples.size..], panel }
+  Study { color, trials, identical_codes: codes[2 * entries.size..], panel }
 }
 
 // Every code is drawn in the same way, so none hints at its kind of card.

@@ -1,6 +1,10 @@
 fn planned(trial_count: Size) -> Study {
   sample = Sample { label: "T", measured: Reading { l: 50, a: 0, b: 0 } }
-  plan("gray", List.filled(trial_count, sample), List.filled(3, Judge { id: "1", name: "ann" }))
+  plan(
+    "gray",
+    List.filled(trial_count, Entry { sample }),
+    List.filled(3, Judge { id: "1", name: "ann" }),
+  )
 }
 
 test "a sheet has each trial twice and some identical pairs, all under different codes" {

@@ -7,6 +7,7 @@ import ./state { State }
 
 pub data TrialView {
   label: Text,
+  batch: Text?,
   measured: Reading,
   difference: Difference,
   tests: List<Direction>,
@@ -50,6 +51,7 @@ pub fn of(state: State, id: Str) -> StudyView {
     off = difference(standard, trial.sample.measured)
     TrialView {
       label: trial.sample.label,
+      batch: trial.batch,
       measured: trial.sample.measured,
       difference: off,
       tests: Direction.all.filter(direction => off.tests(direction)),

@@ -1,5 +1,6 @@
 // A color's limits, and what they say about a batch.
 import ./cielab { Amount, Difference, Direction }
+import ./panel { Consensus }
 
 // What's known about one direction. An error between the two amounts is in doubt.
 pub data Limit { is_tested: Bool = false, pass_up_to: Amount = 0, fail_from: Amount? = none }
@@ -42,6 +43,16 @@ pub table Reason     | outcome: Outcome {
   beyond_limit       | :failed
   between_limits     | :referred
   untested_direction | :referred
+  panel_accepted     | :passed
+  panel_rejected     | :failed
+  panel_split        | :referred
+}
+
+// A referred batch gets its next verdict from the people who viewed it.
+pub table after_viewing(consensus: Consensus) -> Reason {
+  :accepted => :panel_accepted
+  :rejected => :panel_rejected
+  :split    => :panel_split
 }
 
 pub const whole_allowance = 1_000_000
@@ -96,7 +107,7 @@ pub fn Tolerance.judge(self, off: Difference) -> Reason {
 // The directions that the lab should look at, to see why a batch didn't pass.
 pub fn Tolerance.directions_behind(self, reason: Reason, off: Difference) -> List<Direction> {
   Direction.all.filter(direction => match reason {
-    :within_limits => false
+    :within_limits | :panel_accepted | :panel_rejected | :panel_split => false
     :beyond_limit => @is_beyond(off, direction)
     :between_limits => off.amount(direction) > 0
     :untested_direction => @is_untested(off, direction)
