@@ -1,6 +1,9 @@
 // These tests run the real server on a simulated network, disk and clock.
 import tasks
-import server/scenarios { anonymous }
+import server/access_test { Customer }
+import server/request_search
+import server/scenarios { anonymous, power_loss, start }
+import server/two_worlds
 import ./scenes {
   Scene, answer, batch_path, verdict, fill_in, ladder, ladder_votes, log_in, set_up, sheet_path,
   sign_up, study_body, study_path, yellow,
@@ -282,4 +285,95 @@ test "only a color's own referred batches are viewed again, and each once" with 
     expect scene.close(study).text_at("status") == "inconclusive"
     expect scene.lab.get(batch_path(referred)).body == referred.body
   })
+}
+
+test "whatever fails, a closing is saved whole or not at all" with scenarios {
+  set_time_limit(5m)
+  with_server(() => {
+    scene = set_up(["ann", "bo", "cy"])
+    _ = scene.agree(scene.open(["79 0 80"]), "y")
+    batch = scene.submit("81 0 80")
+    study = scene.review([batch])
+    for judge in scene.judges { fill_in(judge, study, "y") }
+
+    reply = simulate(() => scene.close(study))
+    is_closed = scene.lab.get(study_path(study)).text_at("status") == "closed"
+    if reply.end is :status(200) { expect is_closed }
+    expect (scene.lab.get("{scene.color}/tolerances/2").status() == 200) == is_closed
+    expect (verdict(scene.lab.get(batch_path(batch))) == "passed panel_accepted v2") == is_closed
+
+    expect scene.close(study).status() == if is_closed { 409 } else { 200 }
+    power_loss()
+    start([])
+    expect scene.lab.get("{scene.color}/tolerances").int_at("tolerances.size") == 2
+    expect scene.lab.get(batch_path(batch)).int_at("earlier_verdicts.size") == 1
+  })
+}
+
+test "a judge can't tell what's on the cards" with scenarios {
+  set_time_limit(5m)
+  two_worlds.run(with_server, worlds => {
+    scene = set_up(["ann", "bo", "cy"])
+    study = worlds.secretly_either(
+      owner: scene.lab,
+      outsiders: scene.judges + [anonymous()],
+      () => scene.open(["79 0 80", "80 1 80"]),
+      () => scene.open(["80 0 85", "70 -3 80"]),
+    )
+
+    for judge in scene.judges {
+      fill_in(judge, study, "yn")
+      _ = judge.post("{study_path(study)}/close", "")
+      _ = judge.post("{scene.color}/batches", scenes.sample("79 0 80"))
+    }
+  })
+}
+
+test "nobody else can tell which answer a judge gave" with scenarios {
+  set_time_limit(5m)
+  two_worlds.run(with_server, worlds => {
+    scene = set_up(["ann", "bo", "cy"])
+    (ann, study) = (scene.judges[0], scene.open(["79 0 80"]))
+    code = study.text_at("trials.0.code")
+    _ = worlds.secretly_either(
+      owner: ann,
+      outsiders: [scene.lab, scene.judges[1], anonymous()],
+      () => answer(ann, study, code, "accept"),
+      () => answer(ann, study, code, "reject"),
+    )
+
+    _ = scene.close(study)
+    _ = scene.submit("79 0 80")
+    _ = scene.lab.put("/members/ann/role", `{"role":"lab"}`)
+  })
+}
+
+// A customer here is one panelist, on panels of their own. The set-up passes through every state of
+// a study, and leaves one that can be closed but has a card still to answer.
+fn set_up_panelist(name: Str) -> Customer {
+  scene = set_up([name, "{name}-second", "{name}-third", "{name}-fourth"])
+  _ = scene.lab.put("/members/{name}/role", `{"role":"panelist"}`)
+  _ = scene.lab.post("{study_path(scene.open(["79 0 80"]))}/cancel", "")
+  _ = scene.agree(scene.open(["79 0 80"]), "y")
+  study = scene.review([scene.submit("81 0 80"), scene.submit("80 1 80")])
+  fill_in(scene.judges[0], study, "yn", identical: "yyy")
+  for judge in scene.judges[1..] { fill_in(judge, study, "yn") }
+
+  spare = log_in(name)
+  Customer {
+    people: [scene.judges[0]],
+    staff: [scene.lab],
+    staff_only: ["/colors/*", "/studies/*", "/batches/*", "/members/*"],
+    leavers: [(spare, spare.new_request("POST", "/logout", ""))],
+  }
+}
+
+test "each route keeps panelists apart, and out of the lab's data" with scenarios {
+  set_time_limit(5m)
+  access_test.run(with_server, set_up_panelist)
+}
+
+test "no sequence of requests breaks a rule" (seed: request_search.Seed) with scenarios {
+  set_time_limit(5m)
+  request_search.run(with_server, seed, set_up_panelist)
 }
