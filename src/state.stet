@@ -101,7 +101,9 @@ pub State is saved_state.Stored {
     by_lab = tx.role >= Role.lab.rank
 
     colors_are_fixed = colors.all_changes(before.colors, (_, was, _) => by_lab and was is none)
-    tx.guard_rule("only the lab adds a color, and its standard never changes", colors_are_fixed)
+    kept_colors_are_fixed =
+      tx.keeps_rule("only the lab adds a color, and its standard never changes", colors_are_fixed)
+    proved require kept_colors_are_fixed
 
     studies_only_end = studies.all_changes(before.studies, (_, was, now) => {
       study = now else return false
@@ -109,13 +111,19 @@ pub State is saved_state.Stored {
       by_lab and Study { ..study, status: :open } == earlier
     })
 
-    tx.guard_rule("only the lab opens a study, and all it can do then is end it", studies_only_end)
+    kept_studies_only_end = tx.keeps_rule(
+      "only the lab opens a study, and all it can do then is end it",
+      studies_only_end,
+    )
+    proved require kept_studies_only_end
 
     sheets_are_fixed = sheets.all_changes(before.sheets, ((_, study_id), was, _) => {
       was is none and studies.has(study_id) and not before.studies.has(study_id)
     })
 
-    tx.guard_rule("a panel is seated as its study opens, and never changes", sheets_are_fixed)
+    kept_sheets_are_fixed =
+      tx.keeps_rule("a panel is seated as its study opens, and never changes", sheets_are_fixed)
+    proved require kept_sheets_are_fixed
 
     answers_are_own = answers.all_changes(
       before.answers,
@@ -129,10 +137,14 @@ pub State is saved_state.Stored {
       },
     )
 
-    tx.guard_rule("a judge answers their own cards, once, in an open study", answers_are_own)
+    kept_answers_are_own =
+      tx.keeps_rule("a judge answers their own cards, once, in an open study", answers_are_own)
+    proved require kept_answers_are_own
 
     versions_are_fixed = versions.all_changes(before.versions, (_, was, _) => was is none)
-    tx.guard_rule("a published tolerance never changes", versions_are_fixed)
+    kept_versions_are_fixed =
+      tx.keeps_rule("a published tolerance never changes", versions_are_fixed)
+    proved require kept_versions_are_fixed
 
     versions_have_studies = versions.all_changes(before.versions, ((color_id, number), _, now) => {
       version = now else return true
@@ -144,8 +156,14 @@ pub State is saved_state.Stored {
         and number == before.latest_version(color_id) + 1
     })
 
-    tx.guard_rule("each version is the next, and comes from closing a study", versions_have_studies)
+    kept_versions_have_studies = tx.keeps_rule(
+      "each version is the next, and comes from closing a study",
+      versions_have_studies,
+    )
+    proved require kept_versions_have_studies
 
+    // These last two are only checked as each change is made. A proof would have to know that the
+    // batches in an open study are of its color, and are still referred.
     verdicts_are_kept = batches.all_changes(before.batches, (_, was, now) => {
       batch = now else return false
       previous = was else return by_lab and batch.earlier.is_empty()
