@@ -1,0 +1,133 @@
+// Runs the largest study, and the largest history of a color, through the built server. Then it
+// kills the server, and checks that the verdicts are still there.
+import exec
+import json { Json }
+import random
+import settings
+import tasks
+import web
+
+type Hundredths = Decimal(2)
+data Reading { l: Hundredths, a: Hundredths, b: Hundredths }
+data Sample is Json { label: Text, measured: Reading }
+data NewColor is Json { name: Text, standard: Reading }
+data NewStudy is Json { trials: List<Sample>, panel: List<Text> }
+data Login is Json { name: Text, password: Text }
+data Session is Json { token: Text }
+data Made is Json { id: Text }
+data Difference { lightness: F64, intensity: F64, hue: F64 }
+data Trial { difference: Difference, code: Text, repeat_code: Text }
+data Study is Json { id: Text, trials: List<Trial>, identical_codes: List<Text> }
+data Closed is Json { tolerance_version: Int }
+data Verdict { outcome: Text, tolerance_version: Int }
+data Batch is Json { id: Text, verdict: Verdict }
+
+const password = "a long password"
+const yellow = Reading { l: 80, a: 0, b: 80 }
+
+fn start() -> exec.Child {
+  program = settings.program("PROGRAM") else panic("PROGRAM isn't set")
+  options = exec.Start {
+    output: :pipe,
+    env: [
+      exec.Variable { name: "HEAD_NAME", value: "head" },
+      exec.Variable { name: "HEAD_PASSWORD", value: password },
+    ],
+    overrides: exec.any_environment(),
+  }
+
+  :started(server) = exec.start(program, options) else panic("the server didn't start")
+  if Exec.stream(server, :output)?.next() is none { panic("the server didn't start") }
+  server
+}
+
+fn client(url: Url, route: Url, name: Str) -> web.Client {
+  var api = web.Client { site: web.site(url) }
+  token = api.post_json<Session>(route, json.encode(Login { name, password })).token
+  api.auth = web.bearer_from_secret(copy token, url)
+  api
+}
+
+// These judges mind an error of hue three times as much as one of lightness.
+fn is_acceptable(off: Difference) -> Bool {
+  (off.lightness / 1.5).powi(2) + off.intensity.powi(2) + (off.hue / 0.5).powi(2) <= 1.0
+}
+
+fn fill_in(judge: web.Client, study: Study) {
+  var cards = study.identical_codes.map(code => (copy code, true))
+  for trial in study.trials {
+    cards.push((trial.code, is_acceptable(trial.difference)))
+    cards.push((trial.repeat_code, is_acceptable(trial.difference)))
+  }
+
+  _ = tasks.map(cards, max_tasks: 32, ((code, accepts)) => {
+    body = json.object().put("answer", if accepts { "accept" } else { "reject" }).finish()
+    _ = judge.request("/sheets/{study.id}/pairs/{code}", web.Request {
+      method: "PUT",
+      body: :json(body),
+    })
+  })
+}
+
+fn random_trial(edit rng: random.Rng) -> Sample {
+  measured = Reading {
+    // Odd, so never the standard's.
+    l: yellow.l + Hundredths.units(2 * rng.between(-100, 100) + 1),
+    a: yellow.a + Hundredths.units(rng.between(-100, 100)),
+    b: yellow.b + Hundredths.units(rng.between(-150, 150)),
+  }
+
+  Sample { label: "🎨".repeat(100), measured }
+}
+
+fn main() {
+  url = settings.url("URL") else panic("URL isn't set")
+  var server = start(), rng = random.new(1)
+  lab = client(url, "/login", "head")
+  names = List.filled_by(100, i => "judge{i}")
+  judges = tasks.map(names, max_tasks: 2, name => client(url, "/join", name))
+  color =
+    lab.post_json<Made>("/colors", json.encode(NewColor { name: "Yellow", standard: yellow })).id
+
+  for version in 1..=100 {
+    seats = if version == 100 { 100 } else { 3 }
+    new = NewStudy {
+      trials: List.filled_by(100, _ => random_trial(edit rng)),
+      panel: copy names[..seats],
+    }
+
+    study = lab.post_json<Study>("/colors/{color}/studies", json.encode(new))
+    for judge in judges[..seats] { fill_in(judge, study) }
+
+    started = Clock.monotonic()
+    closed = lab.post_json<Closed>("/studies/{study.id}/close", json.object().finish())
+    if closed.tolerance_version != version { panic("a version is missing") }
+    if version == 100 {
+      Console.print("The largest closing took {Clock.monotonic() - started}.")
+    }
+  }
+
+  one_more = NewStudy { trials: [random_trial(edit rng)], panel: names[..3] }
+  request = web.Request { method: "POST", body: :json(json.encode(one_more)) }
+  if lab.send("/colors/{color}/studies", request)
+      is not :response(web.Response { status: 409, .. }) {
+    panic("a color took more than 10,000 trials")
+  }
+
+  Console.print(lab.get("/colors/{color}/tolerances/100").body.utf8_lossy())
+  darker = Sample { label: "darker", measured: Reading { ..yellow, l: 79.2 } }
+  greener = Sample { label: "greener", measured: Reading { ..yellow, a: -0.8 } }
+  batches = [darker, greener].map(
+    each => lab.post_json<Batch>("/colors/{color}/batches", json.encode(each))
+  )
+  if batches[0].verdict.outcome != "passed" { panic("a slightly darker yellow didn't pass") }
+  if batches[1].verdict.outcome != "failed" { panic("a slightly greener yellow didn't fail") }
+
+  _ = exec.stop(server, :kill, 0s)
+  server = start()
+  for batch in batches {
+    if lab.get_json<Batch>("/batches/{batch.id}") != batch { panic("a verdict is lost") }
+  }
+
+  if exec.stop(server, :term, 10s) is not :exited(0) { panic("the server didn't stop cleanly") }
+}
