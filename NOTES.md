@@ -21,3 +21,27 @@
 4. Every verdict names the exact tolerance version that produced it, and neither is ever rewritten.
 5. Judging is blind: a panelist can't learn from the service what's behind a code.
 6. Judging is private: nobody else is shown a panelist's answers, or can give or change them.
+
+## Other rules
+- One server is one paint maker. Everyone in the lab sees every color, and accounts aren't deleted.
+- Nobody in the lab sits on a panel, and a judge can't join the lab while their study is open.
+- A reading has at most two decimal places, with L* from 0 to 100, and a* and b* from -200 to 200.
+- Differences are CIE's ΔL*, ΔC* and ΔH*, rounded to hundredths. A standard with C* under 5 has no
+  real hue, so its intensity is Δb* (yellower or bluer) and its hue is -Δa* (greener or redder).
+- A color has one open study at a time, and at most 10,000 trials in its closed ones.
+- A study has 1 to 100 trials and 3 to 100 judges. No trial may match the standard.
+- A study has an identical pair for every three trials, if that comes to more than four.
+- An answer is final. Sending the same one again is harmless, and sending the other gets 409.
+- Closing gets 409 until three judges have finished. If fewer than three are then kept, the study is
+  inconclusive: it shows no tallies, publishes no version, and leaves its batches referred.
+- The lab sees each judge's standing and each trial's tally, but only after closing. A unanimous
+  tally does show how each kept judge voted.
+- Each version is fitted to the trials of all of the color's closed studies.
+- When a trial that wasn't accepted is inside the limits, the direction that used most of its limit
+  is lowered, to the largest accepted error below the trial's.
+- Errors add up, so a batch like an accepted trial that was off in several directions can be referred.
+- A batch gets 409 until its color has a tolerance, and is then judged by the latest version.
+- A new version doesn't change earlier verdicts. A referred batch waits for a study that lists it.
+- A panel's verdict on a referred batch stands even where the limits would refer it again. It names
+  the version that the viewing published, which holds that finding.
+- Names and labels needn't be unique, so a lot that's measured again is a new batch.
