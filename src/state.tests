@@ -21,6 +21,8 @@ const referred = Batch {
   verdict: Verdict { version: 1, reason: :untested_direction, at: Moment.epoch() },
 }
 
+const rejection = Verdict { version: 1, reason: :panel_rejected, at: Moment.epoch() }
+
 fn sample_state() -> State {
   var state = State {}
   state.colors.insert("yellow", yellow)
@@ -30,6 +32,7 @@ fn sample_state() -> State {
   state.answers.insert(("open", "ann", "1111"), Private("ann", Answer.accept))
   state.versions.insert(("yellow", 1), version)
   state.batches.insert("referred", referred)
+  state.batches.insert("failed", Batch { ..referred, verdict: rejection })
   state
 }
 
@@ -119,20 +122,24 @@ test "only the lab adds a batch, and its verdict is never rewritten" {
   })
 }
 
-// Closes the open study, in which the panel accepted the referred batch, and gives it this verdict.
-fn may_decide(reason: Reason, earlier: List<Verdict>) -> Bool {
+// Closes the open study, in which the panel accepted the batch, and gives it this verdict.
+fn may_decide(id: Str, reason: Reason, earlier: List<Verdict>) -> Bool {
   is_allowed("lee", :lab, state => {
     close_as(edit state, 2)
     finding = Finding { difference: referred.difference, consensus: :accepted }
     _ = state.versions.update(("yellow", 2), row => row.findings.push(finding))
     verdict = Verdict { version: 2, reason, at: Moment.epoch() }
-    state.batches.put("referred", Batch { ..referred, verdict, earlier })
+    state.batches.put(id, Batch { ..referred, verdict, earlier })
   })
 }
 
 test "a referred batch gets the panel's verdict, and keeps its earlier one" {
-  expect may_decide(:panel_accepted, [referred.verdict])
-  expect not may_decide(:panel_rejected, [referred.verdict])
-  expect not may_decide(:untested_direction, [])
+  expect may_decide("referred", :panel_accepted, [referred.verdict])
+  expect not may_decide("referred", :panel_rejected, [referred.verdict])
+  expect not may_decide("referred", :untested_direction, [])
   expect not may_add_batch(:lab, 1, :panel_accepted)
+}
+
+test "a batch that has been decided gets no other verdict" {
+  expect not may_decide("failed", :panel_accepted, [rejection])
 }
