@@ -227,6 +227,73 @@ test "a new version leaves earlier verdicts as they were" with scenarios {
   })
 }
 
+test "a trial that's green enough to be rejected doesn't fail a batch that's only darker"
+    with scenarios {
+  darker_and_greener = each("78.4 -0.85 80", "78.4 -0.8 80")
+  with_server(() => {
+    scene = set_up(["ann", "bo", "cy"])
+    _ = scene.agree(scene.open(["78.5 0 80", "80 -0.8 80", darker_and_greener]), "ynn")
+
+    expect scene.limits(1, "darker") == "1.50 / null"
+    expect scene.limits(1, "hue_plus") == "0.00 / 0.80"
+    expect verdict(scene.submit("78.4 0 80")) == "referred between_limits v1"
+  })
+}
+
+test "less green than any that was rejected is a trace, so darker takes the blame" with scenarios {
+  with_server(() => {
+    scene = set_up(["ann", "bo", "cy"])
+    _ = scene.agree(scene.open(["78.5 0 80", "80 -0.8 80", "78.4 -0.79 80"]), "ynn")
+
+    expect scene.limits(1, "darker") == "1.50 / 1.60"
+    expect verdict(scene.submit("78.4 0 80")) == "failed beyond_limit v1"
+  })
+}
+
+test "darker fails from the trial that had nothing else to blame" with scenarios {
+  with_server(() => {
+    scene = set_up(["ann", "bo", "cy"])
+    _ = scene.agree(scene.open(["78.5 0 80", "80 -0.8 80", "78.4 -0.85 80", "77.5 0 80"]), "ynnn")
+
+    expect scene.limits(1, "darker") == "1.50 / 2.50"
+    expect verdict(scene.submit("78 0 80")) == "referred between_limits v1"
+    expect verdict(scene.submit("77.5 0 80")) == "failed beyond_limit v1"
+  })
+}
+
+test "a trial that's green enough to be rejected doesn't lower what passes as darker"
+    with scenarios {
+  with_server(() => {
+    scene = set_up(["ann", "bo", "cy"])
+    _ = scene.agree(scene.open(["79 0 80", "78 0 80", "80 -0.8 80", "78.4 -0.85 80"]), "yynn")
+
+    expect scene.limits(1, "darker") == "2.00 / null"
+    expect scene.limits(1, "hue_plus") == "0.00 / 0.80"
+    expect verdict(scene.submit("78.2 0 80")) == "passed within_limits v1"
+
+    greener = scene.submit("78.4 -0.85 80")
+    expect verdict(greener) == "failed beyond_limit v1"
+    expect greener.json_at("verdict.directions") == `["hue_plus"]`
+  })
+}
+
+test "a later study can show that an error was no trace, from its own version on" with scenarios {
+  with_server(() => {
+    scene = set_up(["ann", "bo", "cy"])
+    _ = scene.agree(scene.open(["78.5 0 80", "78.4 -0.85 80"]), "yn")
+    (first, earlier) = (scene.lab.get("{scene.color}/tolerances/1"), scene.submit("78.4 0 80"))
+    expect scene.limits(1, "darker") == "1.50 / 1.60"
+    expect verdict(earlier) == "failed beyond_limit v1"
+
+    _ = scene.agree(scene.open(["80 -0.8 80"]), "n")
+    expect scene.limits(2, "darker") == "1.50 / null"
+    expect scene.limits(2, "hue_plus") == "0.00 / 0.80"
+    expect verdict(scene.submit("78.4 0 80")) == "referred between_limits v2"
+    expect scene.lab.get("{scene.color}/tolerances/1").body == first.body
+    expect scene.lab.get(batch_path(earlier)).body == earlier.body
+  })
+}
+
 test "a batch that arrives as a study closes is judged by the version that it names"
     with scenarios {
   with_server(() => {

@@ -77,6 +77,12 @@ pub fn Scene.agree(self, study: Reply, votes: Str) -> Reply {
 pub const ladder: List<Str> = ["78 0 80", "77 0 80", "80 -0.4 80", "80 -0.8 80"]
 pub const ladder_votes = "ynyn"
 
+// A direction's `pass_up_to` and `fail_from` in one version, such as "1.50 / null".
+pub fn Scene.limits(self, version: Int, direction: Str) -> Text {
+  reply = @lab.get("{@color}/tolerances/{version}")
+  ["pass_up_to", "fail_from"].map(field => reply.json_at("limits.{direction}.{field}")).join(" / ")
+}
+
 pub fn Scene.submit(self, reading: Str) -> Reply { @lab.post("{@color}/batches", sample(reading)) }
 
 // Such as "failed beyond_limit v1".
