@@ -28,6 +28,22 @@ pub fn fit(findings: [Finding]) -> Tolerance {
     }
   }
 
+  // A direction only fails from a rejection that had no other direction to blame.
+  claim every direction: Direction {
+    if result.limit(direction).fail_from is some(least) {
+      any finding in findings {
+        finding.consensus is :rejected
+          and finding.difference.tests(direction)
+          and finding.difference.amount(direction) == least
+          and has_no_other_suspect(findings, result, finding.difference, direction)
+      }
+    }
+  }
+
+  claim every direction: Direction {
+    is_only_lowered_for_cause(findings, direction, result.limit(direction).pass_up_to)
+  }
+
   var passing = Tolerance.from_limits(direction => Limit {
     pass_up_to: largest_accepted(findings, direction, below: none),
   })
@@ -68,6 +84,73 @@ pub proof fn nothing_passes_past_a_doubt(findings: [Finding], doubted: Finding, 
   claim fit(findings).judge(batch).outcome is not :passed
 
   worse_stays_outside(fit(findings), doubted.difference, batch)
+}
+
+// Paint isn't scrapped for one error, on the word of a trial that would fail for another.
+pub proof fn nothing_fails_for_another_error(findings: [Finding], direction: Direction) {
+  claim if fit(findings).limit(direction).fail_from is some(least) {
+    any finding in findings {
+      finding.consensus is :rejected
+        and finding.difference.amount(direction) == least
+        and every other: Direction {
+          other == direction or not fit(findings).is_beyond(finding.difference, other)
+        }
+    }
+  }
+}
+
+// The trial doesn't test the direction, and no panel rejected so little in a trial that did.
+spec fn is_slight(findings: [Finding], off: Difference, direction: Direction) -> Bool {
+  not off.tests(direction) and every finding in findings {
+    if finding.consensus is :rejected and finding.difference.tests(direction) {
+      off.amount(direction) < finding.difference.amount(direction)
+    }
+  }
+}
+
+// Each of the trial's other errors would pass by itself, or is a trace.
+spec fn has_no_other_suspect(
+  findings: [Finding],
+  fitted: Tolerance,
+  off: Difference,
+  direction: Direction,
+) -> Bool {
+  every other: Direction {
+    other == direction
+      or off.amount(other) <= fitted.limit(other).pass_up_to
+      or (fitted.limit(other).pass_up_to == 0 and is_slight(findings, off, other))
+  }
+}
+
+// An accepted error is only left above the limit by a doubted trial that lies between the two, and
+// that no error of its own explains.
+spec fn is_only_lowered_for_cause(
+  findings: [Finding],
+  direction: Direction,
+  limit: Amount,
+) -> Bool {
+  every good in findings {
+    if good.consensus is :accepted
+        and good.difference.tests(direction)
+        and good.difference.amount(direction) > limit {
+      any doubted in findings {
+        doubted.consensus is not :accepted
+          and limit < doubted.difference.amount(direction) <= good.difference.amount(direction)
+          and is_unexplained(findings, doubted.difference)
+      }
+    }
+  }
+}
+
+// Each of the trial's errors is slight, or is no more than a panel accepted.
+spec fn is_unexplained(findings: [Finding], off: Difference) -> Bool {
+  every direction: Direction {
+    is_slight(findings, off, direction) or any finding in findings {
+      finding.consensus is :accepted
+        and finding.difference.tests(direction)
+        and finding.difference.amount(direction) >= off.amount(direction)
+    }
+  }
 }
 
 // A panel accepted a trial that tested the direction by this amount, unless it's no error at all.

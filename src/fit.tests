@@ -65,6 +65,29 @@ test "a trace of another error neither tests its direction nor explains a reject
   expect fitted == Tolerance { darker: limit(0.5, 3) }
 }
 
+test "a rejection with two suspects still shows that an error is no trace" {
+  expect fit([found(:rejected, 0, 0.8, 0.8), found(:rejected, -1.6, 0, 0.85)])
+    == Tolerance { darker: limit(0, none), stronger: limit(0, none), hue_plus: limit(0, none) }
+}
+
+test "a rejection that doesn't test a direction says nothing about its traces" {
+  expect fit([found(:rejected, 0, 3, 0.1), found(:rejected, -1.6, 0, 0.85)])
+    == Tolerance { darker: limit(0, 1.6), stronger: limit(0, 3) }
+}
+
+test "an error is no trace either where a rejection has lowered its limit to 0" {
+  fitted = fit([
+    found(:accepted, -1, 0, 0),
+    found(:accepted, -2, 0, 0),
+    found(:accepted, 0, 0, 1),
+    found(:rejected, 0, 0, 0.5),
+    found(:rejected, -1.6, 0, 0.5),
+    found(:rejected, -3, 0, 0.5),
+  ])
+
+  expect fitted == Tolerance { darker: limit(2, none), hue_plus: limit(0, none) }
+}
+
 // With so few sizes, generated trials often tie and contradict each other.
 type Step = Int where -4 <= it <= 4
 data Trial { consensus: Consensus, l: Step, c: Step, h: Step }
@@ -94,13 +117,58 @@ test "a direction's limit for failing is above its limit for passing" (trials: L
   }
 }
 
+// A step in each of `Direction.all`.
+const axes = [(1, 0, 0), (-1, 0, 0), (0, 1, 0), (0, -1, 0), (0, 0, 1), (0, 0, -1)]
+
+fn along(direction: Direction, amount: Amount) -> Difference {
+  (l, c, h) = axes[Int(direction)]
+  Difference { lightness: amount * l, intensity: amount * c, hue: amount * h }
+}
+
+fn both(a: Difference, b: Difference) -> Difference {
+  Difference {
+    lightness: a.lightness + b.lightness,
+    intensity: a.intensity + b.intensity,
+    hue: a.hue + b.hue,
+  }
+}
+
+type Slip = Amount where 0.01 <= it <= 0.04
+data Doubt { is_rejected: Bool, amount: Slip }
+
+test "a side error is overlooked only if it's below every rejection in its own direction" (
+  main: Direction,
+  slip: Slip,
+  doubts: List<Doubt>,
+) {
+  is_trace = doubts.all(doubt => not doubt.is_rejected or slip < doubt.amount)
+  for side in Direction.all {
+    if Int(side) / 2 == Int(main) / 2 { continue }  // They're on the same axis.
+
+    var findings = doubts.map(doubt => Finding {
+      difference: along(side, doubt.amount),
+      consensus: if doubt.is_rejected { :rejected } else { :split },
+    })
+
+    findings.push(Finding { difference: along(main, 1), consensus: :accepted })
+    findings.push(Finding { difference: along(main, 2), consensus: :accepted })
+    (near, far) =
+      (both(along(main, 1.5), along(side, slip)), both(along(main, 3), along(side, slip)))
+    expect fit(findings + [Finding { difference: far, consensus: :rejected }]).limit(main)
+      == if is_trace { limit(2, 3) } else { limit(2, none) }
+    for consensus in [Consensus.rejected, :split] {
+      expect fit(findings + [Finding { difference: near, consensus }]).limit(main)
+        == limit(if is_trace { 1 } else { 2 }, none)
+    }
+  }
+}
+
 type Threshold = Int where 1 <= it <= 9
 
 test "a panel's true thresholds are recovered from a ladder of trials" (
   thresholds: [Threshold; 6],
 ) {
   var findings = List<Finding>()
-  axes = [(1, 0, 0), (-1, 0, 0), (0, 1, 0), (0, -1, 0), (0, 0, 1), (0, 0, -1)]
   for at, (l, c, h) in axes {
     for rung in 1..=10 {
       step = Hundredths.units(25 * rung)
