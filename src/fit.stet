@@ -1,6 +1,7 @@
 // Fitting a tolerance to what panels made of their trials.
 //
 // Nothing is interpolated: each limit is an amount that a panel really saw.
+import arrays
 import ./cielab { Amount, Difference, Direction }
 import ./panel { Consensus }
 import ./tolerance { Limit, Tolerance, whole_allowance, worse_stays_outside }
@@ -8,6 +9,9 @@ import ./tolerance { Limit, Tolerance, whole_allowance, worse_stays_outside }
 // What a panel made of one trial.
 pub data Finding { difference: Difference, consensus: Consensus }
   where Direction.all.any(direction => difference.tests(direction))
+
+// For each of `Direction.all`, the smallest error among the rejected trials that test it.
+type Noticed = [Amount?; 6]
 
 pub fn fit(findings: [Finding]) -> Tolerance {
   claim every direction: Direction {
@@ -44,15 +48,16 @@ pub fn fit(findings: [Finding]) -> Tolerance {
     is_only_lowered_for_cause(findings, direction, result.limit(direction).pass_up_to)
   }
 
+  noticed = arrays.map(Direction.all, direction => least_noticed(findings, direction))
   var passing = Tolerance.from_limits(direction => Limit {
     pass_up_to: largest_accepted(findings, direction, below: none),
   })
 
-  narrow(edit passing, findings)
+  narrow(edit passing, findings, noticed)
   Tolerance.from_limits(direction => Limit {
     is_tested: findings.any(each => each.difference.tests(direction)),
     pass_up_to: passing.limit(direction).pass_up_to,
-    fail_from: least_rejected(findings, direction, passing),
+    fail_from: least_rejected(findings, direction, passing, noticed),
   })
 }
 
@@ -104,6 +109,17 @@ spec fn is_slight(findings: [Finding], off: Difference, direction: Direction) ->
   not off.tests(direction) and every finding in findings {
     if finding.consensus is :rejected and finding.difference.tests(direction) {
       off.amount(direction) < finding.difference.amount(direction)
+    }
+  }
+}
+
+// No rejected trial tests a direction by less than `noticed` says.
+spec fn has_noticed_all(findings: [Finding], noticed: Noticed) -> Bool {
+  every direction: Direction {
+    every finding in findings {
+      if finding.consensus is :rejected and finding.difference.tests(direction) {
+        noticed[Int(direction)] is some(least) and least <= finding.difference.amount(direction)
+      }
     }
   }
 }
@@ -165,6 +181,13 @@ spec fn was_accepted(findings: [Finding], direction: Direction, amount: Amount) 
 // Returns 0 if no such trial was accepted.
 fn largest_accepted(findings: [Finding], direction: Direction, below: Amount?) -> Amount {
   claim was_accepted(findings, direction, result)
+  claim if below is some(ceiling) { result == 0 or result < ceiling }
+  claim every finding in findings {
+    if finding.consensus is :accepted and finding.difference.tests(direction) {
+      finding.difference.amount(direction) <= result
+        or (below is some(ceiling) and finding.difference.amount(direction) >= ceiling)
+    }
+  }
 
   var largest: Amount = 0
   for finding in findings {
@@ -177,15 +200,32 @@ fn largest_accepted(findings: [Finding], direction: Direction, below: Amount?) -
   largest
 }
 
+// Returns none if no rejected trial tests the direction.
+fn least_noticed(findings: [Finding], direction: Direction) -> Amount? {
+  claim every finding in findings {
+    if finding.consensus is :rejected and finding.difference.tests(direction) {
+      result is some(least) and least <= finding.difference.amount(direction)
+    }
+  }
+
+  findings
+    .filter(each => each.consensus is :rejected and each.difference.tests(direction))
+    .map(each => each.difference.amount(direction))
+    .min()
+}
+
 // Lowers the limits until they leave out every trial that wasn't accepted. The trial that's deepest
 // inside them goes first, and the direction that used most of its limit takes the blame.
-fn narrow(edit fitted: Tolerance, findings: [Finding]) {
+fn narrow(edit fitted: Tolerance, findings: [Finding], noticed: Noticed) {
+  proved require has_noticed_all(findings, noticed)
   proved require every direction: Direction {
     was_accepted(findings, direction, fitted.limit(direction).pass_up_to)
+      and is_only_lowered_for_cause(findings, direction, fitted.limit(direction).pass_up_to)
   }
 
   claim every direction: Direction {
     was_accepted(findings, direction, fitted.limit(direction).pass_up_to)
+      and is_only_lowered_for_cause(findings, direction, fitted.limit(direction).pass_up_to)
   }
 
   claim every finding in findings {
@@ -193,53 +233,110 @@ fn narrow(edit fitted: Tolerance, findings: [Finding]) {
   }
 
   loop {
-    off = deepest_doubt(findings, fitted) else return
-    blamed = Direction.all.max_by(direction => telling_share(fitted, off, direction))
+    invariant every direction: Direction {
+      was_accepted(findings, direction, fitted.limit(direction).pass_up_to)
+        and is_only_lowered_for_cause(findings, direction, fitted.limit(direction).pass_up_to)
+    }
+
+    off = deepest_doubt(findings, fitted, noticed) else return
+    proof inside_is_unexplained(findings, fitted, noticed, off)
+    blamed = Direction.all.max_by(direction => telling_share(fitted, noticed, off, direction))
       else panic("there are six directions")
+    prove any direction: Direction { off.tests(direction) }
     fitted.limit(blamed).pass_up_to = largest_accepted(findings, blamed, below: off.amount(blamed))
+    prove is_only_lowered_for_cause(findings, blamed, fitted.limit(blamed).pass_up_to)
+  }
+}
+
+proof fn inside_is_unexplained(
+  findings: [Finding],
+  fitted: Tolerance,
+  noticed: Noticed,
+  off: Difference,
+) {
+  require has_noticed_all(findings, noticed), is_inside(fitted, noticed, off)
+  require every direction: Direction {
+    was_accepted(findings, direction, fitted.limit(direction).pass_up_to)
+  }
+
+  claim is_unexplained(findings, off)
+
+  prove every direction: Direction {
+    telling_share(fitted, noticed, off, direction) <= whole_allowance
   }
 }
 
 // Returns the trial that wasn't accepted and is deepest inside the limits, if any is inside.
-fn deepest_doubt(findings: [Finding], fitted: Tolerance) -> Difference? {
+fn deepest_doubt(findings: [Finding], fitted: Tolerance, noticed: Noticed) -> Difference? {
+  claim if result is some(off) {
+    is_inside(fitted, noticed, off) and any finding in findings {
+      finding.consensus is not :accepted and finding.difference == off
+    }
+  }
+
   claim if result is none {
     every finding in findings {
       if finding.consensus is not :accepted { not fitted.is_within(finding.difference) }
     }
   }
 
-  inside =
-    findings.filter(each => each.consensus is not :accepted and is_inside(fitted, each.difference))
+  inside = findings.filter(
+    each => each.consensus is not :accepted and is_inside(fitted, noticed, each.difference)
+  )
 
   // The difference breaks a tie, so that the order of the trials doesn't matter.
   inside
     .map(each => each.difference)
-    .min_by(off => (load(fitted, off), off.lightness, off.intensity, off.hue))
+    .min_by(off => (load(fitted, noticed, off), off.lightness, off.intensity, off.hue))
 }
 
-fn is_inside(fitted: Tolerance, off: Difference) -> Bool {
+fn is_inside(fitted: Tolerance, noticed: Noticed, off: Difference) -> Bool {
   claim if fitted.is_within(off) { result }
 
-  load(fitted, off) <= whole_allowance
+  load(fitted, noticed, off) <= whole_allowance
 }
 
 // A trace of an error in a direction that has no allowance would put any trial outside the limits.
-// That mustn't explain away its rejection, so it counts for nothing here.
-fn telling_share(fitted: Tolerance, off: Difference, direction: Direction) -> Int {
-  is_trace = fitted.limit(direction).pass_up_to == 0 and not off.tests(direction)
+// That mustn't explain away its rejection, so it counts for nothing here. An error as large as one
+// that a panel rejected is no trace, however much larger the trial's other errors are.
+fn telling_share(
+  fitted: Tolerance,
+  noticed: Noticed,
+  off: Difference,
+  direction: Direction,
+) -> Int {
+  is_trace = fitted.limit(direction).pass_up_to == 0
+    and not off.tests(direction)
+    and not (noticed[Int(direction)] is some(least) and off.amount(direction) >= least)
   if is_trace { 0 } else { fitted.share_of(off, direction) }
 }
 
-fn load(fitted: Tolerance, off: Difference) -> Int {
-  Direction.all.sum(direction => telling_share(fitted, off, direction))
+fn load(fitted: Tolerance, noticed: Noticed, off: Difference) -> Int {
+  Direction.all.sum(direction => telling_share(fitted, noticed, off, direction))
 }
 
 // Returns the smallest error that was rejected with no other direction to blame, and that's larger
 // than any which got by a panel or split it.
-fn least_rejected(findings: [Finding], direction: Direction, fitted: Tolerance) -> Amount? {
+fn least_rejected(
+  findings: [Finding],
+  direction: Direction,
+  fitted: Tolerance,
+  noticed: Noticed,
+) -> Amount? {
+  proved require has_noticed_all(findings, noticed)
+
   claim if result is some(least) {
     every finding in findings {
       if finding.consensus is not :rejected { finding.difference.amount(direction) < least }
+    }
+  }
+
+  claim if result is some(least) {
+    any finding in findings {
+      finding.consensus is :rejected
+        and finding.difference.tests(direction)
+        and finding.difference.amount(direction) == least
+        and has_no_other_suspect(findings, fitted, finding.difference, direction)
     }
   }
 
@@ -249,20 +346,32 @@ fn least_rejected(findings: [Finding], direction: Direction, fitted: Tolerance) 
     survived = max(survived, finding.difference.amount(direction))
   }
 
+  prove every finding in findings {
+    if finding.consensus is not :rejected { finding.difference.amount(direction) <= survived }
+  }
+
   var least: Amount? = none
   for finding in findings {
     invariant if least is some(so_far) { so_far > survived }
 
     amount = finding.difference.amount(direction)
-    if amount <= survived or not is_only_suspect(fitted, finding.difference, direction) { continue }
+    if amount <= survived or not is_only_suspect(fitted, noticed, finding.difference, direction) {
+      continue
+    }
+
     least = min(least else amount, amount)
   }
 
   least
 }
 
-fn is_only_suspect(fitted: Tolerance, off: Difference, direction: Direction) -> Bool {
+fn is_only_suspect(
+  fitted: Tolerance,
+  noticed: Noticed,
+  off: Difference,
+  direction: Direction,
+) -> Bool {
   off.tests(direction) and Direction.all.all(other => {
-    other == direction or telling_share(fitted, off, other) <= whole_allowance
+    other == direction or telling_share(fitted, noticed, off, other) <= whole_allowance
   })
 }
