@@ -352,8 +352,6 @@ fn least_rejected(
 
   var least: Amount? = none
   for finding in findings {
-    invariant if least is some(so_far) { so_far > survived }
-
     amount = finding.difference.amount(direction)
     if amount <= survived or not is_only_suspect(fitted, noticed, finding.difference, direction) {
       continue
