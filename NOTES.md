@@ -1,16 +1,7 @@
 # Notes
 
 ## Open questions
-- **What counts as testing a direction?** Real trials are off in several directions at once. A
-  trial tests each direction that makes up at least half of its distance from the standard, so a
-  trial that's much darker and a trace greener doesn't test greener.
-- **Is there an allowance for instrument noise?** None, since the spec says "never": 0.01 in an
-  untested direction refers a batch. A lab that wants few referrals has to test all six directions.
-- **Can a batch fail while it also differs in an untested direction?** The spec says that such a
-  batch is referred, so it is, however far off it is in a tested one.
-- **What if a later panel disagrees with an earlier one?** Both count, and the disputed range is
-  referred. To start afresh, the lab enters the color again.
-- **Is a judge who accepts every pair erratic?** No. They're consistent, so they keep their vote.
+None.
 
 ## Rules that must always hold
 1. A batch that differs in a direction the panel never tested is referred, and never passed
@@ -21,6 +12,7 @@
 4. Every verdict names the exact tolerance version that produced it, and neither is ever rewritten.
 5. Judging is blind: a panelist can't learn from the service what's behind a code.
 6. Judging is private: nobody else is shown a panelist's answers, or can give or change them.
+7. A trial never sets one direction's `fail_from` while it also reaches the `fail_from` of another.
 
 ## Other rules
 - One server is one paint maker. Everyone in the lab sees every color, and accounts aren't deleted.
@@ -28,19 +20,39 @@
 - A reading has at most two decimal places, with L* from 0 to 100, and a* and b* from -200 to 200.
 - Differences are CIE's ΔL*, ΔC* and ΔH*, rounded to hundredths. A standard with C* under 5 has no
   real hue, so its intensity is Δb* (yellower or bluer) and its hue is -Δa* (greener or redder).
+- A trial tests each direction that makes up at least half of its distance from the standard, so a
+  trial that's much darker and a little greener doesn't test greener.
+- There's no allowance for instrument noise: 0.01 in an untested direction refers a batch. A lab
+  that wants few referrals has to test all six directions.
+- A batch that differs in an untested direction is referred, however far off it is in a tested one.
 - A color has one open study at a time, and at most 10,000 trials in its closed ones.
 - A study has 1 to 100 trials and 3 to 100 judges. No trial may match the standard.
 - A study has an identical pair for every three trials, if that comes to more than four.
 - An answer is final. Sending the same one again is harmless, and sending the other gets 409.
+- A judge is dropped for contradicting themselves on over a third of the trials, or for rejecting
+  over a quarter of the identical pairs. One who accepts every pair is consistent, and keeps their
+  vote.
+- It takes two thirds of at least three kept judges to accept or reject a trial. Otherwise it's
+  split.
 - Closing gets 409 until three judges have finished. If fewer than three are then kept, the study is
   inconclusive: it shows no tallies, publishes no version, and leaves its batches referred.
 - The lab sees each judge's standing and each trial's tally, but only after closing. A unanimous
   tally does show how each kept judge voted.
 - Each version is fitted to the trials of all of the color's closed studies.
-- When a trial that wasn't accepted is inside the limits, the direction that used most of its limit
-  is lowered, to the largest accepted error below the trial's.
+- If a later panel disagrees with an earlier one, both count, and the disputed range is referred.
+  To start afresh, the lab enters the color again.
+- For both limits, a trial's error in a direction is a trace, and is overlooked in placing blame,
+  only when all three of these hold. Any other error counts.
+  - That direction's `pass_up_to` is 0.
+  - The trial doesn't test that direction.
+  - The error is smaller than that of every rejected trial that tests that direction, in all of the
+    color's closed studies. Split trials don't count here.
+- When a trial that wasn't accepted is inside the limits, traces aside, the direction that used most
+  of its limit is lowered, to the largest accepted error below the trial's.
 - Errors add up, so a batch like an accepted trial that was off in several directions can be referred.
 - A batch gets 409 until its color has a tolerance, and is then judged by the latest version.
+- A published version is never fitted again, so a change to the fit applies from a color's next
+  closing.
 - A new version doesn't change earlier verdicts. A referred batch waits for a study that lists it.
 - A panel's verdict on a referred batch stands even where the limits would refer it again. It names
   the version that the viewing published, which holds that finding.
