@@ -1,7 +1,6 @@
 // Fitting a tolerance to what panels made of their trials.
 //
 // Nothing is interpolated: each limit is an amount that a panel really saw.
-import arrays
 import ./cielab { Amount, Difference, Direction }
 import ./panel { Consensus }
 import ./tolerance { Limit, Tolerance, whole_allowance, worse_stays_outside }
@@ -11,7 +10,7 @@ pub data Finding { difference: Difference, consensus: Consensus }
   where Direction.all.any(direction => difference.tests(direction))
 
 // For each of `Direction.all`, the smallest error among the rejected trials that test it.
-type Noticed = [Amount?; 6]
+type Noticed = List<Amount?> where it.size == Direction.all.size
 
 pub fn fit(findings: [Finding]) -> Tolerance {
   claim every direction: Direction {
@@ -48,7 +47,7 @@ pub fn fit(findings: [Finding]) -> Tolerance {
     is_only_lowered_for_cause(findings, direction, result.limit(direction).pass_up_to)
   }
 
-  noticed = arrays.map(Direction.all, direction => least_noticed(findings, direction))
+  noticed: Noticed = Direction.all.map(direction => least_noticed(findings, direction))
   var passing = Tolerance.from_limits(direction => Limit {
     pass_up_to: largest_accepted(findings, direction, below: none),
   })
