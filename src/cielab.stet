@@ -39,6 +39,16 @@ pub fn Difference.amount(self, direction: Direction) -> Amount {
 pub fn Difference.tests(self, direction: Direction) -> Bool {
   claim if result { @amount(direction) > 0 }
 
+  // A trial always tests its largest error, and never one that's under half of another.
+  claim if @amount(direction) > 0
+      and every other: Direction { @amount(other) <= @amount(direction) } {
+    result
+  }
+
+  claim if result {
+    every other: Direction { @amount(other).units <= 2 * @amount(direction).units }
+  }
+
   part = @amount(direction).units
   (l, c, h) = (@lightness.units, @intensity.units, @hue.units)
   part > 0 and 4 * part * part >= l * l + c * c + h * h
@@ -96,4 +106,14 @@ fn word_for_shift(a: Int, b: Int) -> Str {
   } else {
     if b > 0 { "yellower" } else { "bluer" }
   }
+}
+
+// An error is never lost between the directions, and never counts as its own opposite.
+pub proof fn directions_split_each_axis(off: Difference) {
+  claim off.amount(:lighter) - off.amount(:darker) == off.lightness
+  claim off.amount(:stronger) - off.amount(:duller) == off.intensity
+  claim off.amount(:hue_plus) - off.amount(:hue_minus) == off.hue
+  claim off.amount(:lighter) == 0 or off.amount(:darker) == 0
+  claim off.amount(:stronger) == 0 or off.amount(:duller) == 0
+  claim off.amount(:hue_plus) == 0 or off.amount(:hue_minus) == 0
 }

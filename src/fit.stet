@@ -3,7 +3,9 @@
 // Nothing is interpolated: each limit is an amount that a panel really saw.
 import ./cielab { Amount, Difference, Direction }
 import ./panel { Consensus }
-import ./tolerance { Limit, Tolerance, whole_allowance, worse_stays_outside }
+import ./tolerance {
+  is_all_tested, reaches_a_limit, Limit, Tolerance, whole_allowance, worse_stays_outside,
+}
 
 // What a panel made of one trial.
 pub data Finding { difference: Difference, consensus: Consensus }
@@ -28,6 +30,12 @@ pub fn fit(findings: [Finding]) -> Tolerance {
   claim every finding in findings {
     if finding.consensus is not :rejected {
       result.judge(finding.difference).outcome is not :failed
+    }
+  }
+
+  claim every direction: Direction {
+    if result.limit(direction).fail_from is some(least) {
+      result.limit(direction).pass_up_to < least
     }
   }
 
@@ -88,6 +96,25 @@ pub proof fn nothing_passes_past_a_doubt(findings: [Finding], doubted: Finding, 
   claim fit(findings).judge(batch).outcome is not :passed
 
   worse_stays_outside(fit(findings), doubted.difference, batch)
+}
+
+// A batch fails exactly when it reaches a `fail_from`, unless it's also off in an untested way.
+pub proof fn fails_at_its_limits(findings: [Finding], batch: Difference) {
+  claim (fit(findings).judge(batch).outcome is :failed)
+    == (is_all_tested(fit(findings), batch) and reaches_a_limit(fit(findings), batch))
+}
+
+// Paint is only scrapped for an error at least as large as one that a panel rejected.
+pub proof fn nothing_fails_on_a_guess(findings: [Finding], batch: Difference) {
+  claim if fit(findings).judge(batch).outcome is :failed {
+    any direction: Direction {
+      any finding in findings {
+        finding.consensus is :rejected
+          and finding.difference.tests(direction)
+          and finding.difference.amount(direction) <= batch.amount(direction)
+      }
+    }
+  }
 }
 
 // Paint isn't scrapped for one error, on the word of a trial that would fail for another.

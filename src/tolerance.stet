@@ -64,11 +64,17 @@ pub fn share(amount: Amount, limit: Amount) -> Int {
   claim 0 <= result <= whole_allowance + 1
   claim (result == 0) == (amount == 0)
   claim (result > whole_allowance) == (amount > limit)
+  claim if 2 * amount.units <= limit.units { 4 * result <= whole_allowance }
+  claim if 0 < amount <= limit {
+    (result - 1) * squared(limit) < whole_allowance * squared(amount) <= result * squared(limit)
+  }
 
   if amount == 0 { return 0 }
   if amount > limit { return whole_allowance + 1 }
   (whole_allowance * amount.units * amount.units).ceil_div(limit.units * limit.units)
 }
+
+spec fn squared(amount: Amount) -> Int { amount.units * amount.units }
 
 pub fn Tolerance.share_of(self, off: Difference, direction: Direction) -> Int {
   share(off.amount(direction), @limit(direction).pass_up_to)
@@ -95,6 +101,13 @@ pub fn Tolerance.judge(self, off: Difference) -> Reason {
     every direction: Direction { off.amount(direction) <= @limit(direction).pass_up_to }
   }
 
+  claim (result.outcome is :passed) == (is_all_tested(self, off) and has_room_for(self, off))
+  claim (result.outcome is :failed)
+    == (is_all_tested(self, off) and not has_room_for(self, off) and reaches_a_limit(self, off))
+
+  // Only a viewing gives a verdict in the panel's name.
+  claim result is not (:panel_accepted | :panel_rejected | :panel_split)
+
   // A batch that matches its standard always passes.
   claim if off.lightness == 0 and off.intensity == 0 and off.hue == 0 { result.outcome is :passed }
 
@@ -102,6 +115,28 @@ pub fn Tolerance.judge(self, off: Difference) -> Reason {
   if @is_within(off) { return :within_limits }
   if Direction.all.any(direction => @is_beyond(off, direction)) { return :beyond_limit }
   :between_limits
+}
+
+pub spec fn is_all_tested(limits: Tolerance, off: Difference) -> Bool {
+  every direction: Direction {
+    off.amount(direction) == 0 or limits.limit(direction).is_tested
+  }
+}
+
+spec fn has_room_for(limits: Tolerance, off: Difference) -> Bool {
+  share(off.amount(:lighter), limits.lighter.pass_up_to)
+      + share(off.amount(:darker), limits.darker.pass_up_to)
+      + share(off.amount(:stronger), limits.stronger.pass_up_to)
+      + share(off.amount(:duller), limits.duller.pass_up_to)
+      + share(off.amount(:hue_plus), limits.hue_plus.pass_up_to)
+      + share(off.amount(:hue_minus), limits.hue_minus.pass_up_to)
+    <= 1_000_000
+}
+
+pub spec fn reaches_a_limit(limits: Tolerance, off: Difference) -> Bool {
+  any direction: Direction {
+    limits.limit(direction).fail_from is some(least) and off.amount(direction) >= least
+  }
 }
 
 // The directions that the lab should look at, to see why a batch didn't pass.
@@ -128,5 +163,22 @@ pub proof fn worse_stays_outside(limits: Tolerance, near: Difference, far: Diffe
     limits.share_of(near, direction) <= limits.share_of(far, direction)
   } by {
     share_grows(near.amount(direction), far.amount(direction), limits.limit(direction).pass_up_to)
+  }
+}
+
+// Good paint isn't held up: a batch passes if it has one error that's within its limit, or several
+// that are each within half of theirs.
+pub proof fn small_errors_pass(limits: Tolerance, off: Difference, only: Direction) {
+  require is_all_tested(limits, off)
+
+  claim if off.amount(only) <= limits.limit(only).pass_up_to
+      and every other: Direction { other == only or off.amount(other) == 0 } {
+    limits.judge(off).outcome is :passed
+  }
+
+  claim if every direction: Direction {
+    2 * off.amount(direction).units <= limits.limit(direction).pass_up_to.units
+  } {
+    limits.judge(off).outcome is :passed
   }
 }

@@ -31,3 +31,11 @@ test "any error in an untested direction refers the batch" {
   expect reason(-9, 0.01, 0) == :untested_direction
   expect reason(0, 0, 0) == :within_limits
 }
+
+// A ninth and twice four ninths make exactly 1, but each share is rounded up.
+test "a batch that's within rounding of the edge is referred" {
+  wide = Limit { is_tested: true, pass_up_to: 3 }
+  limits = Tolerance { lighter: wide, stronger: wide, hue_plus: wide }
+  expect limits.judge(Difference { lightness: 1, intensity: 2, hue: 2 }) == :between_limits
+  expect limits.judge(Difference { lightness: 0.99, intensity: 2, hue: 2 }) == :within_limits
+}
