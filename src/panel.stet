@@ -22,9 +22,13 @@ pub fn Ballot.standing(self) -> Standing {
   :kept
 }
 
-spec fn is_erratic(ballot: Ballot) -> Bool {
+pub spec fn is_erratic(ballot: Ballot) -> Bool {
   ballot.trials.count(trial => trial.vote != trial.repeat) > ballot.trials.size / 3
     or ballot.identical.count(answer => answer is :reject) > ballot.identical.size / 4
+}
+
+pub spec fn casts(ballot: Ballot, trial: Int, answer: Answer) -> Bool {
+  not is_erratic(ballot) and 0 <= trial < ballot.trials.size and ballot.trials[trial].vote == answer
 }
 
 pub data Tally { accepts: Size = 0, rejects: Size = 0 }
@@ -35,8 +39,8 @@ pub fn tally(ballots: [Ballot], trial: Size) -> Tally {
 
   // Each judge who isn't erratic counts exactly once, and nobody else counts at all.
   claim result.accepts + result.rejects == ballots.count(ballot => not is_erratic(ballot))
-  claim result.accepts
-    == ballots.count(ballot => not is_erratic(ballot) and ballot.trials[trial].vote is :accept)
+  claim result.accepts == ballots.count(ballot => casts(ballot, trial, :accept))
+  claim result.rejects == ballots.count(ballot => casts(ballot, trial, :reject))
 
   var votes = Tally {}
   for ballot in ballots {

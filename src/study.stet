@@ -83,6 +83,22 @@ pub fn Study.new_sheet(self) -> Sheet {
 
 // Decodes one judge's answers. Returns none unless they answered every card.
 pub fn Study.ballot(self, answer_to: fn(Str) -> Answer?) -> Ballot? {
+  claim (result is not none)
+    == (@trials.all(
+      trial => answer_to(trial.code) is not none and answer_to(trial.repeat_code) is not none
+    ) and @identical_codes.all(code => answer_to(code) is not none))
+  claim if result is some(decoded) {
+    decoded.trials.size == @trials.size and every at, trial in @trials {
+      answer_to(trial.code) == some(decoded.trials[at].vote)
+        and answer_to(trial.repeat_code) == some(decoded.trials[at].repeat)
+    }
+  }
+
+  claim if result is some(decoded) {
+    decoded.identical.size == @identical_codes.size
+      and every at, code in @identical_codes { answer_to(code) == some(decoded.identical[at]) }
+  }
+
   var ballot = Ballot { trials: [], identical: [] }
   for trial in @trials {
     ballot.trials.push(Showings {
