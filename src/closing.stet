@@ -53,6 +53,10 @@ fn publish(edit state: State, tx: Tx, study_id: Str, findings: [Finding]) -> Int
 // Each is still referred, since only a color's one open study can decide its batches.
 fn decide_batches(edit state: State, tx: Tx, study: Study, tallies: [Tally], version: Int) {
   for at, trial in study.trials {
+    invariant every other: Text {
+      (state.batches.row(other) is none) == ((old state).batches.row(other) is none)
+    }
+
     id = trial.batch else continue
     var batch = state.batches.get(id) else panic("a batch is never removed")
     batch.earlier.push(batch.verdict)

@@ -3,7 +3,7 @@ import error
 import server/private_rows { Private }
 import server/saved_state { Tx }
 import server/store
-import ./cielab { Difference, Reading }
+import ./cielab { Difference, difference, Reading }
 import ./fit { Finding }
 import ./panel { Answer }
 import ./roles { Role }
@@ -161,6 +161,29 @@ pub State is saved_state.Stored {
       versions_have_studies,
     )
     proved require kept_versions_have_studies
+
+    new_batches_are_measured = batches.all_changes(before.batches, (_, was, now) => {
+      if was is not none { return true }
+      batch = now else return true
+      color = colors.get(batch.color) else return false
+      batch.difference == difference(color.standard, batch.sample.measured)
+    })
+
+    kept_new_batches_are_measured = tx.keeps_rule(
+      "a batch's difference is that of its reading from the standard",
+      new_batches_are_measured,
+    )
+    proved require kept_new_batches_are_measured
+
+    new_batches_use_latest = batches.all_changes(before.batches, (_, was, now) => {
+      if was is not none { return true }
+      batch = now else return true
+      batch.verdict.version == after.latest_version(batch.color)
+    })
+
+    kept_new_batches_use_latest =
+      tx.keeps_rule("a new batch is judged by the latest version", new_batches_use_latest)
+    proved require kept_new_batches_use_latest
 
     // These last two are only checked as each change is made. A proof would have to know that the
     // batches in an open study are of its color, and are still referred.

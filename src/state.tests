@@ -114,6 +114,22 @@ test "a verdict is what the version that it names says" {
   expect not may_add_batch(:lab, 1, :within_limits)
 }
 
+test "a batch's difference is that of its reading from the standard" {
+  lighter_still = Sample { label: "B2", measured: Reading { l: 82, a: 0, b: 80 } }
+  expect not is_allowed("lee", :lab, state => {
+    state.batches.insert("new", Batch { ..referred, sample: lighter_still })
+  })
+}
+
+test "a new batch is judged by the latest version" {
+  number = each(1, 2)
+  verdict = Verdict { ..referred.verdict, version: number }
+  expect (number == 2) == is_allowed("lee", :lab, state => {
+    close_as(edit state, 2)
+    state.batches.insert("new", Batch { ..referred, verdict })
+  })
+}
+
 test "only the lab adds a batch, and its verdict is never rewritten" {
   expect not may_add_batch(:panelist, 1, :untested_direction)
   expect not is_allowed("lee", :lab, state => state.batches.remove("referred"))
