@@ -65,17 +65,27 @@ fn Reading.is_neutral(self) -> Bool { @chroma_squared() < (100 * least_chroma).p
 // A neutral has no hue to speak of, and ΔC* would call a bluish gray and a reddish one the same
 // error, so that testing one would pass the other. It gets Δb* and -Δa* instead, as a yellow would.
 pub fn difference(standard: Reading, sample: Reading) -> Difference {
+  claim never panics
+  claim result.lightness == sample.l - standard.l
+
   lightness = sample.l - standard.l
   (delta_a, delta_b) = (sample.a - standard.a, sample.b - standard.b)
   if standard.is_neutral() {
     return Difference { lightness, intensity: delta_b, hue: -delta_a }
   }
 
+  prove 0 <= sample.chroma_squared() <= 800_000_000
+  prove 0 <= standard.chroma_squared() <= 800_000_000
+  prove 0 <= delta_a.units * delta_a.units + delta_b.units * delta_b.units <= 3_200_000_000
   intensity = F64(sample.chroma_squared()).sqrt() - F64(standard.chroma_squared()).sqrt()
   across = F64(delta_a.units * delta_a.units + delta_b.units * delta_b.units)
 
+  prove -30_000.0 <= intensity <= 30_000.0
+  prove 0.0 <= across <= 3_200_000_000.0
+
   // Rounding can leave the square just under 0 when the hues are the same.
   hue = max(across - intensity * intensity, 0.0).sqrt()
+  prove 0.0 <= hue <= 59_000.0
   is_plus = standard.a.units * sample.b.units >= standard.b.units * sample.a.units
   Difference {
     lightness,
@@ -85,6 +95,9 @@ pub fn difference(standard: Reading, sample: Reading) -> Difference {
 }
 
 fn rounded(hundredths: F64) -> Offset {
+  proved require -59_000.0 <= hundredths <= 59_000.0
+  claim never panics
+
   Hundredths.units(hundredths.round().to_int(-60_000, 60_000) else panic("readings are in range"))
 }
 

@@ -52,15 +52,50 @@ fn publish(edit state: State, tx: Tx, study_id: Str, findings: [Finding]) -> Int
 
 // Each is still referred, since only a color's one open study can decide its batches.
 fn decide_batches(edit state: State, tx: Tx, study: Study, tallies: [Tally], version: Int) {
+  claim has_decided(state, old state, study, tallies, version, study.trials.size)
+
   for at, trial in study.trials {
     invariant every other: Text {
       (state.batches.row(other) is none) == ((old state).batches.row(other) is none)
     }
+
+    invariant has_decided(state, old state, study, tallies, version, at)
 
     id = trial.batch else continue
     var batch = state.batches.get(id) else panic("a batch is never removed")
     batch.earlier.push(batch.verdict)
     batch.verdict = Verdict { version, reason: after_viewing(tallies[at].consensus()), at: tx.now }
     state.batches.put(id, batch)
+  }
+}
+
+// The batches of the first `done` trials have the panel's verdict, and no other has changed.
+spec fn has_decided(
+  state: State,
+  was: State,
+  study: Study,
+  tallies: [Tally],
+  version: Int,
+  done: Int,
+) -> Bool {
+  if study.has_each_batch_once()
+      and done <= study.trials.size
+      and study.trials.size == tallies.size {
+    (every at in 0..done {
+      if study.trials[at].batch is some(id) {
+        was.batches.row(id) is some(previous)
+          and state.batches.row(id) is some(batch)
+          and batch.color == previous.color
+          and batch.sample == previous.sample
+          and batch.difference == previous.difference
+          and batch.earlier == previous.earlier + [previous.verdict]
+          and batch.verdict.version == version
+          and batch.verdict.reason == after_viewing(tallies[at].consensus())
+      }
+    })
+      and every id: Text {
+        identical(state.batches.row(id), was.batches.row(id))
+          or any at in 0..done { study.trials[at].batch == some(id) }
+      }
   }
 }

@@ -1,4 +1,6 @@
 // The stored data, and the rules that every change to it has to pass.
+part validity
+
 import error
 import server/private_rows { Private }
 import server/saved_state { Tx }
@@ -185,8 +187,6 @@ pub State is saved_state.Stored {
       tx.keeps_rule("a new batch is judged by the latest version", new_batches_use_latest)
     proved require kept_new_batches_use_latest
 
-    // These last two are only checked as each change is made. A proof would have to know that the
-    // batches in an open study are of its color, and are still referred.
     verdicts_are_kept = batches.all_changes(before.batches, (_, was, now) => {
       batch = now else return false
       previous = was else return by_lab and batch.earlier.is_empty()
@@ -215,5 +215,12 @@ pub State is saved_state.Stored {
     })
 
     tx.guard_rule("a verdict is what the version that it names says", verdicts_name_versions)
+
+    // The proofs of those two rest on what earlier changes left, which is in validity.stet.
+    if not tx.skips_proof {
+      proved require if before.is_valid() { after.is_valid() }
+      proved require if before.is_valid() { verdicts_are_kept }
+      proved require if before.is_valid() { verdicts_name_versions }
+    }
   }
 }

@@ -8,8 +8,8 @@ import ./closing
 import ./paging { Paging }
 import ./panel { quorum }
 import ./roles { Role }
-import ./state { database, State }
-import ./study { Entry, Judge, max_judges, max_trials, plan, Sample }
+import ./state { database, is_waiting, State }
+import ./study { Entry, Judge, max_judges, max_trials, plan, Sample, Study }
 import ./study_view { StudyView }
 
 pub fn add_routes(edit router: http.Router<Text>) {
@@ -42,17 +42,34 @@ fn open(caller: Staff<Text>, request: Request, id: Str, new: NewStudy) -> Respon
     entries = new.trials.map(sample => Entry { sample }) + referred(state, id, new.batches)
     study = plan(id, entries, seat(tx, new.panel))
     study_id = tx.new_id()
-    if state.studies.has_conflict(study_id, study) {
-      fail error.conflict("this color already has an open study", code: "study_open")
-    }
-
-    for judge in study.panel { state.sheets.insert((judge.id, study_id), study.new_sheet()) }
-    state.studies.insert(study_id, study)
+    begin(edit state, study_id, study)
     Created(study_view.of(state, study_id)).respond()
   })
 }
 
+fn begin(edit state: State, study_id: Str, study: Study) {
+  proved require study.has_each_batch_once() and state.has_waiting_batches(study)
+
+  claim if succeeds and (old state).has_one_open_study_each() { state.has_one_open_study_each() }
+  claim if succeeds and (old state).views_only_referrals() { state.views_only_referrals() }
+
+  if state.studies.count_by(it => it.open_color, study.color) > 0 {
+    fail error.conflict("this color already has an open study", code: "study_open")
+  }
+
+  for judge in study.panel { state.sheets.insert((judge.id, study_id), study.new_sheet()) }
+  state.studies.insert(study_id, study)
+}
+
 fn referred(state: State, color_id: Str, batch_ids: [Text]) -> List<Entry> {
+  claim if succeeds {
+    result.size == batch_ids.size and every at, entry in result {
+      entry.batch == some(batch_ids[at])
+        and is_waiting(state.batches.row(batch_ids[at]), color_id, entry.sample)
+        and every earlier in 0..at { batch_ids[earlier] != batch_ids[at] }
+    }
+  }
+
   var entries = List<Entry>()
   for at, id in batch_ids {
     batch = state.batches.get(id) else fail error.bad_request("batches[{at}] wasn't found")
@@ -69,6 +86,8 @@ fn referred(state: State, color_id: Str, batch_ids: [Text]) -> List<Entry> {
 }
 
 fn seat(tx: Tx, names: [Text]) -> List<Judge> {
+  claim if succeeds { quorum <= result.size <= max_judges }
+
   error.check(quorum <= names.size <= max_judges, "a panel has {quorum} to {max_judges} judges")
 
   var judges = List<Judge>()

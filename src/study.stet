@@ -48,11 +48,22 @@ pub data Study {
   status: Status = :open,
 }
 
+pub spec fn Study.has_each_batch_once(self) -> Bool {
+  every at, trial in @trials {
+    every earlier in 0..at { trial.batch is none or @trials[earlier].batch != trial.batch }
+  }
+}
+
 // The order in which one judge sees the cards. It says nothing about what's on them.
 pub data Sheet { codes: List<Text> }
 
 pub fn plan(color: Str, entries: [Entry], panel: [Judge]) -> Study {
   require 1 <= entries.size <= max_trials, quorum <= panel.size <= max_judges
+
+  claim result.color == color and result.panel == panel and result.status is :open
+  claim result.trials.size == entries.size and every at, trial in result.trials {
+    trial.sample == entries[at].sample and trial.batch == entries[at].batch
+  }
 
   identical_count = max(4, entries.size / 3)
   codes = draw_codes(2 * entries.size + identical_count)

@@ -1,0 +1,54 @@
+// What's true of the saved data between changes. A new server starts out so, and `State.rules`
+// proves that every change keeps it so. None of this runs.
+part of state
+
+pub spec fn State.is_valid(self) -> Bool {
+  @has_one_open_study_each() and @views_only_referrals() and @has_measured_batches()
+}
+
+pub proof fn new_state_is_valid() { claim State {}.is_valid() }
+
+pub spec fn State.has_one_open_study_each(self) -> Bool {
+  every id: Text {
+    every other_id: Text {
+      if @studies.row(id) is some(study)
+          and @studies.row(other_id) is some(other)
+          and study.status is :open
+          and other.status is :open
+          and study.color == other.color {
+        id == other_id
+      }
+    }
+  }
+}
+
+// An open study shows each of its batches once, and they're still waiting for it.
+pub spec fn State.views_only_referrals(self) -> Bool {
+  every id: Text {
+    if @studies.row(id) is some(study) and study.status is :open {
+      study.has_each_batch_once() and @has_waiting_batches(study)
+    }
+  }
+}
+
+pub spec fn State.has_waiting_batches(self, study: Study) -> Bool {
+  every trial in study.trials {
+    if trial.batch is some(id) { is_waiting(@batches.row(id), study.color, trial.sample) }
+  }
+}
+
+pub spec fn is_waiting(row: Batch?, color_id: Str, sample: Sample) -> Bool {
+  row is some(batch)
+    and batch.color == color_id
+    and batch.sample == sample
+    and batch.verdict.reason.outcome is :referred
+}
+
+pub spec fn State.has_measured_batches(self) -> Bool {
+  every id: Text {
+    if @batches.row(id) is some(batch) {
+      @colors.row(batch.color) is some(color)
+        and batch.difference == difference(color.standard, batch.sample.measured)
+    }
+  }
+}
