@@ -6,7 +6,7 @@ import ./ballot_box
 import ./cielab { difference }
 import ./fit { Finding, fit }
 import ./panel { quorum, Tally }
-import ./state { State, Verdict, Version }
+import ./state { is_all_evidence, State, Verdict, Version }
 import ./study { Study }
 import ./tolerance { after_viewing }
 
@@ -31,6 +31,21 @@ pub fn close(edit state: State, tx: Tx, study_id: Str) {
   state.studies.put(study_id, study)
 }
 
+// Nothing calls this. With a claim of its own, `close` would be hidden from the rules' proofs.
+pub fn publishes_the_fit(edit state: State, tx: Tx, study_id: Str) {
+  claim if succeeds {
+    every key: (Text, Int) {
+      if state.versions.row(key) is some(version) and (old state).versions.row(key) is none {
+        any evidence: List<Finding> {
+          is_all_evidence(evidence, state.versions, key.0) and version.tolerance == fit(evidence)
+        }
+      }
+    }
+  }
+
+  close(edit state, tx, study_id)
+}
+
 fn findings_of(state: State, study: Study, tallies: [Tally]) -> List<Finding> {
   standard = state.color_of(study).standard
   List.filled_by(study.trials.size, at => Finding {
@@ -47,6 +62,9 @@ fn publish(edit state: State, tx: Tx, study_id: Str, findings: [Finding]) -> Int
   number = state.latest_version(color) + 1
   version = Version { study: study_id, published: tx.now, findings, tolerance: fit(evidence) }
   state.versions.insert((color, number), version)
+
+  // The proof of `State.has_used_all_evidence` needs to be shown which list to use.
+  prove is_all_evidence(evidence, state.versions, color)
   number
 }
 

@@ -15,6 +15,9 @@ pub data Finding { difference: Difference, consensus: Consensus }
 type Noticed = List<Amount?> where it.size == Direction.all.size
 
 pub fn fit(findings: [Finding]) -> Tolerance {
+  claim never panics
+  claim terminates
+
   claim every direction: Direction {
     result.limit(direction).is_tested == findings.any(each => each.difference.tests(direction))
   }
@@ -55,6 +58,8 @@ pub fn fit(findings: [Finding]) -> Tolerance {
     is_only_lowered_for_cause(findings, direction, result.limit(direction).pass_up_to)
   }
 
+  claim is_safe_fit(result, findings)
+
   noticed: Noticed = Direction.all.map(direction => least_noticed(findings, direction))
   var passing = Tolerance.from_limits(direction => Limit {
     pass_up_to: largest_accepted(findings, direction, below: none),
@@ -66,6 +71,19 @@ pub fn fit(findings: [Finding]) -> Tolerance {
     pass_up_to: passing.limit(direction).pass_up_to,
     fail_from: least_rejected(findings, direction, passing, noticed),
   })
+}
+
+// The limits rest on these findings, and contradict none of them.
+pub spec fn is_safe_fit(limits: Tolerance, findings: [Finding]) -> Bool {
+  (every direction: Direction {
+    limits.limit(direction).is_tested == findings.any(each => each.difference.tests(direction))
+      and was_accepted(findings, direction, limits.limit(direction).pass_up_to)
+  })
+    and every finding in findings {
+      (finding.consensus is :accepted or not limits.is_within(finding.difference))
+        and (finding.consensus is :rejected
+          or limits.judge(finding.difference).outcome is not :failed)
+    }
 }
 
 // The harms that a fit must never do, whatever the panels said and whatever batch comes.
@@ -264,13 +282,41 @@ fn narrow(edit fitted: Tolerance, findings: [Finding], noticed: Noticed) {
         and is_only_lowered_for_cause(findings, direction, fitted.limit(direction).pass_up_to)
     }
 
+    decreases room_in(fitted)
+
     off = deepest_doubt(findings, fitted, noticed) else return
     proof inside_is_unexplained(findings, fitted, noticed, off)
     blamed = Direction.all.max_by(direction => telling_share(fitted, noticed, off, direction))
       else panic("there are six directions")
     prove any direction: Direction { off.tests(direction) }
+    proof blame_has_room(fitted, noticed, off, blamed)
+    spec room = room_in(fitted)
     fitted.limit(blamed).pass_up_to = largest_accepted(findings, blamed, below: off.amount(blamed))
+    prove room_in(fitted) < room
     prove is_only_lowered_for_cause(findings, blamed, fitted.limit(blamed).pass_up_to)
+  }
+}
+
+spec fn room_in(fitted: Tolerance) -> Int {
+  fitted.lighter.pass_up_to.units
+    + fitted.darker.pass_up_to.units
+    + fitted.stronger.pass_up_to.units
+    + fitted.duller.pass_up_to.units
+    + fitted.hue_plus.pass_up_to.units
+    + fitted.hue_minus.pass_up_to.units
+}
+
+// The direction that takes the blame always has a limit to lower, so `narrow` comes to an end.
+proof fn blame_has_room(fitted: Tolerance, noticed: Noticed, off: Difference, blamed: Direction) {
+  require is_inside(fitted, noticed, off), any direction: Direction { off.tests(direction) }
+  require every direction: Direction {
+    telling_share(fitted, noticed, off, direction) <= telling_share(fitted, noticed, off, blamed)
+  }
+
+  claim 0 < off.amount(blamed) <= fitted.limit(blamed).pass_up_to
+
+  prove every direction: Direction {
+    telling_share(fitted, noticed, off, direction) <= whole_allowance
   }
 }
 

@@ -1,15 +1,16 @@
 // The stored data, and the rules that every change to it has to pass.
-part validity
+part provenance, validity
 
 import error
 import server/private_rows { Private }
 import server/saved_state { Tx }
 import server/store
+import ./ballot_box { has_standings, has_tallies }
 import ./cielab { Difference, difference, Reading }
-import ./fit { Finding }
-import ./panel { Answer }
+import ./fit { Finding, is_safe_fit }
+import ./panel { Answer, quorum }
 import ./roles { Role }
-import ./study { Name, Sample, Sheet, Study }
+import ./study { Name, Report, Sample, Sheet, Study }
 import ./tolerance { after_viewing, Reason, Tolerance }
 
 pub data Color { name: Name, standard: Reading }
@@ -91,7 +92,27 @@ pub fn State.answered(self, study_id: Str, judge_id: Str) -> Int {
 pub fn State.latest_version(self, color_id: Str) -> Int { @versions.count_under(color_id) }
 
 pub fn State.findings(self, color_id: Str) -> List<Finding> {
-  @versions.all().under(color_id).values().flat_map(version => version.findings)
+  claim is_all_evidence(result, @versions, color_id)
+
+  versions = @versions.all().under(color_id).values()
+  prove every key: (Text, Int) {
+    if key.0 == color_id and @versions.row(key) is some(version) { versions.has(version) }
+  }
+
+  prove every version in versions {
+    any key: (Text, Int) { key.0 == color_id and @versions.row(key) == some(version) }
+  }
+
+  versions.flat_map(version => version.findings)
+}
+
+pub fn are_findings_of(findings: [Finding], color: Color, study: Study, report: Report) -> Bool {
+  claim never panics
+
+  findings.size == study.trials.size == report.tallies.size and every at, trial in study.trials {
+    findings[at].difference == difference(color.standard, trial.sample.measured)
+      and findings[at].consensus == report.tallies[at].consensus()
+  }
 }
 
 pub State is saved_state.Stored {
@@ -164,6 +185,19 @@ pub State is saved_state.Stored {
     )
     proved require kept_versions_have_studies
 
+    findings_are_the_panels = versions.all_changes(before.versions, (_, _, now) => {
+      version = now else return true
+      study = studies.get(version.study) else return false
+      color = colors.get(study.color) else return false
+      study.status is :closed(report, _) and are_findings_of(version.findings, color, study, report)
+    })
+
+    kept_findings_are_the_panels = tx.keeps_rule(
+      "a version's findings are what the panel made of each trial",
+      findings_are_the_panels,
+    )
+    proved require kept_findings_are_the_panels
+
     new_batches_are_measured = batches.all_changes(before.batches, (_, was, now) => {
       if was is not none { return true }
       batch = now else return true
@@ -221,6 +255,10 @@ pub State is saved_state.Stored {
       proved require if before.is_valid() { after.is_valid() }
       proved require if before.is_valid() { verdicts_are_kept }
       proved require if before.is_valid() { verdicts_name_versions }
+
+      // Checking these on each write would count the votes and fit the limits a second time.
+      proved require after.has_counted_fairly(before)
+      proved require after.has_used_all_evidence(before)
     }
   }
 }

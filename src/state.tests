@@ -1,6 +1,7 @@
 // These tests break each rule in `State.rules` on purpose. The routes never do, so nothing else
 // would notice if a rule were weakened or removed.
-import ./study { Report }
+import ./panel { Tally }
+import ./study { Trial }
 
 const yellow = Color { name: "Yellow", standard: Reading { l: 80, a: 0, b: 80 } }
 const running = Study { color: "yellow", trials: [], identical_codes: ["1111", "2222"], panel: [] }
@@ -38,7 +39,10 @@ fn sample_state() -> State {
 
 // Returns whether the rules let this person make this edit to the sample.
 fn is_allowed(user_id: Str, role: Role, make_edit: fn(edit State)) -> Bool {
-  before = sample_state()
+  is_allowed_from(sample_state(), user_id, role, make_edit)
+}
+
+fn is_allowed_from(before: State, user_id: Str, role: Role, make_edit: fn(edit State)) -> Bool {
   var after = copy before, tx = saved_state.fake_tx(user_id, Moment.epoch(), role: role.rank)
   make_edit(edit after)
   saved_state.run_rules(before, after, edit tx)
@@ -103,6 +107,51 @@ test "a version comes from closing a study, is the next, and never changes" {
   })
 }
 
+// Closes a study of these batches, which all read the same, with these tallies and findings.
+fn is_allowed_closing(
+  ids: [Text],
+  tallies: [Tally],
+  findings: [Finding],
+  then: fn(edit State),
+) -> Bool {
+  trials =
+    ids.map(id => Trial { sample: referred.sample, batch: id, code: "1{id}", repeat_code: "2{id}" })
+  study = Study { ..running, trials }
+  var before = sample_state()
+  before.studies.put("open", study)
+  is_allowed_from(before, "lee", :lab, state => {
+    state.studies.put("open", Study {
+      ..study,
+      status: :closed(Report { standings: [], tallies }, 2),
+    })
+
+    state.versions.put(("yellow", 2), Version { ..version, study: "open", findings })
+    then(edit state)
+  })
+}
+
+const all_accept = Tally { accepts: 3 }
+const accepted = Finding { difference: referred.difference, consensus: :accepted }
+
+fn decide(edit state: State, id: Str, reason: Reason, earlier: List<Verdict> = [referred.verdict]) {
+  verdict = Verdict { version: 2, reason, at: Moment.epoch() }
+  state.batches.put(id, Batch { ..referred, verdict, earlier })
+}
+
+fn may_publish(findings: [Finding]) -> Bool {
+  is_allowed_closing(["referred"], [all_accept], findings, _ => {})
+}
+
+test "a version's findings are what the panel made of each trial" {
+  expect may_publish([accepted])
+  expect not may_publish([])
+  expect not may_publish([accepted, accepted])
+  expect not may_publish([Finding { ..accepted, consensus: :split }])
+  expect not may_publish([
+    Finding { ..accepted, difference: Difference { lightness: 2, intensity: 0, hue: 0 } },
+  ])
+}
+
 fn may_add_batch(role: Role, number: Int, reason: Reason) -> Bool {
   verdict = Verdict { version: number, reason, at: Moment.epoch() }
   is_allowed("lee", role, state => state.batches.insert("new", Batch { ..referred, verdict }))
@@ -140,13 +189,12 @@ test "only the lab adds a batch, and its verdict is never rewritten" {
 
 // Closes the open study, in which the panel accepted the batch, and gives it this verdict.
 fn may_decide(id: Str, reason: Reason, earlier: List<Verdict>) -> Bool {
-  is_allowed("lee", :lab, state => {
-    close_as(edit state, 2)
-    finding = Finding { difference: referred.difference, consensus: :accepted }
-    _ = state.versions.update(("yellow", 2), row => row.findings.push(finding))
-    verdict = Verdict { version: 2, reason, at: Moment.epoch() }
-    state.batches.put(id, Batch { ..referred, verdict, earlier })
-  })
+  is_allowed_closing(
+    [id],
+    [all_accept],
+    [accepted],
+    state => decide(edit state, id, reason, earlier),
+  )
 }
 
 test "a referred batch gets the panel's verdict, and keeps its earlier one" {

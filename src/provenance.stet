@@ -1,0 +1,50 @@
+// Where a closing's results have to come from. `State.rules` proves these of every change, and none
+// of this runs.
+part of state
+
+// A study ends with the count of its saved answers, and is only inconclusive for want of judges.
+pub spec fn State.has_counted_fairly(self, before: State) -> Bool {
+  every id: Text {
+    if @studies.row(id) is some(ended)
+        and before.studies.row(id) is some(study)
+        and study.status is :open {
+      match ended.status {
+        :open | :canceled => true
+        :inconclusive(standings) => has_standings(standings, before, id, study)
+          and standings.count(standing => standing is :kept) < quorum
+        :closed(report, _) => has_standings(report.standings, before, id, study)
+          and has_tallies(report.tallies, before, id, study)
+      }
+    }
+  }
+}
+
+// A new version's tolerance answers to its findings and to all the color's earlier ones. A rule
+// can't call `fit`, so it's closing.stet that proves that the tolerance is exactly their fit.
+pub spec fn State.has_used_all_evidence(self, before: State) -> Bool {
+  every key: (Text, Int) {
+    if @versions.row(key) is some(version) and before.versions.row(key) is none {
+      any evidence: List<Finding> {
+        is_all_evidence(evidence, @versions, key.0) and is_safe_fit(version.tolerance, evidence)
+      }
+    }
+  }
+}
+
+// None of the color's findings is left out, and there are no others.
+pub spec fn is_all_evidence(
+  evidence: [Finding],
+  versions: store.Table<(Text, Int), Version>,
+  color_id: Str,
+) -> Bool {
+  (every key: (Text, Int) {
+    if key.0 == color_id and versions.row(key) is some(version) {
+      every finding in version.findings { evidence.has(finding) }
+    }
+  })
+    and every finding in evidence {
+      any key: (Text, Int) {
+        key.0 == color_id and versions.row(key) is some(version) and version.findings.has(finding)
+      }
+    }
+}
