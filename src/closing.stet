@@ -23,27 +23,13 @@ pub fn close(edit state: State, tx: Tx, study_id: Str) {
     // The tallies would give away the answers of the one or two who are left.
     study.status = :inconclusive(report.standings)
   } else {
-    number = publish(edit state, tx, study_id, findings_of(state, study, report.tallies))
+    findings = findings_of(state, study, report.tallies)
+    number = publish(edit state, tx, study.color, study_id, findings)
     decide_batches(edit state, tx, study, report.tallies, number)
     study.status = :closed(report, number)
   }
 
   state.studies.put(study_id, study)
-}
-
-// Nothing calls this. With a claim of its own, `close` would be hidden from the rules' proofs.
-pub fn publishes_the_fit(edit state: State, tx: Tx, study_id: Str) {
-  claim if succeeds {
-    every key: (Text, Int) {
-      if state.versions.row(key) is some(version) and (old state).versions.row(key) is none {
-        any evidence: List<Finding> {
-          is_all_evidence(evidence, state.versions, key.0) and version.tolerance == fit(evidence)
-        }
-      }
-    }
-  }
-
-  close(edit state, tx, study_id)
 }
 
 fn findings_of(state: State, study: Study, tallies: [Tally]) -> List<Finding> {
@@ -56,14 +42,23 @@ fn findings_of(state: State, study: Study, tallies: [Tally]) -> List<Finding> {
 
 // Fits the new findings together with all of the color's earlier ones. Returns the version's
 // number.
-fn publish(edit state: State, tx: Tx, study_id: Str, findings: [Finding]) -> Int {
-  color = state.open_study(study_id).color
+fn publish(edit state: State, tx: Tx, color: Text, study_id: Str, findings: [Finding]) -> Int {
+  claim result == (old state).latest_version(color) + 1
+  claim (old state).versions.row((color, result)) is none
+  claim state.versions.differs_only_at((old state).versions, (color, result))
+  claim state.versions.row((color, result)) is some(added)
+    and added.study == study_id
+    and added.findings == findings
+    and any used: List<Finding> {
+      is_all_evidence(used, state.versions, color) and added.tolerance == fit(used)
+    }
+
+  claim state.has_used_all_evidence(old state)
+
   evidence = state.findings(color) + findings
   number = state.latest_version(color) + 1
   version = Version { study: study_id, published: tx.now, findings, tolerance: fit(evidence) }
   state.versions.insert((color, number), version)
-
-  // The proof of `State.has_used_all_evidence` needs to be shown which list to use.
   prove is_all_evidence(evidence, state.versions, color)
   number
 }

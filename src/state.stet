@@ -115,6 +115,15 @@ pub fn are_findings_of(findings: [Finding], color: Color, study: Study, report: 
   }
 }
 
+fn State.has_panels_verdicts(self, study: Study, report: Report, version: Int) -> Bool {
+  study.trials.size == report.tallies.size and every at, trial in study.trials {
+    trial.batch is not some(id)
+      or (@batches.get(id) is some(batch)
+        and batch.verdict.version == version
+        and batch.verdict.reason == after_viewing(report.tallies[at].consensus()))
+  }
+}
+
 pub State is saved_state.Stored {
   keeps_members = true
 
@@ -238,23 +247,41 @@ pub State is saved_state.Stored {
       verdicts_are_kept,
     )
 
-    verdicts_name_versions = batches.all_changes(before.batches, (_, _, now) => {
+    verdicts_name_versions = batches.all_changes(before.batches, (id, _, now) => {
       batch = now else return true
       version = versions.get((batch.color, batch.verdict.version)) else return false
       reason = batch.verdict.reason
       if batch.earlier.is_empty() { return reason == version.tolerance.judge(batch.difference) }
-      version.findings.any(
-        each => each.difference == batch.difference and reason == after_viewing(each.consensus)
-      )
+      study = studies.get(version.study) else return false
+      before.is_open(version.study)
+        and study.trials.any(trial => trial.batch == some(id))
+        and version.findings.any(
+          each => each.difference == batch.difference and reason == after_viewing(each.consensus)
+        )
     })
 
     tx.guard_rule("a verdict is what the version that it names says", verdicts_name_versions)
 
-    // The proofs of those two rest on what earlier changes left, which is in validity.stet.
+    closings_are_whole = studies.all_changes(before.studies, (id, was, now) => {
+      study = now else return true
+      if was is none { return study.status is :open }
+      if study.status is not :closed(report, number) { return true }
+      versions.get((study.color, number)) is some(version)
+        and version.study == id
+        and after.has_panels_verdicts(study, report, number)
+    })
+
+    tx.guard_rule(
+      "a study starts open, and closes with its version and its batches' verdicts",
+      closings_are_whole,
+    )
+
+    // The proofs of those three rest on what earlier changes left, which is in validity.stet.
     if not tx.skips_proof {
       proved require if before.is_valid() { after.is_valid() }
       proved require if before.is_valid() { verdicts_are_kept }
       proved require if before.is_valid() { verdicts_name_versions }
+      proved require if before.is_valid() { closings_are_whole }
 
       // Checking these on each write would count the votes and fit the limits a second time.
       proved require after.has_counted_fairly(before)

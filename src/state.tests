@@ -1,7 +1,7 @@
 // These tests break each rule in `State.rules` on purpose. The routes never do, so nothing else
 // would notice if a rule were weakened or removed.
 import ./panel { Tally }
-import ./study { Trial }
+import ./study { Status, Trial }
 
 const yellow = Color { name: "Yellow", standard: Reading { l: 80, a: 0, b: 80 } }
 const running = Study { color: "yellow", trials: [], identical_codes: ["1111", "2222"], panel: [] }
@@ -32,7 +32,7 @@ fn sample_state() -> State {
   for id in ["open", "ended"] { state.sheets.insert(("ann", id), sheet) }
   state.answers.insert(("open", "ann", "1111"), Private("ann", Answer.accept))
   state.versions.insert(("yellow", 1), version)
-  state.batches.insert("referred", referred)
+  for id in ["referred", "twin"] { state.batches.insert(id, referred) }
   state.batches.insert("failed", Batch { ..referred, verdict: rejection })
   state
 }
@@ -139,7 +139,9 @@ fn decide(edit state: State, id: Str, reason: Reason, earlier: List<Verdict> = [
 }
 
 fn may_publish(findings: [Finding]) -> Bool {
-  is_allowed_closing(["referred"], [all_accept], findings, _ => {})
+  is_allowed_closing(["referred"], [all_accept], findings, state => {
+    decide(edit state, "referred", :panel_accepted)
+  })
 }
 
 test "a version's findings are what the panel made of each trial" {
@@ -206,4 +208,49 @@ test "a referred batch gets the panel's verdict, and keeps its earlier one" {
 
 test "a batch that has been decided gets no other verdict" {
   expect not may_decide("failed", :panel_accepted, [rejection])
+}
+
+test "a batch that the study didn't show gets no verdict from one that reads the same" {
+  var before = sample_state()
+  trial = Trial { sample: referred.sample, batch: none, code: "3333", repeat_code: "4444" }
+  study = Study { ..running, trials: [trial] }
+  before.studies.put("open", study)
+  is_decided = each(false, true)
+  expect is_decided != is_allowed_from(before, "lee", :lab, state => {
+    report = Report { standings: [], tallies: [all_accept] }
+    state.studies.put("open", Study { ..study, status: :closed(report, 2) })
+    state.versions.put(("yellow", 2), Version { ..version, study: "open", findings: [accepted] })
+    if is_decided { decide(edit state, "referred", :panel_accepted) }
+  })
+}
+
+test "two batches that read the same each get the verdict of their own trial" {
+  findings = [accepted, Finding { ..accepted, consensus: :rejected }]
+  is_swapped = each(false, true)
+  (first, second) = if is_swapped { ("twin", "referred") } else { ("referred", "twin") }
+  expect is_swapped
+    != is_allowed_closing(
+      ["referred", "twin"],
+      [all_accept, Tally { rejects: 3 }],
+      findings,
+      state => {
+        decide(edit state, first, :panel_accepted)
+        decide(edit state, second, :panel_rejected)
+      },
+    )
+}
+
+test "a study starts open, and closes with its version and its batches' verdicts" {
+  other = Study { ..running, color: "blue" }
+  status = each(Status.open, Status.canceled)
+  expect (status is :open) == is_allowed("lee", :lab, state => {
+    state.colors.insert("blue", yellow)
+    state.studies.insert("new", Study { ..other, status })
+  })
+
+  expect not is_allowed_closing(["referred"], [all_accept], [accepted], _ => {})
+  expect not is_allowed("lee", :lab, state => {
+    report = Report { standings: [], tallies: [] }
+    state.studies.put("open", Study { ..running, status: :closed(report, each(1, 2)) })
+  })
 }

@@ -3,7 +3,10 @@
 part of state
 
 pub spec fn State.is_valid(self) -> Bool {
-  @has_one_open_study_each() and @views_only_referrals() and @has_measured_batches()
+  @has_one_open_study_each()
+    and @views_only_referrals()
+    and @has_measured_batches()
+    and @has_numbered_versions()
 }
 
 pub proof fn new_state_is_valid() { claim State {}.is_valid() }
@@ -50,5 +53,12 @@ pub spec fn State.has_measured_batches(self) -> Bool {
       @colors.row(batch.color) is some(color)
         and batch.difference == difference(color.standard, batch.sample.measured)
     }
+  }
+}
+
+// So counting a color's versions gives the number of its latest.
+pub spec fn State.has_numbered_versions(self) -> Bool {
+  every key: (Text, Int) {
+    (@versions.row(key) is not none) == (1 <= key.1 <= @versions.count_in(:under(key.0)))
   }
 }
