@@ -1,6 +1,15 @@
-// Where a closing's results have to come from. `State.rules` proves these of every change, and none
+// Where a study's results have to come from. `State.rules` proves these of every change, and none
 // of this runs.
 part of state
+
+// A new study seats each judge once, and gives each card a code of its own.
+pub spec fn State.has_planned_fairly(self, before: State) -> Bool {
+  every id: Text {
+    if @studies.row(id) is some(study) and before.studies.row(id) is none {
+      study.has_each_judge_once() and study.has_each_code_once()
+    }
+  }
+}
 
 // A study ends with the count of its saved answers, and is only inconclusive for want of judges.
 pub spec fn State.has_counted_fairly(self, before: State) -> Bool {

@@ -283,7 +283,8 @@ pub State is saved_state.Stored {
       proved require if before.is_valid() { verdicts_name_versions }
       proved require if before.is_valid() { closings_are_whole }
 
-      // Checking these on each write would count the votes and fit the limits a second time.
+      // Checking these on each write would do the work a second time.
+      proved require after.has_planned_fairly(before)
       proved require after.has_counted_fairly(before)
       proved require after.has_used_all_evidence(before)
     }

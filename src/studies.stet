@@ -87,6 +87,11 @@ fn referred(state: State, color_id: Str, batch_ids: [Text]) -> List<Entry> {
 
 fn seat(tx: Tx, names: [Text]) -> List<Judge> {
   claim if succeeds { quorum <= result.size <= max_judges }
+  claim if succeeds {
+    every at, judge in result {
+      every earlier in 0..at { result[earlier].id != judge.id }
+    }
+  }
 
   error.check(quorum <= names.size <= max_judges, "a panel has {quorum} to {max_judges} judges")
 

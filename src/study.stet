@@ -54,6 +54,32 @@ pub spec fn Study.has_each_batch_once(self) -> Bool {
   }
 }
 
+// Someone who was seated twice would be counted twice.
+pub spec fn Study.has_each_judge_once(self) -> Bool {
+  every at, judge in @panel {
+    every earlier in 0..at { @panel[earlier].id != judge.id }
+  }
+}
+
+// No two cards share a code, so a vote is never also a repeat, or a vote on another trial.
+pub spec fn Study.has_each_code_once(self) -> Bool {
+  (every at, trial in @trials {
+    not @identical_codes.has(trial.code)
+      and not @identical_codes.has(trial.repeat_code)
+      and every other_at, other in @trials {
+        trial.code != other.repeat_code
+          and (at == other_at
+            or (trial.code != other.code and trial.repeat_code != other.repeat_code))
+      }
+  }) and is_distinct(@identical_codes)
+}
+
+spec fn is_distinct(codes: [Text]) -> Bool {
+  every at, code in codes {
+    every earlier in 0..at { codes[earlier] != code }
+  }
+}
+
 // The order in which one judge sees the cards. It says nothing about what's on them.
 pub data Sheet { codes: List<Text> }
 
@@ -64,6 +90,9 @@ pub fn plan(color: Str, entries: [Entry], panel: [Judge]) -> Study {
   claim result.trials.size == entries.size and every at, trial in result.trials {
     trial.sample == entries[at].sample and trial.batch == entries[at].batch
   }
+
+  claim result.has_each_code_once()
+  claim result.identical_codes.size == max(4, entries.size / 3)
 
   identical_count = max(4, entries.size / 3)
   codes = draw_codes(2 * entries.size + identical_count)
@@ -76,7 +105,9 @@ pub fn plan(color: Str, entries: [Entry], panel: [Judge]) -> Study {
 }
 
 // Every code is drawn in the same way, so none hints at its kind of card.
-fn draw_codes(count: Int) -> List<Text> {
+fn draw_codes(count: Size) -> List<Text> {
+  claim result.size == count and is_distinct(result)
+
   var codes = Set<Text>()
   while codes.size < count { codes.add("{1_000 + Random.below(9_000)}") }
   codes.keys()
@@ -84,6 +115,12 @@ fn draw_codes(count: Int) -> List<Text> {
 
 // Each judge gets an order of their own, so that tired eyes don't always fall on the same cards.
 pub fn Study.new_sheet(self) -> Sheet {
+  claim every code: Text {
+    result.codes.has(code)
+      == (@identical_codes.has(code)
+        or @trials.any(trial => trial.code == code or trial.repeat_code == code))
+  }
+
   var codes = @trials.map(trial => trial.code) + @trials.map(trial => trial.repeat_code)
   codes.extend(@identical_codes)
 
