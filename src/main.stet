@@ -15,6 +15,7 @@ import ./ballot_box
 import ./batches
 import ./colors
 import ./roles { Role }
+import ./secrecy
 import ./sheets
 import ./state { database }
 import ./studies
