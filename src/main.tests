@@ -412,6 +412,13 @@ test "nobody else can tell which answer a judge gave" with scenarios {
     _ = scene.close(study)
     _ = scene.submit("79 0 80")
     _ = scene.lab.put("/members/ann/role", `{"role":"lab"}`)
+
+    // The other outsiders try the lab's writes too.
+    for outsider in [scene.judges[1], anonymous()] {
+      _ = outsider.post("{study_path(study)}/close", "")
+      _ = outsider.post("{scene.color}/batches", scenes.sample("79 0 80"))
+      _ = outsider.put("/members/ann/role", `{"role":"lab"}`)
+    }
   })
 }
 

@@ -1,18 +1,25 @@
-// Proves that a panelist's replies and refusals don't depend on what's on the cards. Nothing calls
-// this code.
+// Proves that a panelist's replies and refusals don't depend on what's on the cards, and that
+// nobody's depend on which answer another judge gave. Nothing calls this code.
 import error
 import server/http { SignedIn }
+import server/private_rows { Private }
 import server/saved_state { Tx }
 import ./judging { SheetList, SheetView }
 import ./paging { Paging }
 import ./panel { Answer }
 import ./state { State }
 import ./study { Study }
+import ./study_view { StudyView }
 
 // Every route of sheets.stet that only reads. Add a case for each new one.
 pub type Get = sheets(paging: Paging) | sheet(id: Text)
 
-type Outcome = listed(SheetList) | shown(SheetView) | saved | refused(error.Error)
+type Outcome =
+  | listed(SheetList)
+  | shown(SheetView)
+  | viewed(StudyView)
+  | saved
+  | refused(error.Error)
 
 fn outcome_of(state: State, caller: SignedIn<Text>, get: Get) -> Outcome {
   match get {
@@ -76,4 +83,67 @@ pub fn cards_change_no_answer(
   proof_only(
     identical(before, after) and identical(state.answers.contents(), swapped.answers.contents())
   )
+}
+
+// A study, a judge and a code.
+pub type AnswerKey = (Text, Text, Text)
+
+// Replaces a saved answer, unless it's the viewer's own.
+fn swap_answer(edit state: State, viewer: Str, key: AnswerKey, other: Answer) {
+  if key.1 != viewer and state.answers.has(key) { state.answers.put(key, Private(key.1, other)) }
+}
+
+pub fn anothers_answer_changes_no_sheet(
+  edit state: State,
+  caller: SignedIn<Text>,
+  get: Get,
+  key: AnswerKey,
+  other: Answer,
+) -> ProofOnly<Bool> fails nothing {
+  claim result
+
+  before = outcome_of(state, caller, get)
+  swap_answer(edit state, caller.id, key, other)
+  after = outcome_of(state, caller, get)
+  proof_only(identical(before, after))
+}
+
+pub fn anothers_answer_changes_no_refusal(
+  edit state: State,
+  tx: Tx,
+  id: Str,
+  code: Str,
+  given: Answer,
+  key: AnswerKey,
+  other: Answer,
+) -> ProofOnly<Bool> fails nothing {
+  claim result
+
+  var swapped = copy state
+
+  // allow(lost-edit): the copy is only there to be compared.
+  swap_answer(edit swapped, tx.user_id, key, other)
+  before = outcome_of_answer(edit state, tx, id, code, given)
+  after = outcome_of_answer(edit swapped, tx, id, code, given)
+  proof_only(identical(before, after))
+}
+
+fn outcome_for_lab(state: State, id: Str) -> Outcome {
+  :viewed(study_view.of(state, id) catch e { return :refused(e) })
+}
+
+// The lab only learns of answers from the standings and tallies that a closing saves.
+pub fn an_answer_changes_no_study_view(
+  edit state: State,
+  id: Str,
+  key: AnswerKey,
+  other: Answer,
+) -> ProofOnly<Bool> fails nothing {
+  claim result
+
+  if not state.answers.has(key) { return proof_only(true) }
+  before = outcome_for_lab(state, id)
+  state.answers.put(key, Private(key.1, other))
+  after = outcome_for_lab(state, id)
+  proof_only(identical(before, after))
 }
