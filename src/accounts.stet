@@ -34,6 +34,8 @@ fn log_out(caller: SignedIn<Text>, request: Request) -> Response {
 data NewRole is Json { role: Role }
 
 fn set_role(caller: Staff<Text>, request: Request, name: Str, new: NewRole) -> Response {
+  claim if succeeds { caller.role >= Role.head.rank }
+
   if caller.role < Role.head.rank { fail error.forbidden("only the head of the lab sets roles") }
   error.check(new.role is not :head, "the role must be panelist or lab")
   permission = members.as_staff(caller)

@@ -2,6 +2,7 @@
 // NOTES.md lists the rules that must always hold, and README.md says what checks each one.
 
 import cores
+import net
 import settings
 import system
 import server/auth
@@ -24,7 +25,14 @@ import ./versions
 // A saved answer is only read for the judge who gave it, or to be counted.
 claim never uses private_rows.read_as except [ballot_box.own_answer, ballot_box.count]
 
+// Only one route changes anyone's role.
+claim never uses members.set_role except [accounts.set_role]
+
 fn add_routes(edit router: http.Router<Text>) {
+  claim before http.Router.adds(_, route, _) {
+    route.entry is :staff or is_for_panelists(route.text)
+  }
+
   accounts.add_routes(edit router)
   colors.add_routes(edit router)
   studies.add_routes(edit router)
@@ -34,30 +42,48 @@ fn add_routes(edit router: http.Router<Text>) {
   router.health("/healthz", () => true)
 }
 
+// All that someone outside the lab can call. A new route here needs its proof in secrecy.stet.
+spec fn is_for_panelists(route: Str) -> Bool {
+  route is "POST /join" | "POST /login" | "POST /logout" | "GET /healthz" | "GET /sheets"
+    | "GET /sheets/:id" | "PUT /sheets/:id/pairs/:code"
+}
+
 fn sign_in(request: http.SignInRequest) -> auth.SignIn<Text> {
   members.identify_caller(request, database.members())
+}
+
+const http_config = http.Config {
+  max_body: 262_144,
+  staff_role: Role.lab.rank,
+  logged_params: ["id"],
+}
+
+fn serve(host: Host, port: net.Port) {
+  // A panelist is never taken for `Staff`.
+  claim before http.serve(_, _, used, _, _, _, _, _, _, _, _) {
+    used.staff_role > Role.panelist.rank
+  }
+
+  http.serve(
+    host,
+    port,
+    http_config,
+    sign_in,
+    http.coded_errors,
+    add_routes,
+    store: database.upkeep(),
+  )
 }
 
 fn main() {
   system.private_file_modes()  // so that this machine's other users can't read what it saves
   host = settings.host("HOST") else "127.0.0.1"
   port = settings.port("PORT") else 8080
-  http_config = http.Config { max_body: 262_144, staff_role: Role.lab.rank, logged_params: ["id"] }
 
   // Check the settings first, since opening the data may upgrade it, and that can't be undone.
   http_config.validate(host)
   with saved_state.Store = database.open() {
     members.add_admin_from_env("HEAD_NAME", "HEAD_PASSWORD", database, role: Role.head.rank)
-    cores.each(config.core_count(port), _ => {
-      http.serve(
-        host,
-        port,
-        http_config,
-        sign_in,
-        http.coded_errors,
-        add_routes,
-        store: database.upkeep(),
-      )
-    })
+    cores.each(config.core_count(port), _ => serve(host, port))
   }
 }
