@@ -54,11 +54,26 @@ pub fn fit(findings: [Finding]) -> Tolerance {
     }
   }
 
+  // And it does fail from every such rejection that's beyond all the trials which weren't rejected.
+  claim every direction: Direction {
+    every finding in findings {
+      if is_clear_rejection(findings, result, finding, direction) {
+        result.limit(direction).fail_from is some(least)
+          and least <= finding.difference.amount(direction)
+      }
+    }
+  }
+
   claim every direction: Direction {
     is_only_lowered_for_cause(findings, direction, result.limit(direction).pass_up_to)
   }
 
   claim is_safe_fit(result, findings)
+
+  tested = Direction.all.map(direction => findings.any(each => each.difference.tests(direction)))
+  prove every direction: Direction {
+    tested[Int(direction)] == findings.any(each => each.difference.tests(direction))
+  }
 
   noticed: Noticed = Direction.all.map(direction => least_noticed(findings, direction))
   var passing = Tolerance.from_limits(direction => Limit {
@@ -67,7 +82,7 @@ pub fn fit(findings: [Finding]) -> Tolerance {
 
   narrow(edit passing, findings, noticed)
   Tolerance.from_limits(direction => Limit {
-    is_tested: findings.any(each => each.difference.tests(direction)),
+    is_tested: tested[Int(direction)],
     pass_up_to: passing.limit(direction).pass_up_to,
     fail_from: least_rejected(findings, direction, passing, noticed),
   })
@@ -168,6 +183,34 @@ spec fn has_noticed_all(findings: [Finding], noticed: Noticed) -> Bool {
   }
 }
 
+// Each amount in `noticed` is that of a rejected trial that tests its direction.
+spec fn has_noticed_no_more(findings: [Finding], noticed: Noticed) -> Bool {
+  every direction: Direction {
+    if noticed[Int(direction)] is some(least) {
+      any finding in findings {
+        finding.consensus is :rejected
+          and finding.difference.tests(direction)
+          and finding.difference.amount(direction) == least
+      }
+    }
+  }
+}
+
+spec fn is_clear_rejection(
+  findings: [Finding],
+  fitted: Tolerance,
+  finding: Finding,
+  direction: Direction,
+) -> Bool {
+  finding.consensus is :rejected
+    and finding.difference.tests(direction)
+    and has_no_other_suspect(findings, fitted, finding.difference, direction)
+    and every other in findings {
+      other.consensus is :rejected
+        or other.difference.amount(direction) < finding.difference.amount(direction)
+    }
+}
+
 // Each of the trial's other errors would pass by itself, or is a trace.
 spec fn has_no_other_suspect(
   findings: [Finding],
@@ -249,6 +292,14 @@ fn least_noticed(findings: [Finding], direction: Direction) -> Amount? {
   claim every finding in findings {
     if finding.consensus is :rejected and finding.difference.tests(direction) {
       result is some(least) and least <= finding.difference.amount(direction)
+    }
+  }
+
+  claim if result is some(least) {
+    any finding in findings {
+      finding.consensus is :rejected
+        and finding.difference.tests(direction)
+        and finding.difference.amount(direction) == least
     }
   }
 
@@ -395,7 +446,7 @@ fn least_rejected(
   fitted: Tolerance,
   noticed: Noticed,
 ) -> Amount? {
-  proved require has_noticed_all(findings, noticed)
+  proved require has_noticed_all(findings, noticed), has_noticed_no_more(findings, noticed)
 
   claim if result is some(least) {
     every finding in findings {
@@ -412,8 +463,18 @@ fn least_rejected(
     }
   }
 
+  claim every finding in findings {
+    if is_clear_rejection(findings, fitted, finding, direction) {
+      result is some(least) and least <= finding.difference.amount(direction)
+    }
+  }
+
   var survived: Amount = 0
   for finding in findings {
+    invariant survived == 0 or any other in findings {
+      other.consensus is not :rejected and other.difference.amount(direction) == survived
+    }
+
     if finding.consensus is :rejected { continue }
     survived = max(survived, finding.difference.amount(direction))
   }
@@ -423,7 +484,14 @@ fn least_rejected(
   }
 
   var least: Amount? = none
-  for finding in findings {
+  for at, finding in findings {
+    invariant every seen in 0..at {
+      if is_clear_rejection(findings, fitted, findings[seen], direction) {
+        least is some(found) and found <= findings[seen].difference.amount(direction)
+      }
+    }
+
+    proof traces_are_overlooked(findings, fitted, noticed, finding.difference, direction)
     amount = finding.difference.amount(direction)
     if amount <= survived or not is_only_suspect(fitted, noticed, finding.difference, direction) {
       continue
@@ -444,4 +512,17 @@ fn is_only_suspect(
   off.tests(direction) and Direction.all.all(other => {
     other == direction or telling_share(fitted, noticed, off, other) <= whole_allowance
   })
+}
+
+proof fn traces_are_overlooked(
+  findings: [Finding],
+  fitted: Tolerance,
+  noticed: Noticed,
+  off: Difference,
+  direction: Direction,
+) {
+  require has_noticed_all(findings, noticed), has_noticed_no_more(findings, noticed)
+
+  claim is_only_suspect(fitted, noticed, off, direction)
+    == (off.tests(direction) and has_no_other_suspect(findings, fitted, off, direction))
 }

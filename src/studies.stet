@@ -93,6 +93,15 @@ fn seat(tx: Tx, names: [Text]) -> List<Judge> {
     }
   }
 
+  // Whoever is named is seated, and is a panelist.
+  claim if succeeds {
+    result.size == names.size and every at, judge in result {
+      tx.members.by_name(names[at]) is some(named)
+        and named.id == judge.id
+        and named.role == Role.panelist.rank
+    }
+  }
+
   error.check(quorum <= names.size <= max_judges, "a panel has {quorum} to {max_judges} judges")
 
   var judges = List<Judge>()
