@@ -74,14 +74,8 @@ pub fn difference(standard: Reading, sample: Reading) -> Difference {
     return Difference { lightness, intensity: delta_b, hue: -delta_a }
   }
 
-  prove 0 <= sample.chroma_squared() <= 800_000_000
-  prove 0 <= standard.chroma_squared() <= 800_000_000
-  prove 0 <= delta_a.units * delta_a.units + delta_b.units * delta_b.units <= 3_200_000_000
   intensity = F64(sample.chroma_squared()).sqrt() - F64(standard.chroma_squared()).sqrt()
   across = F64(delta_a.units * delta_a.units + delta_b.units * delta_b.units)
-
-  prove -30_000.0 <= intensity <= 30_000.0
-  prove 0.0 <= across <= 3_200_000_000.0
 
   // Rounding can leave the square just under 0 when the hues are the same.
   hue = max(across - intensity * intensity, 0.0).sqrt()

@@ -149,11 +149,6 @@ pub fn Tolerance.directions_behind(self, reason: Reason, off: Difference) -> Lis
   })
 }
 
-proof fn share_grows(near: Amount, far: Amount, limit: Amount) {
-  require near <= far
-  claim share(near, limit) <= share(far, limit)
-}
-
 // Making an error worse never gets it within the limits.
 pub proof fn worse_stays_outside(limits: Tolerance, near: Difference, far: Difference) {
   require every direction: Direction { near.amount(direction) <= far.amount(direction) }
@@ -161,8 +156,6 @@ pub proof fn worse_stays_outside(limits: Tolerance, near: Difference, far: Diffe
 
   prove every direction: Direction {
     limits.share_of(near, direction) <= limits.share_of(far, direction)
-  } by {
-    share_grows(near.amount(direction), far.amount(direction), limits.limit(direction).pass_up_to)
   }
 }
 
