@@ -66,6 +66,9 @@ fn publish(edit state: State, tx: Tx, color: Text, study_id: Str, findings: [Fin
 // Each is still referred, since only a color's one open study can decide its batches.
 fn decide_batches(edit state: State, tx: Tx, study: Study, tallies: [Tally], version: Int) {
   claim has_decided(state, old state, study, tallies, version, study.trials.size)
+  claim every id: Text {
+    (state.batches.row(id) is none) == ((old state).batches.row(id) is none)
+  }
 
   for at, trial in study.trials {
     invariant every other: Text {
