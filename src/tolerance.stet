@@ -55,6 +55,12 @@ pub table after_viewing(consensus: Consensus) -> Reason {
   :split    => :panel_split
 }
 
+// The store's rules read those two tables just as the code does, so only this checks them.
+claim every consensus: Consensus {
+  (after_viewing(consensus).outcome is :passed) == (consensus is :accepted)
+    and (after_viewing(consensus).outcome is :failed) == (consensus is :rejected)
+}
+
 pub const whole_allowance = 1_000_000
 
 // How much of the whole allowance an error uses: the square of its ratio to the limit, rounded up.
