@@ -60,10 +60,11 @@ pub type Consensus = accepted | rejected | split
 
 // It takes two thirds of the votes to decide either way.
 pub fn Tally.consensus(self) -> Consensus {
+  // The claims spell out the quorum, so that they don't follow a change to the constant.
   claim (result is :accepted)
-    == (@accepts + @rejects >= quorum and 3 * @accepts >= 2 * (@accepts + @rejects))
+    == (@accepts + @rejects >= 3 and 3 * @accepts >= 2 * (@accepts + @rejects))
   claim (result is :rejected)
-    == (@accepts + @rejects >= quorum and 3 * @rejects >= 2 * (@accepts + @rejects))
+    == (@accepts + @rejects >= 3 and 3 * @rejects >= 2 * (@accepts + @rejects))
 
   // No judge decides alone, or against the majority.
   claim if result is :accepted { @accepts > max(@rejects, 1) }

@@ -8,7 +8,7 @@ import server/store
 import ./ballot_box { has_standings, has_tallies }
 import ./cielab { Difference, difference, Reading }
 import ./fit { Finding, is_safe_fit }
-import ./panel { Answer, quorum }
+import ./panel { Answer }
 import ./roles { Role }
 import ./study { Name, Report, Sample, Sheet, Study }
 import ./tolerance { after_viewing, Reason, Tolerance }
