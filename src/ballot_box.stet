@@ -16,9 +16,8 @@ pub fn own_answer(stored: Private<Answer>, caller: SignedIn<Text>) -> Answer? {
 // before: going back to make answers agree would hide an erratic judge.
 pub fn cast(edit state: State, tx: Tx, study_id: Str, code: Str, answer: Answer) -> Bool {
   // A first answer is always taken, and what will be counted is what the judge said.
-  claim if (old state).answers.row((study_id, tx.user_id, code)) is none {
-    result and said(state, study_id, tx.user_id, code) == some(answer)
-  }
+  claim if (old state).answers.row((study_id, tx.user_id, code)) is none { result }
+  claim if result { said(state, study_id, tx.user_id, code) == some(answer) }
 
   sealed = Private(tx.user_id, answer)
   if state.answers.get((study_id, tx.user_id, code)) is some(earlier) { return earlier == sealed }
@@ -76,7 +75,7 @@ fn ballot_of(state: State, study_id: Str, study: Study, judge: Judge) -> Ballot?
 
 // The rest says what a count has to be, in terms of the saved answers alone.
 
-spec fn said(state: State, study_id: Str, judge_id: Str, code: Str) -> Answer? {
+pub spec fn said(state: State, study_id: Str, judge_id: Str, code: Str) -> Answer? {
   stored = try state.answers.row((study_id, judge_id, code))
   stored.read(private_rows.read_as(judge_id))
 }

@@ -44,9 +44,23 @@ pub fn sheet(state: State, caller: SignedIn<Text>, id: Str) -> SheetView {
 }
 
 pub fn answer(edit state: State, tx: Tx, id: Str, code: Str, given: Answer) {
+  // What will be counted is what the judge sent.
+  claim if succeeds { ballot_box.said(state, id, tx.user_id, code) == some(given) }
+
+  // No judge is kept from answering a card of theirs.
+  claim if is_waiting_for(old state, tx.user_id, id, code) { succeeds }
+
   if not state.is_on_sheet(tx.user_id, id, code) { fail error.not_found() }
   _ = state.open_study(id)
   if not ballot_box.cast(edit state, tx, id, code, given) {
     fail error.conflict("an answer can't be changed", code: "already_answered")
   }
+}
+
+spec fn is_waiting_for(state: State, judge_id: Str, study_id: Str, code: Str) -> Bool {
+  state.sheets.row((judge_id, study_id)) is some(sheet)
+    and sheet.codes.has(code)
+    and state.studies.row(study_id) is some(study)
+    and study.status is :open
+    and state.answers.row((study_id, judge_id, code)) is none
 }

@@ -160,12 +160,15 @@ pub State is saved_state.Stored {
     answers_are_own = answers.all_changes(
       before.answers,
       ((study_id, judge_id, code), was, now) => {
+        // This reads the rows for itself, and not by the route's `is_on_sheet`.
         stored = now else return false
+        sheet = before.sheets.get((judge_id, study_id)) else return false
+        study = before.studies.get(study_id) else return false
         was is none
           and judge_id == tx.user_id
           and stored.owner == tx.user_id
-          and before.is_on_sheet(judge_id, study_id, code)
-          and before.is_open(study_id)
+          and sheet.codes.has(code)
+          and study.status is :open
       },
     )
 

@@ -83,6 +83,7 @@ test "a judge answers their own cards, once, in an open study" {
   expect may_answer("ann", ("open", "ann", "2222"), "ann")
   expect not may_answer("bo", ("open", "ann", "2222"), "bo")
   expect not may_answer("ann", ("open", "ann", "2222"), "bo")
+  expect not may_answer("bo", ("open", "bo", "2222"), "bo")
   expect not may_answer("ann", ("open", "ann", "1111"), "ann")
   expect not may_answer("ann", ("open", "ann", "3333"), "ann")
   expect not may_answer("ann", ("ended", "ann", "2222"), "ann")
