@@ -43,8 +43,7 @@ fn set_role(caller: Staff<Text>, request: Request, name: Str, new: NewRole) -> R
     member = error.found(tx.members.by_name(name))
 
     // The lab can see what's behind each code.
-    seats = state.sheets.all().under(member.id).keys()
-    if new.role is :lab and seats.any(((_, study_id)) => state.is_open(study_id)) {
+    if new.role is :lab and state.is_judging(member.id) {
       fail error.conflict("they're on the panel of an open study", code: "on_panel")
     }
 

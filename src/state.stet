@@ -71,6 +71,17 @@ pub fn State.is_open(self, study_id: Str) -> Bool {
   @studies.get(study_id) is some(study) and study.status is :open
 }
 
+pub fn State.is_judging(self, member_id: Str) -> Bool {
+  claim result == any key: (Text, Text) {
+    key.0 == member_id
+      and @sheets.row(key) is not none
+      and @studies.row(key.1) is some(study)
+      and study.status is :open
+  }
+
+  @sheets.all().under(member_id).keys().any(((_, study_id)) => @is_open(study_id))
+}
+
 pub fn State.open_study(self, id: Str) -> Study {
   study = error.found(@studies.get(id))
   if study.status is not :open {
@@ -156,6 +167,19 @@ pub State is saved_state.Stored {
     kept_sheets_are_fixed =
       tx.keeps_rule("a panel is seated as its study opens, and never changes", sheets_are_fixed)
     proved require kept_sheets_are_fixed
+
+    // The lab can see what's behind each code, so these two keep it apart from every open panel.
+    judges_are_panelists = sheets.all_changes(before.sheets, ((judge_id, _), _, _) => {
+      tx.members.get(judge_id)?.role == some(Role.panelist.rank)
+    })
+
+    tx.guard_rule("only a panelist is seated", judges_are_panelists)
+
+    judges_stay_panelists = tx.members.new_roles().all(new => {
+      new.role == Role.panelist.rank or not after.is_judging(new.id)
+    })
+
+    tx.guard_rule("a judge can't join the lab while their study is open", judges_stay_panelists)
 
     answers_are_own = answers.all_changes(
       before.answers,

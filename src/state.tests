@@ -1,5 +1,6 @@
 // These tests break each rule in `State.rules` on purpose. The routes never do, so nothing else
 // would notice if a rule were weakened or removed.
+import server/members
 import ./panel { Tally }
 import ./study { Status, Trial }
 
@@ -43,10 +44,14 @@ fn is_allowed(user_id: Str, role: Role, make_edit: fn(edit State)) -> Bool {
 }
 
 fn is_allowed_from(before: State, user_id: Str, role: Role, make_edit: fn(edit State)) -> Bool {
-  var after = copy before, tx = saved_state.fake_tx(user_id, Moment.epoch(), role: role.rank)
+  var after = copy before
   make_edit(edit after)
+  broken_rule(before, after, saved_state.fake_tx(user_id, Moment.epoch(), role: role.rank)) is none
+}
+
+fn broken_rule(before: State, after: State, take tx: Tx) -> Text? {
   saved_state.run_rules(before, after, edit tx)
-  tx.broken_rule is none
+  tx.broken_rule.map(broken => "{broken.text()}")
 }
 
 test "only the lab adds a color, and its standard never changes" {
@@ -73,6 +78,38 @@ test "only the lab opens a study, and all it can do then is end it" {
 test "a panel is seated as its study opens, and never changes" {
   expect not is_allowed("lee", :lab, state => state.sheets.insert(("bo", "open"), sheet))
   expect not is_allowed("lee", :lab, state => state.sheets.remove(("ann", "open")))
+}
+
+// Returns a change of the head's that adds a member with this role, and that member's id.
+fn add_member(role: Role) -> (Tx, Text) {
+  var tx = saved_state.fake_tx("head", Moment.epoch(), role: Role.head.rank)
+  id = members.add_account(edit tx, "dee", members.no_password(), database).id
+  if role is not :panelist {
+    members.set_role(edit tx, id, role.rank, members.allowed_by_app(), database)
+  }
+
+  (tx, id)
+}
+
+test "only a panelist is seated" {
+  role = each(Role.all)
+  (tx, id) = add_member(role)
+  var after = sample_state()
+  after.colors.insert("blue", yellow)
+  after.studies.insert("new", Study { ..running, color: "blue" })
+  after.sheets.insert((id, "new"), sheet)
+
+  // The next rule would refuse this too, so check which one did.
+  expect broken_rule(sample_state(), after, tx)
+    == if role is :panelist { none } else { some("only a panelist is seated") }
+}
+
+test "a judge can't join the lab while their study is open" {
+  study_id = each("open", "ended")
+  (tx, id) = add_member(each(Role.lab, Role.head))
+  var state = sample_state()
+  state.sheets.insert((id, study_id), sheet)
+  expect (broken_rule(state, state, tx) is none) == (study_id == "ended")
 }
 
 fn may_answer(user_id: Str, key: (Text, Text, Text), owner: Str) -> Bool {
