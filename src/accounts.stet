@@ -34,6 +34,7 @@ fn log_out(caller: SignedIn<Text>, request: Request) -> Response {
 data NewRole is Json { role: Role }
 
 fn set_role(caller: Staff<Text>, request: Request, name: Str, new: NewRole) -> Response {
+  claim before members.set_role(_, _, _, _, _) { caller.role > Role.lab.rank }
   claim if succeeds { caller.role >= Role.head.rank }
 
   if caller.role < Role.head.rank { fail error.forbidden("only the head of the lab sets roles") }
