@@ -14,6 +14,7 @@ import server/saved_state
 import ./accounts
 import ./ballot_box
 import ./batches
+import ./closing
 import ./colors
 import ./roles { Role }
 import ./secrecy
@@ -24,6 +25,12 @@ import ./versions
 
 // A saved answer is only read for the judge who gave it, or to be counted.
 claim never uses private_rows.read_as except [ballot_box.own_answer, ballot_box.count]
+
+// A count of an open study would show each vote as it came in.
+claim never uses ballot_box.count except [closing.close]
+
+// A saved answer can be compared with a guess, so no other code may seal one.
+claim never uses private_rows.Private.new except [ballot_box.cast]
 
 // Only one route changes anyone's role.
 claim never uses members.set_role except [accounts.set_role]
