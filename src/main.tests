@@ -94,6 +94,34 @@ test "a judge can't join the lab until their study has ended" with scenarios {
   })
 }
 
+test "a card can be anywhere on a judge's sheet, wherever it is on another's" with scenarios {
+  with_server(() => {
+    scene = set_up(["ann", "bo", "cy"])
+    var places = Set<(Int, Int, Int)>(), gaps = Set<(Int, Int)>()
+    for _ in 0..120 {
+      study = scene.open(["79 0 80"])
+      cards = [study.text_at("trials.0.code"), study.text_at("trials.0.repeat_code")]
+        + List.filled_by(4, at => study.text_at("identical_codes.{at}"))
+      sheets = scene.judges.map(judge => {
+        sheet = judge.get(sheet_path(study))
+        List.filled_by(sheet.int_at("pairs.size"), at => sheet.text_at("pairs.{at}.code"))
+      })
+
+      for card, code in cards {
+        found = sheets.map(sheet => sheet.find(code) else panic("it's on every sheet"))
+        for judge, place in found {
+          places.add((judge, card, place))
+          gaps.add((judge, (place - found[(judge + 1) % 3]).floor_mod(6)))
+        }
+      }
+
+      _ = scene.lab.post("{study_path(study)}/cancel", "")
+    }
+
+    expect places.size == 3 * 6 * 6 and gaps.size == 3 * 6
+  })
+}
+
 test "a judge answers each of their cards once, and only they see the answer" with scenarios {
   with_server(() => {
     scene = set_up(["ann", "bo", "cy"])

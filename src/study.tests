@@ -28,3 +28,27 @@ test "neither a card's place nor its code's size gives away an identical pair" {
 
   expect places.size == 8 and ranks.size == 8
 }
+
+test "no two cards give each other away, by their places or by their codes" {
+  // Each holds two cards, and where the first and the second were found.
+  var places = Set<(Int, Int, Int, Int)>(), ranks = Set<(Int, Int, Int, Int)>()
+  var last_digits = Set<(Int, Text)>()
+  for _ in 0..1_000 {
+    study = planned(1)
+    cards = study.trials.flat_map(trial => [trial.code, trial.repeat_code]) + study.identical_codes
+    codes = study.new_sheet().codes
+    place = cards.map(card => codes.find(card) else panic("it's on the sheet"))
+    rank = cards.map(card => codes.count(code => code < card))
+    for first, card in cards {
+      last_digits.add((first, card.last_bytes(1)))
+      for second in 0..first {
+        places.add((first, second, place[first], place[second]))
+        ranks.add((first, second, rank[first], rank[second]))
+      }
+    }
+  }
+
+  // Six cards make 15 pairs, and each can fall in 30 ways.
+  expect places.size == 15 * 30 and ranks.size == 15 * 30
+  expect last_digits.size == 6 * 10
+}
