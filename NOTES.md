@@ -1,7 +1,23 @@
 # Notes
 
 ## Open questions
-None.
+- **Should the head have to invite each panelist?** Today anyone can join, under any free name, and
+  more than once. So someone in the lab, who sees the codes, can judge from a second account. With
+  two such accounts on a panel of three, the tallies show them each of the third judge's votes.
+  Invitations would stop all but the head, and would keep strangers from adding accounts for good.
+- **How does a head leave, or anyone change a password?** Neither can be done today. A restart with
+  a new `HEAD_NAME` adds a second head, who gets 403 for demoting the first. The alternative is a
+  route for passwords, and a restart that takes the role from earlier heads.
+- **Should a batch that's exactly on the edge pass?** Errors of 1, 2 and 2 against limits of 3 add
+  up to exactly 1, but are referred, since shares are rounded up. Exact sums could only be used for
+  new versions: a published one may have left a rejected trial on that edge, which would then pass.
+- **May one rejection lower two directions?** Say that 1 and 3 darker and 0.5 greener are accepted,
+  and 1.5 darker with 0.4 greener is rejected. Greener takes the blame and falls to 0. That makes
+  the trial's green a trace, so darker falls to 1 as well. This refers more batches, and passes
+  none wrongly. The alternative is that an error which took the blame is never a trace.
+- **Should `looks` use a painter's words?** It names the larger change in a* or b*. So an orange
+  (65, 50, 70) that leans to yellow is "greener", and so is a violet (35, 40, -50) that leans to
+  blue. The alternative is to name the next of red, yellow, green and blue around the hue circle.
 
 ## Rules that must always hold
 1. A batch that differs in a direction the panel never tested is referred, and never passed

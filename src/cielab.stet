@@ -95,7 +95,7 @@ fn rounded(hundredths: F64) -> Offset {
   Hundredths.units(hundredths.round().to_int(-60_000, 60_000) else panic("readings are in range"))
 }
 
-// What a painter would call an error in this direction, for this standard.
+// A word for an error in this direction. For a hue, it names the larger change in a* or b*.
 pub fn Reading.looks(self, direction: Direction) -> Str {
   (a, b) = (@a.units, @b.units)
   match direction {
