@@ -11,10 +11,6 @@
 - **Should a batch that's exactly on the edge pass?** Errors of 1, 2 and 2 against limits of 3 add
   up to exactly 1, but are referred, since shares are rounded up. Exact sums could only be used for
   new versions: a published one may have left a rejected trial on that edge, which would then pass.
-- **May one rejection lower two directions?** Say that 1 and 3 darker and 0.5 greener are accepted,
-  and 1.5 darker with 0.4 greener is rejected. Greener takes the blame and falls to 0. That makes
-  the trial's green a trace, so darker falls to 1 as well. This refers more batches, and passes
-  none wrongly. The alternative is that an error which took the blame is never a trace.
 - **Should `looks` use a painter's words?** It names the larger change in a* or b*. So an orange
   (65, 50, 70) that leans to yellow is "greener", and so is a violet (35, 40, -50) that leans to
   blue. The alternative is to name the next of red, yellow, green and blue around the hue circle.
@@ -65,6 +61,8 @@
     color's closed studies. Split trials don't count here.
 - When a trial that wasn't accepted is inside the limits, traces aside, the direction that used most
   of its limit is lowered, to the largest accepted error below the trial's.
+- One rejection may lower two directions. If the first falls to 0, and that makes the trial's error
+  there a trace, the trial can be inside the limits again, and the next direction is lowered too.
 - Errors add up, so a batch like an accepted trial that was off in several directions can be referred.
 - A batch gets 409 until its color has a tolerance, and is then judged by the latest version.
 - A published version is never fitted again, so a change to the fit applies from a color's next

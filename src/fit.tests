@@ -88,6 +88,17 @@ test "an error is no trace either where a rejection has lowered its limit to 0" 
   expect fitted == Tolerance { darker: limit(2, none), hue_plus: limit(0, none) }
 }
 
+test "one rejection may lower two directions" {
+  fitted = fit([
+    found(:accepted, -1, 0, 0),
+    found(:accepted, -3, 0, 0),
+    found(:accepted, 0, 0, 0.5),
+    found(:rejected, -1.5, 0, 0.4),
+  ])
+
+  expect fitted == Tolerance { darker: limit(1, none), hue_plus: limit(0, none) }
+}
+
 // With so few sizes, generated trials often tie and contradict each other.
 type Step = Int where -4 <= it <= 4
 data Trial { consensus: Consensus, l: Step, c: Step, h: Step }
