@@ -75,3 +75,29 @@ test "differences agree with the textbook's formula, which uses hue angles" (
   is_opposite = a1 * b2 == b1 * a2 and a1 * a2 + b1 * b2 < 0.0
   expect (F64(off.hue.units) - if is_opposite { hue.abs() } else { hue }).abs() < 0.501
 }
+
+// The words for `hue_plus` and `hue_minus`.
+fn hue_words(standard: Reading) -> Text {
+  "{standard.looks(:hue_plus)} {standard.looks(:hue_minus)}"
+}
+
+test "an error of hue is named for the pigment that it leans to" {
+  expect hue_words(Reading { l: 65, a: 50, b: 70 }) == "yellower redder"
+  expect hue_words(Reading { l: 35, a: 40, b: -50 }) == "redder bluer"
+  expect hue_words(Reading { l: 85, a: 5, b: 90 }) == "greener redder"
+  expect hue_words(Reading { l: 45, a: 60, b: 40 }) == "yellower bluer"
+  expect hue_words(Reading { l: 75, a: -30, b: 60 }) == "greener yellower"
+  expect hue_words(Reading { l: 55, a: -30, b: -20 }) == "bluer greener"
+  expect hue_words(Reading { l: 30, a: 25, b: -55 }) == "redder greener"
+  expect hue_words(Reading { l: 40, a: 60, b: -15 }) == "redder bluer"
+  expect hue_words(Reading { l: 50, a: 3, b: 3 }) == "greener redder"
+}
+
+test "a range of hues includes its start" {
+  expect hue_words(Reading { l: 50, a: 40, b: 0 }) == "yellower bluer"
+  expect hue_words(Reading { l: 50, a: 40, b: -0.01 }) == "redder bluer"
+  expect hue_words(Reading { l: 50, a: 40, b: 40 }) == "yellower redder"
+  expect hue_words(Reading { l: 50, a: 40, b: 39.99 }) == "yellower bluer"
+  expect hue_words(Reading { l: 50, a: -40, b: 40 }) == "bluer yellower"
+  expect hue_words(Reading { l: 50, a: -39.99, b: 40 }) == "greener yellower"
+}
