@@ -101,3 +101,46 @@ test "a range of hues includes its start" {
   expect hue_words(Reading { l: 50, a: -40, b: 40 }) == "bluer yellower"
   expect hue_words(Reading { l: 50, a: -39.99, b: 40 }) == "greener yellower"
 }
+
+// A range of hues starts on the ray through (a, b). Whole numbers keep this apart from the code's
+// trigonometry, and twelve digits are enough to put every reading on its true side.
+data HueRange { a: Int, b: Int, words: Text }
+
+const hue_ranges: List<HueRange> = [
+  HueRange { a: 1, b: 0, words: "yellower bluer" },                                 // 0°
+  HueRange { a: 1, b: 1, words: "yellower redder" },                                // 45°
+  HueRange { a: 342_020_143_326, b: 939_692_620_786, words: "greener redder" },     // 70°
+  HueRange { a: -342_020_143_326, b: 939_692_620_786, words: "greener yellower" },  // 110°
+  HueRange { a: -1, b: 1, words: "bluer yellower" },                                // 135°
+  HueRange { a: -939_692_620_786, b: -342_020_143_326, words: "bluer greener" },    // 200°
+  HueRange { a: -500_000_000_000, b: -866_025_403_784, words: "redder greener" },   // 240°
+  HueRange { a: 500_000_000_000, b: -866_025_403_784, words: "redder bluer" },      // 300°
+]
+
+fn expected_hue_words(standard: Reading) -> Text {
+  (a, b) = (standard.a.units, standard.b.units)
+  if a * a + b * b < 500 * 500 { return "greener redder" }
+
+  is_past = hue_ranges.map(start => start.a * b >= start.b * a)
+  for at, range in hue_ranges {
+    if is_past[at] and not is_past[(at + 1) % hue_ranges.size] { return range.words }
+  }
+
+  panic("the ranges cover the circle")
+}
+
+test "every standard gets the words of its range of hues" (standard: Reading) {
+  expect hue_words(standard) == expected_hue_words(standard)
+}
+
+test "the words change exactly at the start of each range of hues" {
+  start = each(hue_ranges)
+  longer = max(start.a.abs(), start.b.abs())
+  for distance in 0..20_000 {
+    (a, b) = (start.a * distance / longer, start.b * distance / longer)
+    for (step_a, step_b) in [(0, 0), (1, 0), (-1, 0), (0, 1), (0, -1)] {
+      standard = Reading { l: 50, a: Hundredths.units(a + step_a), b: Hundredths.units(b + step_b) }
+      expect hue_words(standard) == expected_hue_words(standard)
+    }
+  }
+}
