@@ -11,9 +11,6 @@
 - **Should a batch that's exactly on the edge pass?** Errors of 1, 2 and 2 against limits of 3 add
   up to exactly 1, but are referred, since shares are rounded up. Exact sums could only be used for
   new versions: a published one may have left a rejected trial on that edge, which would then pass.
-- **Should `looks` use a painter's words?** It names the larger change in a* or b*. So an orange
-  (65, 50, 70) that leans to yellow is "greener", and so is a violet (35, 40, -50) that leans to
-  blue. The alternative is to name the next of red, yellow, green and blue around the hue circle.
 
 ## Rules that must always hold
 1. A batch that differs in a direction the panel never tested is referred, and never passed
@@ -32,6 +29,10 @@
 - A reading has at most two decimal places, with L* from 0 to 100, and a* and b* from -200 to 200.
 - Differences are CIE's ΔL*, ΔC* and ΔH*, rounded to hundredths. A standard with C* under 5 has no
   real hue, so its intensity is Δb* (yellower or bluer) and its hue is -Δa* (greener or redder).
+- Any other standard's hue angle, from +a* toward +b*, says how `hue_plus` and `hue_minus` look, in
+  old versions too. From 0° they're yellower and bluer, from 45° yellower and redder, from 70°
+  greener and redder, from 110° greener and yellower, from 135° bluer and yellower, from 200° bluer
+  and greener, from 240° redder and greener, and from 300° redder and bluer.
 - A trial tests each direction that makes up at least half of its distance from the standard, so a
   trial that's much darker and a little greener doesn't test greener.
 - There's no allowance for instrument noise: 0.01 in an untested direction refers a batch. A lab

@@ -95,24 +95,35 @@ fn rounded(hundredths: F64) -> Offset {
   Hundredths.units(hundredths.round().to_int(-60_000, 60_000) else panic("readings are in range"))
 }
 
-// A word for an error in this direction. For a hue, it names the larger change in a* or b*.
+// A tinter's word for an error in this direction.
 pub fn Reading.looks(self, direction: Direction) -> Str {
-  (a, b) = (@a.units, @b.units)
   match direction {
     :lighter | :darker => direction.name
     :stronger => if @is_neutral() { "yellower" } else { "stronger" }
     :duller => if @is_neutral() { "bluer" } else { "duller" }
-    :hue_plus => if @is_neutral() { "greener" } else { word_for_shift(-b, a) }
-    :hue_minus => if @is_neutral() { "redder" } else { word_for_shift(b, -a) }
+    :hue_plus => if @is_neutral() { "greener" } else { words_around(@hue_angle()).0 }
+    :hue_minus => if @is_neutral() { "redder" } else { words_around(@hue_angle()).1 }
   }
 }
 
-fn word_for_shift(a: Int, b: Int) -> Str {
-  if a.abs() >= b.abs() {
-    if a > 0 { "redder" } else { "greener" }
-  } else {
-    if b > 0 { "yellower" } else { "bluer" }
-  }
+type Degrees = Int where 0 <= it < 360
+
+// From +a* toward +b*, rounded down.
+fn Reading.hue_angle(self) -> Degrees {
+  angle = F64(@b.units).atan2(F64(@a.units)).to_degrees()
+  (angle.floor().to_int() else panic("an angle is finite")).floor_mod(360)
+}
+
+// The words for `hue_plus` and `hue_minus`.
+table words_around(hue: Degrees) -> (Str, Str) {
+  0..45    => ("yellower", "bluer")
+  45..70   => ("yellower", "redder")
+  70..110  => ("greener", "redder")
+  110..135 => ("greener", "yellower")
+  135..200 => ("bluer", "yellower")
+  200..240 => ("bluer", "greener")
+  240..300 => ("redder", "greener")
+  300..360 => ("redder", "bluer")
 }
 
 // An error is never lost between the directions, and never counts as its own opposite.
