@@ -2,7 +2,7 @@
 import tasks
 import server/access_test { Customer }
 import server/request_search
-import server/scenarios { anonymous, power_loss, start }
+import server/scenarios { anonymous, power_loss, start, write_file }
 import server/two_worlds
 import ./scenes {
   Scene, answer, batch_path, verdict, fill_in, ladder, ladder_votes, log_in, set_up, sheet_path,
@@ -319,6 +319,70 @@ test "a later study can show that an error was no trace, from its own version on
     expect verdict(scene.submit("78.4 0 80")) == "referred between_limits v2"
     expect scene.lab.get("{scene.color}/tolerances/1").body == first.body
     expect scene.lab.get(batch_path(earlier)).body == earlier.body
+  })
+}
+
+// Against limits of 0.7, errors of 0.6, 0.3 and 0.2 add up to exactly 1.
+const gray_limits: List<Str> = ["50.7 0 0", "50 0 0.7", "50 -0.7 0"]
+const on_the_edge = "50.6 -0.2 0.3"
+
+fn gray_limits_in(scene: Scene, version: Int) -> List<Text> {
+  ["lighter", "stronger", "hue_plus"].map(direction => scene.limits(version, direction))
+}
+
+test "a batch that's exactly on the edge passes, and one just past it is referred" with scenarios {
+  with_server(() => {
+    scene = set_up(["ann", "bo", "cy"]).with_gray()
+    _ = scene.agree(scene.open(gray_limits), "yyy")
+    expect verdict(scene.submit(on_the_edge)) == "passed within_limits v1"
+    expect verdict(scene.submit("50.6 -0.21 0.3")) == "referred between_limits v1"
+
+    wide = scene.with_gray()
+    _ = wide.agree(wide.open(["90 0 0", "50 0 40"]), "yy")
+    expect verdict(wide.submit("90 0 0.01")) == "referred between_limits v1"
+  })
+}
+
+test "a rejected trial that's exactly on the edge lowers a limit" with scenarios {
+  with_server(() => {
+    scene = set_up(["ann", "bo", "cy"]).with_gray()
+    _ = scene.agree(scene.open(gray_limits + [on_the_edge]), "yyyn")
+    expect gray_limits_in(scene, 1) == ["0.00 / null", "0.70 / null", "0.70 / null"]
+    expect verdict(scene.submit(on_the_edge)) == "referred between_limits v1"
+  })
+}
+
+// A scene saved this, on the server that rounded shares up, let anyone join, and kept every head.
+// It has the heads head and pat, and the panelists ann, bo, cy and dee@example.com. Its second
+// color has the study of the test above, and a referred batch that reads `on_the_edge`.
+const old_data = embed "../test/old_data/"
+
+fn with_old_server(scene: fn()) {
+  scenarios.run(main, autostart: false, () => {
+    for (name, contents) in old_data { write_file("data/{name}", contents) }
+    start(["HEAD_NAME=pat", "HEAD_PASSWORD=pat password"])
+    scene()
+  })
+}
+
+test "a version that rounded its shares up still refers the rejected trial on its edge"
+    with scenarios {
+  with_old_server(() => {
+    lab = log_in("head")
+    color = "/colors/{lab.get("/colors").text_at("colors.1.id")}"
+    scene = Scene { lab, color, judges: ["ann", "bo", "cy"].map(name => log_in(name)) }
+    (first, batch) = (lab.get("{color}/tolerances/1"), lab.get("{color}/batches"))
+    expect gray_limits_in(scene, 1) == ["0.70 / null", "0.70 / null", "0.70 / null"]
+    expect batch.text_at("batches.0.verdict.outcome") == "referred"
+    expect verdict(scene.submit(on_the_edge)) == "referred between_limits v1"
+    expect verdict(scene.submit("50.59 -0.2 0.3")) == "passed within_limits v1"
+
+    // The next closing finds the old rejection inside the limits.
+    _ = scene.agree(scene.open(["49 0 0"]), "y")
+    expect gray_limits_in(scene, 2) == ["0.00 / null", "0.70 / null", "0.70 / null"]
+    expect verdict(scene.submit(on_the_edge)) == "referred between_limits v2"
+    expect lab.get("{color}/tolerances/1").body == first.body
+    expect lab.get("{color}/batches").json_at("batches.0") == batch.json_at("batches.0")
   })
 }
 

@@ -101,3 +101,9 @@ pub fn Scene.review(self, batches: [Reply]) -> Reply {
 
   @lab.post("{@color}/studies", body.finish())
 }
+
+// The same lab and judges, with a new color whose standard is (50, 0, 0).
+pub fn Scene.with_gray(self) -> Scene {
+  gray = @lab.post("/colors", `{"name":"Gray","standard":{"l":50,"a":0,"b":0}}`)
+  Scene { ..self, color: "/colors/{gray.text_at("id")}" }
+}

@@ -1,0 +1,2 @@
+
+1828773398 13340 5 3 13044
