@@ -4,7 +4,8 @@
 import ./cielab { Amount, Difference, Direction }
 import ./panel { Consensus }
 import ./tolerance {
-  is_all_tested, reaches_a_limit, Limit, Tolerance, whole_allowance, worse_stays_outside,
+  adds_up_to_at_most_one, is_all_tested, reaches_a_limit, Limit, Tolerance, whole_allowance,
+  worse_stays_outside,
 }
 
 // What a panel made of one trial.
@@ -129,6 +130,12 @@ pub proof fn nothing_passes_past_a_doubt(findings: [Finding], doubted: Finding, 
   claim fit(findings).judge(batch).outcome is not :passed
 
   worse_stays_outside(fit(findings), doubted.difference, batch)
+}
+
+// A batch passes exactly when the lab's own sum says so, with nothing rounded either way.
+pub proof fn passes_up_to_its_edge(findings: [Finding], batch: Difference) {
+  claim (fit(findings).judge(batch).outcome is :passed)
+    == (is_all_tested(fit(findings), batch) and adds_up_to_at_most_one(fit(findings), batch))
 }
 
 // A batch fails exactly when it reaches a `fail_from`, unless it's also off in an untested way.

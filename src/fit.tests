@@ -174,6 +174,46 @@ test "a side error is overlooked only if it's below every rejection in its own d
   }
 }
 
+// In each, the squares of the first three add up to the square of the last.
+const edges = [
+  (1, 2, 2, 3),
+  (2, 3, 6, 7),
+  (4, 4, 7, 9),
+  (6, 6, 7, 11),
+  (5, 12, 0, 13),
+  (8, 9, 12, 17),
+]
+
+// One axis of an edge, in hundredths. The largest takes a limit close to the most there can be.
+type Scale = Int where 1 <= it <= 3_500
+data Axis { scale: Scale, is_plus: Bool }
+
+fn Axis.times(self, steps: Int, and_then: Int = 0) -> Offset {
+  Hundredths.units((steps * @scale + and_then) * if @is_plus { 1 } else { -1 })
+}
+
+test "the edge is inside and a hundredth past it is outside, for a batch and for a trial" (
+  l: Axis,
+  c: Axis,
+  h: Axis,
+) {
+  for (x, y, z, radius) in edges {
+    accepted = [
+      found(:accepted, l.times(radius), 0, 0),
+      found(:accepted, 0, c.times(radius), 0),
+      found(:accepted, 0, 0, h.times(radius)),
+    ]
+
+    fitted = fit(accepted)
+    for (dl, dc, dh) in [(0, 0, 0), (1, 0, 0), (0, 1, 0), (0, 0, 1), (-1, 0, 0), (0, -1, 0)] {
+      doubted = found(:split, l.times(x, dl), c.times(y, dc), h.times(z, dh))
+      is_inside = dl + dc + dh <= 0
+      expect (fitted.judge(doubted.difference) is :within_limits) == is_inside
+      expect (fit(accepted + [doubted]) != fitted) == is_inside
+    }
+  }
+}
+
 type Threshold = Int where 1 <= it <= 9
 
 test "a panel's true thresholds are recovered from a ladder of trials" (

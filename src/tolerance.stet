@@ -139,6 +139,27 @@ spec fn has_room_for(limits: Tolerance, off: Difference) -> Bool {
     <= 1_000_000
 }
 
+// The lab's check by hand, (ΔL / limit)² + (ΔC / limit)² + (ΔH / limit)² <= 1, multiplied out.
+pub spec fn adds_up_to_at_most_one(limits: Tolerance, off: Difference) -> Bool {
+  (l, c, h) = (off.lightness.units, off.intensity.units, off.hue.units)
+  ll = divisor(l, limits.lighter, limits.darker)
+  cc = divisor(c, limits.stronger, limits.duller)
+  hh = divisor(h, limits.hue_plus, limits.hue_minus)
+  ll > 0
+    and cc > 0
+    and hh > 0
+    and l * l * cc * hh + c * c * ll * hh + h * h * ll * cc <= ll * cc * hh
+}
+
+// The square of the limit on the error's side. No error has no share, even of a limit of 0.
+spec fn divisor(error: Int, plus: Limit, minus: Limit) -> Int {
+  if error == 0 {
+    1
+  } else {
+    squared(if error > 0 { plus.pass_up_to } else { minus.pass_up_to })
+  }
+}
+
 pub spec fn reaches_a_limit(limits: Tolerance, off: Difference) -> Bool {
   any direction: Direction {
     limits.limit(direction).fail_from is some(least) and off.amount(direction) >= least
