@@ -8,15 +8,12 @@
 - **How does a head leave, or anyone change a password?** Neither can be done today. A restart with
   a new `HEAD_NAME` adds a second head, who gets 403 for demoting the first. The alternative is a
   route for passwords, and a restart that takes the role from earlier heads.
-- **Should a batch that's exactly on the edge pass?** Errors of 1, 2 and 2 against limits of 3 add
-  up to exactly 1, but are referred, since shares are rounded up. Exact sums could only be used for
-  new versions: a published one may have left a rejected trial on that edge, which would then pass.
 
 ## Rules that must always hold
 1. A batch that differs in a direction the panel never tested is referred, and never passed
    automatically.
 2. Nothing passes automatically that's as far off as a trial the panel didn't accept, and no trial
-   that the panel didn't reject would fail.
+   that the panel didn't reject would fail. That goes for old versions as well as new ones.
 3. A judge has one vote on each trial, however often they saw it, and an erratic judge has none.
 4. Every verdict names the exact tolerance version that produced it, and neither is ever rewritten.
 5. Judging is blind: a panelist can't learn from the service what's behind a code.
@@ -60,14 +57,17 @@
   - The trial doesn't test that direction.
   - The error is smaller than that of every rejected trial that tests that direction, in all of the
     color's closed studies. Split trials don't count here.
-- When a trial that wasn't accepted is inside the limits, traces aside, the direction that used most
-  of its limit is lowered, to the largest accepted error below the trial's.
+- When a trial that wasn't accepted is inside the limits or exactly on their edge, traces aside, the
+  direction that used most of its limit is lowered, to the largest accepted error below the trial's.
+  The deepest such trial goes first. Only those two rankings round shares, to millionths.
 - One rejection may lower two directions. If the first falls to 0, and that makes the trial's error
   there a trace, the trial can be inside the limits again, and the next direction is lowered too.
 - Errors add up, so a batch like an accepted trial that was off in several directions can be referred.
 - A batch gets 409 until its color has a tolerance, and is then judged by the latest version.
 - A published version is never fitted again, so a change to the fit applies from a color's next
   closing.
+- A version from before sums were exact still rounds each squared share up to millionths, so it can
+  refer a batch that's on its edge.
 - A new version doesn't change earlier verdicts. A referred batch waits for a study that lists it.
 - A panel's verdict on a referred batch stands even where the limits would refer it again. It names
   the version that the viewing published, which holds that finding.

@@ -34,6 +34,15 @@ pub fn Difference.amount(self, direction: Direction) -> Amount {
   if offset > 0 { offset } else { 0 }
 }
 
+// The inverse of `amount`.
+pub fn Difference.from_amounts(amount_for: fn(Direction) -> Amount) -> Difference {
+  Difference {
+    lightness: amount_for(:lighter) - amount_for(:darker),
+    intensity: amount_for(:stronger) - amount_for(:duller),
+    hue: amount_for(:hue_plus) - amount_for(:hue_minus),
+  }
+}
+
 // Whether a trial with this difference tests a direction, which has to make up at least half of
 // its distance from the standard. A smaller error may be masked by the others.
 pub fn Difference.tests(self, direction: Direction) -> Bool {

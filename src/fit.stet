@@ -89,12 +89,13 @@ pub fn fit(findings: [Finding]) -> Tolerance {
   })
 }
 
-// The limits rest on these findings, and contradict none of them.
+// The limits are exact, rest on these findings, and contradict none of them.
 pub spec fn is_safe_fit(limits: Tolerance, findings: [Finding]) -> Bool {
-  (every direction: Direction {
-    limits.limit(direction).is_tested == findings.any(each => each.difference.tests(direction))
-      and was_accepted(findings, direction, limits.limit(direction).pass_up_to)
-  })
+  limits.is_exact
+    and (every direction: Direction {
+      limits.limit(direction).is_tested == findings.any(each => each.difference.tests(direction))
+        and was_accepted(findings, direction, limits.limit(direction).pass_up_to)
+    })
     and every finding in findings {
       (finding.consensus is :accepted or not limits.is_within(finding.difference))
         and (finding.consensus is :rejected
@@ -423,24 +424,30 @@ fn deepest_doubt(findings: [Finding], fitted: Tolerance, noticed: Noticed) -> Di
 fn is_inside(fitted: Tolerance, noticed: Noticed, off: Difference) -> Bool {
   claim if fitted.is_within(off) { result }
 
-  load(fitted, noticed, off) <= whole_allowance
+  fitted.is_within(Difference.from_amounts(direction => {
+    if is_trace(fitted, noticed, off, direction) { 0 } else { off.amount(direction) }
+  }))
 }
 
 // A trace of an error in a direction that has no allowance would put any trial outside the limits.
 // That mustn't explain away its rejection, so it counts for nothing here. An error as large as one
 // that a panel rejected is no trace, however much larger the trial's other errors are.
+fn is_trace(fitted: Tolerance, noticed: Noticed, off: Difference, direction: Direction) -> Bool {
+  fitted.limit(direction).pass_up_to == 0
+    and not off.tests(direction)
+    and not (noticed[Int(direction)] is some(least) and off.amount(direction) >= least)
+}
+
 fn telling_share(
   fitted: Tolerance,
   noticed: Noticed,
   off: Difference,
   direction: Direction,
 ) -> Int {
-  is_trace = fitted.limit(direction).pass_up_to == 0
-    and not off.tests(direction)
-    and not (noticed[Int(direction)] is some(least) and off.amount(direction) >= least)
-  if is_trace { 0 } else { fitted.share_of(off, direction) }
+  if is_trace(fitted, noticed, off, direction) { 0 } else { fitted.share_of(off, direction) }
 }
 
+// This is rounded, so it only ranks the trials that are inside.
 fn load(fitted: Tolerance, noticed: Noticed, off: Difference) -> Int {
   Direction.all.sum(direction => telling_share(fitted, noticed, off, direction))
 }

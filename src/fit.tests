@@ -8,6 +8,8 @@ fn limit(pass_up_to: Amount, fail_from: Amount?) -> Limit {
   Limit { is_tested: true, pass_up_to, fail_from }
 }
 
+const exact = Tolerance { is_exact: true }
+
 test "a greener yellow gets a tighter limit than a darker one" {
   fitted = fit([
     found(:accepted, -1, 0, 0),
@@ -19,14 +21,14 @@ test "a greener yellow gets a tighter limit than a darker one" {
     found(:rejected, 0, 0, 2),
   ])
 
-  expect fitted == Tolerance { darker: limit(2, 3), hue_plus: limit(0.4, 1) }
+  expect fitted == Tolerance { ..exact, darker: limit(2, 3), hue_plus: limit(0.4, 1) }
 }
 
 test "with nothing accepted nothing passes, and with nothing rejected nothing fails" {
-  expect fit([]) == Tolerance {}
-  expect fit([found(:rejected, 1, 0, 0)]) == Tolerance { lighter: limit(0, 1) }
-  expect fit([found(:accepted, 1, 0, 0)]) == Tolerance { lighter: limit(1, none) }
-  expect fit([found(:split, 1, 0, 0)]) == Tolerance { lighter: limit(0, none) }
+  expect fit([]) == exact
+  expect fit([found(:rejected, 1, 0, 0)]) == Tolerance { ..exact, lighter: limit(0, 1) }
+  expect fit([found(:accepted, 1, 0, 0)]) == Tolerance { ..exact, lighter: limit(1, none) }
+  expect fit([found(:split, 1, 0, 0)]) == Tolerance { ..exact, lighter: limit(0, none) }
 }
 
 test "where findings disagree, the whole disputed range is in doubt" {
@@ -38,20 +40,20 @@ test "where findings disagree, the whole disputed range is in doubt" {
     found(:rejected, 0, 4, 0),
   ])
 
-  expect fitted == Tolerance { stronger: limit(1, 4) }
+  expect fitted == Tolerance { ..exact, stronger: limit(1, 4) }
 }
 
 test "a rejection is blamed on the direction that explains it" {
   known = [found(:accepted, -3, 0, 0), found(:accepted, 0, 0, 0.5), found(:accepted, 0, 0, 0.2)]
   expect fit(known + [found(:rejected, -1.5, 0, 1)])
-    == Tolerance { darker: limit(3, none), hue_plus: limit(0.5, 1) }
+    == Tolerance { ..exact, darker: limit(3, none), hue_plus: limit(0.5, 1) }
   expect fit(known + [found(:rejected, -0.6, 0, 0.45)])
-    == Tolerance { darker: limit(3, none), hue_plus: limit(0.2, none) }
+    == Tolerance { ..exact, darker: limit(3, none), hue_plus: limit(0.2, none) }
 }
 
 test "a rejection with two suspects sets no limit for failing" {
   expect fit([found(:rejected, -2, 0, 2)])
-    == Tolerance { darker: limit(0, none), hue_plus: limit(0, none) }
+    == Tolerance { ..exact, darker: limit(0, none), hue_plus: limit(0, none) }
 }
 
 test "a trace of another error neither tests its direction nor explains a rejection" {
@@ -62,17 +64,21 @@ test "a trace of another error neither tests its direction nor explains a reject
     found(:rejected, -3, -0.03, 0.05),
   ])
 
-  expect fitted == Tolerance { darker: limit(0.5, 3) }
+  expect fitted == Tolerance { ..exact, darker: limit(0.5, 3) }
 }
 
 test "a rejection with two suspects still shows that an error is no trace" {
-  expect fit([found(:rejected, 0, 0.8, 0.8), found(:rejected, -1.6, 0, 0.85)])
-    == Tolerance { darker: limit(0, none), stronger: limit(0, none), hue_plus: limit(0, none) }
+  expect fit([found(:rejected, 0, 0.8, 0.8), found(:rejected, -1.6, 0, 0.85)]) == Tolerance {
+    ..exact,
+    darker: limit(0, none),
+    stronger: limit(0, none),
+    hue_plus: limit(0, none),
+  }
 }
 
 test "a rejection that doesn't test a direction says nothing about its traces" {
   expect fit([found(:rejected, 0, 3, 0.1), found(:rejected, -1.6, 0, 0.85)])
-    == Tolerance { darker: limit(0, 1.6), stronger: limit(0, 3) }
+    == Tolerance { ..exact, darker: limit(0, 1.6), stronger: limit(0, 3) }
 }
 
 test "an error is no trace either where a rejection has lowered its limit to 0" {
@@ -85,7 +91,7 @@ test "an error is no trace either where a rejection has lowered its limit to 0" 
     found(:rejected, -3, 0, 0.5),
   ])
 
-  expect fitted == Tolerance { darker: limit(2, none), hue_plus: limit(0, none) }
+  expect fitted == Tolerance { ..exact, darker: limit(2, none), hue_plus: limit(0, none) }
 }
 
 test "one rejection may lower two directions" {
@@ -96,7 +102,7 @@ test "one rejection may lower two directions" {
     found(:rejected, -1.5, 0, 0.4),
   ])
 
-  expect fitted == Tolerance { darker: limit(1, none), hue_plus: limit(0, none) }
+  expect fitted == Tolerance { ..exact, darker: limit(1, none), hue_plus: limit(0, none) }
 }
 
 // With so few sizes, generated trials often tie and contradict each other.

@@ -1,5 +1,7 @@
 // A color's limits, and what they say about a batch.
-import ./cielab { Amount, Difference, Direction }
+part hand_check
+
+import ./cielab { Amount, Difference, Direction, directions_split_each_axis, Offset }
 import ./panel { Consensus }
 
 // What's known about one direction. An error between the two amounts is in doubt.
@@ -12,6 +14,10 @@ pub data Tolerance {
   duller: Limit = Limit {},
   hue_plus: Limit = Limit {},
   hue_minus: Limit = Limit {},
+
+  // False of versions that were published when shares were rounded up. They have to go on rounding,
+  // since their fit may have left a rejected trial exactly on the edge.
+  is_exact: Bool = false,
 }
 
 pub fn Tolerance.from_limits(limit_for: fn(Direction) -> Limit) -> Tolerance {
@@ -22,6 +28,7 @@ pub fn Tolerance.from_limits(limit_for: fn(Direction) -> Limit) -> Tolerance {
     duller: limit_for(:duller),
     hue_plus: limit_for(:hue_plus),
     hue_minus: limit_for(:hue_minus),
+    is_exact: true,
   }
 }
 
@@ -64,8 +71,6 @@ claim every consensus: Consensus {
 pub const whole_allowance = 1_000_000
 
 // How much of the whole allowance an error uses: the square of its ratio to the limit, rounded up.
-// Adding squares makes the passing region an ellipsoid, so errors that would each just pass alone
-// don't pass together.
 pub fn share(amount: Amount, limit: Amount) -> Int {
   claim 0 <= result <= whole_allowance + 1
   claim (result == 0) == (amount == 0)
@@ -86,8 +91,46 @@ pub fn Tolerance.share_of(self, off: Difference, direction: Direction) -> Int {
   share(off.amount(direction), @limit(direction).pass_up_to)
 }
 
+// Adding squares makes the passing region an ellipsoid, so errors that would each just pass alone
+// don't pass together.
 pub fn Tolerance.is_within(self, off: Difference) -> Bool {
+  claim never panics
+  claim result == has_room_for(self, off)
+  claim if result {
+    every direction: Direction { off.amount(direction) <= @limit(direction).pass_up_to }
+  }
+
+  if @is_exact { return @is_exactly_within(off) }
   Direction.all.sum(direction => @share_of(off, direction)) <= whole_allowance
+}
+
+fn Tolerance.is_exactly_within(self, off: Difference) -> Bool {
+  claim never panics
+  claim result == adds_up_to_at_most_one(self, off)
+  claim if result {
+    every direction: Direction { off.amount(direction) <= @limit(direction).pass_up_to }
+  }
+
+  proof each_error_is_within(self, off)
+  sum = exact_share(off.lightness, @lighter, @darker)
+    .plus(exact_share(off.intensity, @stronger, @duller))
+    .plus(exact_share(off.hue, @hue_plus, @hue_minus))
+
+  // The bottom is 0 if there's an error in a direction whose limit is 0.
+  sum.bottom > 0 and sum.top <= sum.bottom
+}
+
+// A sum of three shares needs up to 97 bits.
+data Fraction { top: i128, bottom: i128 }
+
+fn Fraction.plus(self, other: Fraction) -> Fraction {
+  Fraction { top: @top * other.bottom + other.top * @bottom, bottom: @bottom * other.bottom }
+}
+
+fn exact_share(error: Offset, plus: Limit, minus: Limit) -> Fraction {
+  if error == 0 { return Fraction { top: 0, bottom: 1 } }
+  limit = if error > 0 { plus.pass_up_to } else { minus.pass_up_to }
+  Fraction { top: error.units * error.units, bottom: limit.units * limit.units }
 }
 
 pub fn Tolerance.is_untested(self, off: Difference, direction: Direction) -> Bool {
@@ -130,6 +173,8 @@ pub spec fn is_all_tested(limits: Tolerance, off: Difference) -> Bool {
 }
 
 spec fn has_room_for(limits: Tolerance, off: Difference) -> Bool {
+  if limits.is_exact { return adds_up_to_at_most_one(limits, off) }
+
   share(off.amount(:lighter), limits.lighter.pass_up_to)
       + share(off.amount(:darker), limits.darker.pass_up_to)
       + share(off.amount(:stronger), limits.stronger.pass_up_to)
@@ -137,27 +182,6 @@ spec fn has_room_for(limits: Tolerance, off: Difference) -> Bool {
       + share(off.amount(:hue_plus), limits.hue_plus.pass_up_to)
       + share(off.amount(:hue_minus), limits.hue_minus.pass_up_to)
     <= 1_000_000
-}
-
-// The lab's check by hand, (ΔL / limit)² + (ΔC / limit)² + (ΔH / limit)² <= 1, multiplied out.
-pub spec fn adds_up_to_at_most_one(limits: Tolerance, off: Difference) -> Bool {
-  (l, c, h) = (off.lightness.units, off.intensity.units, off.hue.units)
-  ll = divisor(l, limits.lighter, limits.darker)
-  cc = divisor(c, limits.stronger, limits.duller)
-  hh = divisor(h, limits.hue_plus, limits.hue_minus)
-  ll > 0
-    and cc > 0
-    and hh > 0
-    and l * l * cc * hh + c * c * ll * hh + h * h * ll * cc <= ll * cc * hh
-}
-
-// The square of the limit on the error's side. No error has no share, even of a limit of 0.
-spec fn divisor(error: Int, plus: Limit, minus: Limit) -> Int {
-  if error == 0 {
-    1
-  } else {
-    squared(if error > 0 { plus.pass_up_to } else { minus.pass_up_to })
-  }
 }
 
 pub spec fn reaches_a_limit(limits: Tolerance, off: Difference) -> Bool {
@@ -184,6 +208,17 @@ pub proof fn worse_stays_outside(limits: Tolerance, near: Difference, far: Diffe
   prove every direction: Direction {
     limits.share_of(near, direction) <= limits.share_of(far, direction)
   }
+
+  directions_split_each_axis(near)
+  directions_split_each_axis(far)
+  (l, c, h) = terms(limits, far)
+  (near_l, near_c, near_h) = terms(limits, near)
+  prove is_no_more(near_l, l)
+  prove is_no_more(near_c, c)
+  prove is_no_more(near_h, h)
+  less_still_fits(near_l, l, c, h)
+  less_still_fits(near_c, c, h, near_l)
+  less_still_fits(near_h, h, near_l, near_c)
 }
 
 // Good paint isn't held up: a batch passes if it has one error that's within its limit, or several
@@ -201,4 +236,7 @@ pub proof fn small_errors_pass(limits: Tolerance, off: Difference, only: Directi
   } {
     limits.judge(off).outcome is :passed
   }
+
+  (l, c, h) = terms(limits, off)
+  quarters_fit(l, c, h)
 }

@@ -7,7 +7,11 @@ const yellow = Tolerance {
 }
 
 fn reason(lightness: Offset, intensity: Offset, hue: Offset) -> Reason {
-  yellow.judge(Difference { lightness, intensity, hue })
+  Tolerance { ..yellow, is_exact: each(true, false) }.judge(Difference {
+    lightness,
+    intensity,
+    hue,
+  })
 }
 
 test "each direction has its own limits, which include their ends" {
@@ -32,10 +36,12 @@ test "any error in an untested direction refers the batch" {
   expect reason(0, 0, 0) == :within_limits
 }
 
-// A ninth and twice four ninths make exactly 1, but each share is rounded up.
-test "a batch that's within rounding of the edge is referred" {
+// A ninth and twice four ninths make exactly 1.
+test "a batch on the edge passes, unless its version rounds each share up" {
   wide = Limit { is_tested: true, pass_up_to: 3 }
-  limits = Tolerance { lighter: wide, stronger: wide, hue_plus: wide }
-  expect limits.judge(Difference { lightness: 1, intensity: 2, hue: 2 }) == :between_limits
+  is_exact = each(true, false)
+  limits = Tolerance { lighter: wide, stronger: wide, hue_plus: wide, is_exact }
+  expect limits.judge(Difference { lightness: 1, intensity: 2, hue: 2 })
+    == if is_exact { :within_limits } else { :between_limits }
   expect limits.judge(Difference { lightness: 0.99, intensity: 2, hue: 2 }) == :within_limits
 }
