@@ -54,6 +54,18 @@ test "only the head says who is in the lab" with scenarios {
   })
 }
 
+test "someone in the lab can't add an account to judge from" with scenarios {
+  with_server(() => {
+    (head, lee) = (log_in("head"), sign_up("lee"))
+    _ = head.put("/members/lee/role", `{"role":"lab"}`)
+
+    second = `{"name":"lee2","password":"a long password"}`
+    expect anonymous().post("/join", second).status() == 400
+    expect lee.post("/invitations", `{"name":"lee2"}`).status() == 403
+    expect anonymous().post("/login", second).status() == 401
+  })
+}
+
 test "a color has one open study at a time, and only the lab sees its key" with scenarios {
   with_server(() => {
     scene = set_up(["ann", "bo", "cy"])
