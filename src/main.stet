@@ -16,6 +16,7 @@ import ./ballot_box
 import ./batches
 import ./closing
 import ./colors
+import ./invitations
 import ./roles { Role }
 import ./secrecy
 import ./sheets
@@ -41,6 +42,7 @@ fn add_routes(edit router: http.Router<Text>) {
   }
 
   accounts.add_routes(edit router)
+  invitations.add_routes(edit router)
   colors.add_routes(edit router)
   studies.add_routes(edit router)
   sheets.add_routes(edit router)

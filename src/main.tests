@@ -2,11 +2,13 @@
 import tasks
 import server/access_test { Customer }
 import server/request_search
-import server/scenarios { anonymous, power_loss, start, write_file }
+import server/scenarios {
+  anonymous, checkpoint, count_writes_containing, power_loss, start, write_file,
+}
 import server/two_worlds
 import ./scenes {
-  Scene, answer, batch_path, verdict, fill_in, ladder, ladder_votes, log_in, set_up, sheet_path,
-  sign_up, study_body, study_path, yellow,
+  Scene, answer, batch_path, verdict, fill_in, invite, ladder, ladder_votes, log_in, set_up,
+  sheet_path, sign_up, study_body, study_path, yellow,
 }
 
 fn with_server(scene: fn()) {
@@ -51,6 +53,44 @@ test "only the head says who is in the lab" with scenarios {
     expect head.put("/members/head/role", `{"role":"lab"}`).status() == 403
     expect head.put("/members/lee/role", `{"role":"panelist"}`).status() == 204
     expect lee.get("/colors").status() == 403
+  })
+}
+
+test "only the head invites, and only a name that could join" with scenarios {
+  with_server(() => {
+    (head, lee, ann) = (log_in("head"), sign_up("lee"), sign_up("ann"))
+    _ = head.put("/members/lee/role", `{"role":"lab"}`)
+    for member in [lee, ann] { expect invite(member, "cy").status() == 403 }
+    expect invite(anonymous(), "cy").status() == 401
+    for name in ["ann", "ANN", "head"] { expect invite(head, name).status() == 409 }
+    for name in ["", " cy", "a/b", "c".repeat(65)] { expect invite(head, name).status() == 400 }
+
+    invited = invite(head, "cy")
+    expect invited.status() == 201 and invited.text_at("name") == "cy"
+  })
+}
+
+test "an invitation's code is shown once, and is never saved or logged" with scenarios {
+  with_server(() => {
+    head = log_in("head").with_header("Idempotency-Key", "first try")
+    since = checkpoint()
+    code = invite(head, "ann").text_at("code")
+    expect code.size >= 32
+
+    again = invite(head, "ann")
+    expect again.status() == 409 and not again.contains(code)
+    expect count_writes_containing(code) == 0
+    since.check_places_reached([("the code", code)], "the code: nowhere")
+  })
+}
+
+test "someone who's invited can't be seated or given a role until they join" with scenarios {
+  with_server(() => {
+    scene = set_up(["ann", "cy"])
+    _ = invite(scene.lab, "bo")
+    study = study_body(["79 0 80"], ["ann", "bo", "cy"])
+    expect scene.lab.post("{scene.color}/studies", study).status() == 400
+    expect scene.lab.put("/members/bo/role", `{"role":"lab"}`).status() == 404
   })
 }
 
@@ -537,11 +577,12 @@ fn set_up_panelist(name: Str) -> Customer {
   fill_in(scene.judges[0], study, "yn", identical: "yyy")
   for judge in scene.judges[1..] { fill_in(judge, study, "yn") }
 
+  _ = invite(scene.lab, "{name}-invited")
   spare = log_in(name)
   Customer {
     people: [scene.judges[0]],
     staff: [scene.lab],
-    staff_only: ["/colors/*", "/studies/*", "/batches/*", "/members/*"],
+    staff_only: ["/colors/*", "/studies/*", "/batches/*", "/members/*", "/invitations"],
     leavers: [(spare, spare.new_request("POST", "/logout", ""))],
   }
 }

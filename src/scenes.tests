@@ -2,6 +2,10 @@
 import json
 import server/scenarios { Reply, TestClient, anonymous, as_user }
 
+pub fn invite(head: TestClient, name: Str) -> Reply {
+  head.post("/invitations", json.object().put("name", name).finish())
+}
+
 pub fn sign_up(name: Str) -> TestClient {
   as_user(name).with_login(anonymous().post("/join", "name={name}&password={name}+password", :form))
 }

@@ -46,6 +46,9 @@ pub StudyIndexes is store.Indexes<Text, Study> {
   }
 }
 
+// An invitation isn't an account, so nobody can seat it or give it a role.
+pub data Invitation { name: Text, ends: Moment }
+
 pub type State {
   pub colors: store.Table<Text, Color> = store.Table(),
   pub studies: store.Table<Text, Study, store.InMemory, StudyIndexes> = store.Table(),
@@ -57,6 +60,7 @@ pub type State {
   // By color and number, counting from 1.
   pub versions: store.Table<(Text, Int), Version> = store.Table(),
   pub batches: store.Table<Text, Batch, store.InMemory, BatchIndexes> = store.Table(),
+  pub invitations: store.Table<[u8; 32], Invitation> = store.Table(),  // by the code's SHA-256
 }
 
 pub State is store.Tables
@@ -140,8 +144,15 @@ pub State is saved_state.Stored {
 
   fn rules(before: State, after: State, edit tx: Tx) {
     // A new table won't compile until it's listed here.
-    State { colors, studies, sheets, answers, versions, batches } = after
+    State { colors, studies, sheets, answers, versions, batches, invitations } = after
     by_lab = tx.role >= Role.lab.rank
+
+    head_invites = invitations.all_changes(before.invitations, (_, _, now) => {
+      now is none or tx.role >= Role.head.rank
+    })
+
+    kept_head_invites = tx.keeps_rule("only the head makes or changes an invitation", head_invites)
+    proved require kept_head_invites
 
     colors_are_fixed = colors.all_changes(before.colors, (_, was, _) => by_lab and was is none)
     kept_colors_are_fixed =

@@ -54,6 +54,17 @@ fn broken_rule(before: State, after: State, take tx: Tx) -> Text? {
   tx.broken_rule.map(broken => "{broken.text()}")
 }
 
+const invitation = Invitation { name: "dee", ends: Moment.epoch() }
+
+test "only the head makes or changes an invitation" {
+  var before = sample_state()
+  before.invitations.insert([1; 32], invitation)
+  (role, code_hash) = (each(Role.all), [each(u8(1), u8(2)); 32])
+  expect (role is :head) == is_allowed_from(before, "lee", role, state => {
+    state.invitations.put(code_hash, Invitation { ..invitation, name: "lee2" })
+  })
+}
+
 test "only the lab adds a color, and its standard never changes" {
   expect is_allowed("lee", :lab, state => state.colors.insert("other", yellow))
   expect not is_allowed("ann", :panelist, state => state.colors.insert("other", yellow))
