@@ -4,6 +4,7 @@ import json { Json }
 import server/http { Anyone, NoLimit, Request, Response, SignedIn, Staff }
 import server/members
 import server/verbs { Verbs }
+import ./invitations
 import ./roles { Role }
 import ./state { database }
 
@@ -20,6 +21,8 @@ pub fn add_routes(edit router: http.Router<Text>) {
 
 // server/members limits the rate of these two itself.
 fn join(_: Anyone<NoLimit>, request: Request) -> Response {
+  claim if succeeds { invitations.use_up returned _ }
+
   members.sign_up_by_name(request, database)
 }
 

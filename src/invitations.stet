@@ -1,6 +1,7 @@
 // The head's invitations. Each is a code that lets one name join.
 import error
 import json { Json }
+import sha256
 import server/auth
 import server/http { Request, Response, Staff }
 import server/members
@@ -38,4 +39,31 @@ fn make_way(edit state: State, tx: Tx, name: Str) {
     is_same_name = trial.members.any_by_name(earlier.name)?.id == some(invitee.id)
     if is_same_name or earlier.ends <= tx.now { state.invitations.remove(code_hash) }
   }
+}
+
+// The name that this code lets join.
+pub fn name_for(state: State, code: Str, now: Moment) -> Text {
+  claim succeeds == (state.invitations.row(sha256.sha256(code)) is some(live) and now < live.ends)
+  claim if succeeds {
+    state.invitations.row(sha256.sha256(code))?.name == some(result)
+  }
+
+  if state.invitations.get(sha256.sha256(code)) is some(invitation) and now < invitation.ends {
+    return invitation.name
+  }
+
+  fail error.forbidden("the code is wrong, or has ended", code: "bad_code")
+}
+
+// Fails unless the code lets this name join now.
+pub fn use_up(edit state: State, code: Str, name: Str, now: Moment) {
+  claim if succeeds {
+    (old state).invitations.row(sha256.sha256(code)) is some(invitation)
+      and invitation.name == name
+      and now < invitation.ends
+      and state.invitations.row(sha256.sha256(code)) is none
+  }
+
+  if name_for(state, code, now) != name { panic("a code is only ever for one name") }
+  state.invitations.remove(sha256.sha256(code))
 }

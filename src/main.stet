@@ -5,6 +5,7 @@ import cores
 import net
 import settings
 import system
+import server/account
 import server/auth
 import server/config
 import server/http
@@ -32,6 +33,13 @@ claim never uses ballot_box.count except [closing.close]
 
 // A saved answer can be compared with a guess, so no other code may seal one.
 claim never uses private_rows.Private.new except [ballot_box.cast]
+
+// Apart from the settings, only `join` adds an account. `make_way` can't keep the one that it
+// tries.
+claim never uses account.sign_up_with_rules except [accounts.join]
+claim never uses members.add_account except [invitations.make_way]
+claim never uses members.sign_up_with_identity
+claim never uses members.sign_up_as_guest
 
 // Only one route changes anyone's role.
 claim never uses members.set_role except [accounts.set_role]

@@ -3,12 +3,13 @@ import tasks
 import server/access_test { Customer }
 import server/request_search
 import server/scenarios {
-  anonymous, checkpoint, count_writes_containing, power_loss, start, write_file,
+  Reply, anonymous, checkpoint, count_writes_containing, move_clock, power_loss, start, stored_rows,
+  write_file,
 }
 import server/two_worlds
 import ./scenes {
-  Scene, answer, batch_path, verdict, fill_in, invite, ladder, ladder_votes, log_in, set_up,
-  sheet_path, sign_up, study_body, study_path, yellow,
+  Scene, answer, batch_path, verdict, fill_in, invite, join, try_log_in, ladder, ladder_votes,
+  log_in, set_up, sheet_path, sign_up, study_body, study_path, yellow,
 }
 
 fn with_server(scene: fn()) {
@@ -103,6 +104,69 @@ test "someone in the lab can't add an account to judge from" with scenarios {
     expect anonymous().post("/join", second).status() == 400
     expect lee.post("/invitations", `{"name":"lee2"}`).status() == 403
     expect anonymous().post("/login", second).status() == 401
+  })
+}
+
+// The first two are the same name, and so are the next two. The last two differ.
+const spellings: List<Str> = ["ann", "ANN", "Zo\u{eb}", "zoe\u{308}", "Strauß", "Strauss"]
+const person_spelled = [0, 0, 1, 1, 2, 3]
+
+type Spelling = Int where 0 <= it < 6
+type Move = invite(Spelling) | join(code: u8) | join_badly(code: u8) | wait_four_days | restart
+type Moves = List<Move> where it.size <= 14
+
+data Issued { reply: Reply, person: Int, days_old: Int = 0, has_ended: Bool = false }
+
+fn Issued.is_live(self) -> Bool { not @has_ended and @days_old < 7 }
+
+test "whatever happens, an account only comes from its name's latest invitation, once and in time" (
+  moves: Moves,
+) with scenarios {
+  set_time_limit(5m)
+  with_server(() => {
+    var issued = List<Issued>(), passwords = Map<Int, Text>()
+    for at, move in [Move.invite(0), Move.invite(2)] + moves {
+      match move {
+        :invite(spelling) => {
+          (reply, person) = (invite(log_in("head"), spellings[spelling]), person_spelled[spelling])
+          expect reply.status() == if passwords.has(person) { 409 } else { 201 }
+          if passwords.has(person) { continue }
+          for edit each in issued {
+            if each.person == person { each.has_ended = true }
+          }
+
+          issued.push(Issued { reply, person })
+        }
+        :join(code) => {
+          edit used = issued[code % issued.size]
+          is_live = used.is_live()
+          reply = join(used.reply, "password number {at}")
+          expect reply.status() == if is_live { 200 } else { 403 }
+          if not is_live { continue }
+          expect reply.text_at("name") == used.reply.text_at("name")
+          used.has_ended = true
+          passwords[used.person] = "password number {at}"
+        }
+        :join_badly(code) => {
+          used = issued[code % issued.size]
+          expect join(used.reply, "x").status() == if used.is_live() { 400 } else { 403 }
+        }
+        :wait_four_days => {
+          move_clock(24h * 4)
+          for edit each in issued { each.days_old += 4 }
+        }
+        :restart => {
+          power_loss()
+          start([])
+        }
+      }
+    }
+
+    expect stored_rows("kit_people").size == 1 + passwords.size
+    for spelling, person in person_spelled {
+      password = passwords.get(person) else continue
+      expect try_log_in(spellings[spelling], password).status() == 200
+    }
   })
 }
 

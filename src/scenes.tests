@@ -6,6 +6,15 @@ pub fn invite(head: TestClient, name: Str) -> Reply {
   head.post("/invitations", json.object().put("name", name).finish())
 }
 
+pub fn join(invitation: Reply, password: Str) -> Reply {
+  body = json.object().put("code", invitation.text_at("code")).put("password", password)
+  anonymous().post("/join", body.finish())
+}
+
+pub fn try_log_in(name: Str, password: Str) -> Reply {
+  anonymous().post("/login", json.object().put("name", name).put("password", password).finish())
+}
+
 pub fn sign_up(name: Str) -> TestClient {
   as_user(name).with_login(anonymous().post("/join", "name={name}&password={name}+password", :form))
 }
