@@ -1,10 +1,6 @@
 # Notes
 
 ## Open questions
-- **Should the head have to invite each panelist?** Today anyone can join, under any free name, and
-  more than once. So someone in the lab, who sees the codes, can judge from a second account. With
-  two such accounts on a panel of three, the tallies show them each of the third judge's votes.
-  Invitations would stop all but the head, and would keep strangers from adding accounts for good.
 - **How does a head leave, or anyone change a password?** Neither can be done today. A restart with
   a new `HEAD_NAME` adds a second head, who gets 403 for demoting the first. The alternative is a
   route for passwords, and a restart that takes the role from earlier heads.
@@ -19,9 +15,15 @@
 5. Judging is blind: a panelist can't learn from the service what's behind a code.
 6. Judging is private: nobody else is shown a panelist's answers, or can give or change them.
 7. A trial never sets one direction's `fail_from` while it also reaches the `fail_from` of another.
+8. Nobody gets an account except from the settings or the head's invitation, and an invitation never
+   opens an account that has joined.
 
 ## Other rules
 - One server is one paint maker. Everyone in the lab sees every color, and accounts aren't deleted.
+- Inviting a name that couldn't join gets 400. Names that differ only in case are the same name.
+- A join gets 403 for a code that's wrong, used, replaced or out of time, and isn't told which. It
+  gets 400 with no code. Any `name` that it sends is ignored.
+- Someone who's invited is no member until they join: seating them gets 400, and a role gets 404.
 - Nobody in the lab sits on a panel, and a judge can't join the lab while their study is open.
 - A reading has at most two decimal places, with L* from 0 to 100, and a* and b* from -200 to 200.
 - Differences are CIE's ΔL*, ΔC* and ΔH*, rounded to hundredths. A standard with C* under 5 has no

@@ -1,8 +1,10 @@
 // Joining, logging in and out, and who is in the lab.
 import error
 import json { Json }
+import server/account
 import server/http { Anyone, NoLimit, Request, Response, SignedIn, Staff }
 import server/members
+import server/saved_state { Draft }
 import server/verbs { Verbs }
 import ./invitations
 import ./roles { Role }
@@ -23,7 +25,14 @@ pub fn add_routes(edit router: http.Router<Text>) {
 fn join(_: Anyone<NoLimit>, request: Request) -> Response {
   claim if succeeds { invitations.use_up returned _ }
 
-  members.sign_up_by_name(request, database)
+  code = account.text_in(request, "code")
+  name = invitations.name_for(database.state(), code, Clock.now())
+  login = members.Login(name, account.password_in(request))
+  members.sign_up_and_log_in(request, login, database, (Draft { state, tx }, member) => {
+    // The code may have been replaced while the password was hashed.
+    invitations.use_up(edit state, code, member.name, tx.now)
+    member.to_member().to_response()
+  })
 }
 
 fn log_in(_: Anyone<NoLimit>, request: Request) -> Response {

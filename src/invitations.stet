@@ -17,9 +17,9 @@ const lifetime = 24h * 7
 data Invitee is Json { name: Text }
 
 fn invite(caller: Staff<Text>, request: Request, invitee: Invitee) -> Response {
-  if caller.role < Role.head.rank { fail error.forbidden("only the head of the lab invites") }
   code = auth.new_token()
   response = database.write(request, caller, (state, tx) => {
+    if tx.role < Role.head.rank { fail error.forbidden("only the head of the lab invites") }
     make_way(edit state, tx, invitee.name)
     state.invitations.insert(code.hash, Invitation { name: invitee.name, ends: tx.now + lifetime })
     http.json_of(201, invitee)

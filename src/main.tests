@@ -3,8 +3,8 @@ import tasks
 import server/access_test { Customer }
 import server/request_search
 import server/scenarios {
-  Reply, anonymous, checkpoint, count_writes_containing, move_clock, power_loss, start, stored_rows,
-  write_file,
+  Reply, anonymous, as_user, checkpoint, count_writes_containing, move_clock, power_loss, start,
+  stored_rows, write_file,
 }
 import server/two_worlds
 import ./scenes {
@@ -88,10 +88,92 @@ test "an invitation's code is shown once, and is never saved or logged" with sce
 test "someone who's invited can't be seated or given a role until they join" with scenarios {
   with_server(() => {
     scene = set_up(["ann", "cy"])
-    _ = invite(scene.lab, "bo")
+    (first, second) = (invite(scene.lab, "bo"), invite(scene.lab, "bo"))
     study = study_body(["79 0 80"], ["ann", "bo", "cy"])
     expect scene.lab.post("{scene.color}/studies", study).status() == 400
     expect scene.lab.put("/members/bo/role", `{"role":"lab"}`).status() == 404
+
+    start([])
+    expect join(first, "bo password").status() == 403
+    bo = as_user("bo").with_login(join(second, "bo password"))
+    expect scene.lab.put("/members/bo/role", `{"role":"lab"}`).status() == 204
+    expect bo.get("/colors").status() == 200 and invite(bo, "dee").status() == 403
+  })
+}
+
+test "a code lets its name join once, and a refused password doesn't use it up" with scenarios {
+  name = each("ann", "zoe\u{308}")
+  with_server(() => {
+    scene = set_up(["bo", "cy"])
+    invited = invite(scene.lab, name)
+    expect join(invited, "x").status() == 400
+
+    joined = join(invited, "a good password")
+    expect joined.status() == 200 and joined.text_at("name") == name and joined.int_at("role") == 0
+    study = scene.lab.post("{scene.color}/studies", study_body(["79 0 80"], [name, "bo", "cy"]))
+    expect as_user("ann").with_login(joined).get(sheet_path(study)).status() == 200
+
+    expect join(invited, "another password").status() == 403
+    expect try_log_in(name, "another password").status() == 401
+    expect try_log_in(name, "a good password").status() == 200
+    expect invite(scene.lab, name).status() == 409
+  })
+}
+
+test "no other code works, and a code doesn't choose another name" with scenarios {
+  with_server(() => {
+    code = invite(log_in("head"), "ann").text_at("code")
+    for guess in ["", "ann", code[1..], "{code}0"] {
+      expect anonymous().post("/join", "code={guess}&password=ann+password", :form).status() == 403
+    }
+
+    joined = anonymous().post("/join", "code={code}&name=head&password=ann+password", :form)
+    expect joined.text_at("name") == "ann"
+  })
+}
+
+test "a code works for seven days" with scenarios {
+  with_server(() => {
+    (ann, bo) = (invite(log_in("head"), "ann"), invite(log_in("head"), "bo"))
+    move_clock(24h * 7 - 1s)
+    expect join(ann, "ann password").status() == 200
+    move_clock(1s)
+    expect join(bo, "bo password").status() == 403
+    expect join(invite(log_in("head"), "bo"), "bo password").status() == 200
+  })
+}
+
+test "when a code is sent twice as its name is invited again, one of the three works"
+    with scenarios {
+  with_server(() => {
+    head = log_in("head")
+    invited = invite(head, "ann")
+    replies = simulate(only: [], () => {
+      tasks.map_index(3, i => if i == 2 {
+        invite(head, "ann")
+      } else {
+        join(invited, "password {i}")
+      })
+    })
+
+    expect replies.count(reply => reply.status() < 300) == 1
+    expect replies.all(reply => reply.status() < 500)
+    for i in 0..2 {
+      expect (try_log_in("ann", "password {i}").status() == 200) == (replies[i].status() == 200)
+    }
+
+    if replies[2].status() == 201 { expect join(replies[2], "ann password").status() == 200 }
+  })
+}
+
+test "whatever fails, a join either makes the account or leaves the code" with scenarios {
+  set_time_limit(5m)
+  with_server(() => {
+    invited = invite(log_in("head"), "ann")
+    reply = simulate(() => join(invited, "ann password"))
+    has_joined = try_log_in("ann", "ann password").status() == 200
+    if reply.end is :status(200) { expect has_joined }
+    expect join(invited, "another password").status() == if has_joined { 403 } else { 200 }
   })
 }
 
@@ -653,7 +735,9 @@ fn set_up_panelist(name: Str) -> Customer {
 
 test "each route keeps panelists apart, and out of the lab's data" with scenarios {
   set_time_limit(5m)
-  access_test.run(with_server, set_up_panelist)
+
+  // An invitation's code works for whoever holds it, with no session.
+  access_test.run(with_server, set_up_panelist, [:shared_input("POST /join", "code")])
 }
 
 test "no sequence of requests breaks a rule" (seed: request_search.Seed) with scenarios {

@@ -15,9 +15,11 @@ pub fn try_log_in(name: Str, password: Str) -> Reply {
   anonymous().post("/login", json.object().put("name", name).put("password", password).finish())
 }
 
-pub fn sign_up(name: Str) -> TestClient {
-  as_user(name).with_login(anonymous().post("/join", "name={name}&password={name}+password", :form))
+pub fn admit(head: TestClient, name: Str) -> TestClient {
+  as_user(name).with_login(join(invite(head, name), "{name} password"))
 }
+
+pub fn sign_up(name: Str) -> TestClient { admit(log_in("head"), name) }
 
 pub fn log_in(name: Str) -> TestClient {
   as_user(name)
@@ -38,7 +40,7 @@ pub data Scene { lab: TestClient, color: Text, judges: List<TestClient> }
 pub fn set_up(names: [Str]) -> Scene {
   lab = log_in("head")
   color = "/colors/{lab.post("/colors", yellow).text_at("id")}"
-  Scene { lab, color, judges: names.map(name => sign_up(name)) }
+  Scene { lab, color, judges: names.map(name => admit(lab, name)) }
 }
 
 pub fn study_body(readings: [Str], names: [Text]) -> Text {

@@ -12,7 +12,7 @@ data Reading { l: Hundredths, a: Hundredths, b: Hundredths }
 data Sample is Json { label: Text, measured: Reading }
 data NewColor is Json { name: Text, standard: Reading }
 data NewStudy is Json { trials: List<Sample>, panel: List<Text> }
-data Login is Json { name: Text, password: Text }
+data Invitation is Json { code: Text }
 data Session is Json { token: Text }
 data Made is Json { id: Text }
 data Difference { lightness: F64, intensity: F64, hue: F64 }
@@ -41,9 +41,10 @@ fn start() -> exec.Child {
   server
 }
 
-fn client(url: Url, route: Url, name: Str) -> web.Client {
+fn client(url: Url, route: Url, field: Str, value: Str) -> web.Client {
   var api = web.Client { site: web.site(url) }
-  token = api.post_json<Session>(route, json.encode(Login { name, password })).token
+  body = json.object().put(field, value).put("password", password).finish()
+  token = api.post_json<Session>(route, body).token
   api.auth = web.bearer_from_secret(copy token, url)
   api
 }
@@ -83,9 +84,13 @@ fn random_trial(edit rng: random.Rng) -> Sample {
 fn main() {
   url = settings.url("URL") else panic("URL isn't set")
   var server = start(), rng = random.new(1)
-  lab = client(url, "/login", "head")
+  lab = client(url, "/login", "name", "head")
   names = List.filled_by(100, i => "judge{i}")
-  judges = tasks.map(names, max_tasks: 2, name => client(url, "/join", name))
+  judges = tasks.map(names, max_tasks: 2, name => {
+    invited = lab.post_json<Invitation>("/invitations", json.object().put("name", name).finish())
+    client(url, "/join", "code", invited.code)
+  })
+
   color =
     lab.post_json<Made>("/colors", json.encode(NewColor { name: "Yellow", standard: yellow })).id
 
