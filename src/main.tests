@@ -120,6 +120,22 @@ test "a code lets its name join once, and a refused password doesn't use it up" 
   })
 }
 
+test "someone who's invited by their email address can be seated and given a role" with scenarios {
+  with_server(() => {
+    scene = set_up(["ann@example.com", "bo", "cy"])
+    expect invite(scene.lab, "ann@example.com").status() == 409
+    expect scene.lab.put("/members/ann@example.com/role", `{"role":"panelist"}`).status() == 204
+    expect scene.open(["79 0 80"]).status() == 201
+  })
+}
+
+test "accounts from before invitations stay, and their names can't be invited" with scenarios {
+  with_old_server(() => {
+    expect log_in("ann").get("/sheets").int_at("sheets.size") == 1
+    for name in ["ann", "dee@example.com"] { expect invite(log_in("pat"), name).status() == 409 }
+  })
+}
+
 test "no other code works, and a code doesn't choose another name" with scenarios {
   with_server(() => {
     code = invite(log_in("head"), "ann").text_at("code")
