@@ -24,6 +24,8 @@
 - A join gets 403 for a code that's wrong, used, replaced or out of time, and isn't told which. It
   gets 400 with no code. Any `name` that it sends is ignored.
 - Someone who's invited is no member until they join: seating them gets 400, and a role gets 404.
+- A name may be an email address, on the head's word. Someone who joined under one without an
+  invitation still can't be seated or given a role, and needs inviting under another name.
 - Nobody in the lab sits on a panel, and a judge can't join the lab while their study is open.
 - A reading has at most two decimal places, with L* from 0 to 100, and a* and b* from -200 to 200.
 - Differences are CIE's ΔL*, ΔC* and ΔH*, rounded to hundredths. A standard with C* under 5 has no

@@ -31,7 +31,13 @@ fn join(_: Anyone<NoLimit>, request: Request) -> Response {
   members.sign_up_and_log_in(request, login, database, (Draft { state, tx }, member) => {
     // The code may have been replaced while the password was hashed.
     invitations.use_up(edit state, code, member.name, tx.now)
-    member.to_member().to_response()
+
+    // Nobody can be looked up by an email address until it's confirmed, which the head has done.
+    if member.unconfirmed {
+      members.confirm_address(edit tx, member.id, member.name, members.allowed_by_app(), database)
+    }
+
+    members.Member { ..member.to_member(), unconfirmed: false }.to_response()
   })
 }
 
