@@ -3,8 +3,8 @@ import tasks
 import server/access_test { Customer }
 import server/request_search
 import server/scenarios {
-  Reply, anonymous, as_user, checkpoint, count_writes_containing, move_clock, power_loss, start,
-  stored_rows, write_file,
+  Reply, TestClient, anonymous, as_user, checkpoint, count_writes_containing, move_clock,
+  power_loss, start, stored_rows, write_file,
 }
 import server/two_worlds
 import ./scenes {
@@ -265,6 +265,73 @@ test "whatever happens, an account only comes from its name's latest invitation,
       password = passwords.get(person) else continue
       expect try_log_in(spellings[spelling], password).status() == 200
     }
+  })
+}
+
+fn start_with_head(name: Str) { start(["HEAD_NAME={name}", "HEAD_PASSWORD={name} password"]) }
+
+// The statuses that someone gets for reading the colors, for inviting, and for setting ann's role.
+fn powers(member: TestClient) -> List<Int> {
+  [
+    member.get("/colors").status(),
+    invite(member, "newcomer").status(),
+    member.put("/members/ann/role", `{"role":"panelist"}`).status(),
+  ]
+}
+
+test "a new head makes the old one a panelist, and ends their invitations" with scenarios {
+  with_server(() => {
+    (old_head, ann) = (log_in("head"), sign_up("ann"))
+    _ = old_head.put("/members/ann/role", `{"role":"lab"}`)
+    invited = invite(old_head, "di")
+
+    start_with_head("pat")
+    pat = log_in("pat")
+    expect powers(old_head) == [403, 403, 403]
+    expect join(invited, "di password").status() == 403
+    expect powers(ann) == [200, 403, 403]
+    expect powers(pat) == [200, 201, 204]
+
+    expect pat.put("/members/head/role", `{"role":"lab"}`).status() == 204
+    expect powers(old_head) == [200, 403, 403]
+
+    start_with_head("head")
+    expect powers(log_in("head")) == [200, 403, 403]
+    expect powers(pat) == [200, 201, 204]
+  })
+}
+
+test "a start that adds no head changes nothing" with scenarios {
+  (name, password) = each(("head", "another password"), ("ANN", "another password"), ("pat", "x"))
+  with_server(() => {
+    (head, ann) = (log_in("head"), sign_up("ann"))
+    invited = invite(head, "di")
+
+    start(["HEAD_NAME={name}", "HEAD_PASSWORD={password}"])
+    expect try_log_in(name, password).status() == 401
+    expect powers(head) == [200, 201, 204] and powers(ann) == [403, 403, 403]
+    expect join(invited, "di password").status() == 200
+  })
+}
+
+test "an invitation neither keeps out a new head of that name, nor opens their account"
+    with scenarios {
+  with_server(() => {
+    invited = invite(log_in("head"), "pat")
+    start_with_head("pat")
+    expect join(invited, "another password").status() == 403
+    expect invite(log_in("pat"), "di").status() == 201
+  })
+}
+
+test "a new head replaces every one that an older server kept" with scenarios {
+  with_old_server(() => {
+    old_heads = [log_in("head"), log_in("pat")]
+    for each in old_heads { expect powers(each) == [200, 201, 204] }
+
+    start_with_head("sam")
+    for each in old_heads { expect powers(each) == [403, 403, 403] }
+    expect powers(log_in("sam")) == [200, 201, 204]
   })
 }
 
