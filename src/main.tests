@@ -335,6 +335,55 @@ test "a new head replaces every one that an older server kept" with scenarios {
   })
 }
 
+const staff_names: List<Str> = ["head", "pat", "sam", "lee"]
+type Person = Int where 0 <= it < 4
+type Turn = start_as_head(Person) | put_in_lab(Person) | invite(Person) | join(Person)
+type Turns = List<Turn> where it.size <= 10
+
+test "whatever happens, only the latest head and the lab that heads chose have any power" (
+  turns: Turns,
+) with scenarios {
+  set_time_limit(5m)
+  with_server(() => {
+    _ = sign_up("ann")
+    var head: Person = 0, joined = Set.of([0]), lab = Set<Int>()
+    var codes = Map<Int, Reply>(), live = Set<Int>()
+    for turn in turns {
+      match turn {
+        :start_as_head(person) => {
+          start_with_head(staff_names[person])
+          if joined.add(person) {
+            head = person
+            live = Set()
+          }
+        }
+        :put_in_lab(person) => if joined.has(person) and person != head {
+          _ = log_in(staff_names[head]).put("/members/{staff_names[person]}/role", `{"role":"lab"}`)
+          lab.add(person)
+        }
+        :invite(person) => if not joined.has(person) {
+          codes[person] = invite(log_in(staff_names[head]), staff_names[person])
+          live.add(person)
+        }
+        :join(person) => if codes.get(person) is some(code) {
+          is_live = live.has(person) and joined.add(person)
+          expect join(code, "{staff_names[person]} password").status()
+            == if is_live { 200 } else { 403 }
+        }
+      }
+
+      for person in joined {
+        expect powers(log_in(staff_names[person]))
+          == if person == head {
+            [200, 201, 204]
+          } else {
+            [if lab.has(person) { 200 } else { 403 }, 403, 403]
+          }
+      }
+    }
+  })
+}
+
 test "a color has one open study at a time, and only the lab sees its key" with scenarios {
   with_server(() => {
     scene = set_up(["ann", "bo", "cy"])
