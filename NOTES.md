@@ -1,9 +1,7 @@
 # Notes
 
 ## Open questions
-- **How does a head leave, or anyone change a password?** Neither can be done today. A restart with
-  a new `HEAD_NAME` adds a second head, who gets 403 for demoting the first. The alternative is a
-  route for passwords, and a restart that takes the role from earlier heads.
+- **How does anyone change a password?** That can't be done yet.
 
 ## Rules that must always hold
 1. A batch that differs in a direction the panel never tested is referred, and never passed
@@ -26,6 +24,11 @@
 - Someone who's invited is no member until they join: seating them gets 400, and a role gets 404.
 - A name may be an email address, on the head's word. Someone who joined under one without an
   invitation still can't be seated or given a role, and needs inviting under another name.
+- A new head leaves the rest of the lab as it is. The earlier heads keep their passwords and tokens,
+  as panelists.
+- If a server already had several heads, they all stay until a start adds another.
+- A name that's only invited can be a new `HEAD_NAME`. One with a refused `HEAD_PASSWORD` adds nobody,
+  and the server goes on with the head that it had.
 - Nobody in the lab sits on a panel, and a judge can't join the lab while their study is open.
 - A reading has at most two decimal places, with L* from 0 to 100, and a* and b* from -200 to 200.
 - Differences are CIE's ΔL*, ΔC* and ΔH*, rounded to hundredths. A standard with C* under 5 has no

@@ -1,14 +1,14 @@
-// Joining, logging in and out, and who is in the lab.
+// Joining, logging in and out, and who is in the lab or heads it.
 import error
 import json { Json }
 import server/account
 import server/http { Anyone, NoLimit, Request, Response, SignedIn, Staff }
 import server/members
-import server/saved_state { Draft }
+import server/saved_state { Draft, Tx }
 import server/verbs { Verbs }
 import ./invitations
 import ./roles { Role }
-import ./state { database }
+import ./state { database, State }
 
 pub fn add_routes(edit router: http.Router<Text>) {
   router.write("POST /logout", log_out)
@@ -69,4 +69,30 @@ fn set_role(caller: Staff<Text>, request: Request, name: Str, new: NewRole) -> R
     members.set_role(edit tx, member.id, new.role.rank, permission, database)
     http.empty(204)
   })
+}
+
+// Adds the head that the settings name, unless that name is a member's or was used before.
+pub fn add_head() {
+  members.add_admin_from_env_with(
+    "HEAD_NAME",
+    "HEAD_PASSWORD",
+    database,
+    role: Role.head.rank,
+    (Draft { state, tx }, head) => hand_over(edit state, edit tx, head.id),
+  )
+}
+
+// An earlier head may have kept codes for themselves, so the invitations go too.
+fn hand_over(edit state: State, edit tx: Tx, head_id: Str) {
+  claim before members.set_role(_, id, role, _, _) { id != head_id and role == Role.panelist.rank }
+  claim if succeeds {
+    every code_hash: [u8; 32] { state.invitations.row(code_hash) is none }
+  }
+
+  for member in tx.members.list().items {
+    if member.role < Role.head.rank or member.id == head_id { continue }
+    members.set_role(edit tx, member.id, Role.panelist.rank, members.allowed_by_app(), database)
+  }
+
+  state.invitations.clear()
 }

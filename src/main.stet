@@ -41,13 +41,16 @@ claim never uses members.add_account except [invitations.make_way]
 claim never uses members.sign_up_with_identity
 claim never uses members.sign_up_as_guest
 
-// Only one route changes anyone's role.
-claim never uses members.set_role except [accounts.set_role]
+// Only one route changes anyone's role. Otherwise only a start does, as it adds a new head.
+claim never uses members.set_role except [accounts.set_role, accounts.hand_over]
+claim never uses accounts.hand_over except [accounts.add_head]
 
 fn add_routes(edit router: http.Router<Text>) {
   claim before http.Router.adds(_, route, _) {
     route.entry is :staff or is_for_panelists(route.text)
   }
+
+  claim never uses accounts.add_head
 
   accounts.add_routes(edit router)
   invitations.add_routes(edit router)
@@ -100,7 +103,7 @@ fn main() {
   // Check the settings first, since opening the data may upgrade it, and that can't be undone.
   http_config.validate(host)
   with saved_state.Store = database.open() {
-    members.add_admin_from_env("HEAD_NAME", "HEAD_PASSWORD", database, role: Role.head.rank)
+    accounts.add_head()
     cores.each(config.core_count(port), _ => serve(host, port))
   }
 }
