@@ -1,7 +1,7 @@
 # Notes
 
 ## Open questions
-- **How does anyone change a password?** That can't be done yet.
+None.
 
 ## Rules that must always hold
 1. A batch that differs in a direction the panel never tested is referred, and never passed
@@ -15,6 +15,7 @@
 7. A trial never sets one direction's `fail_from` while it also reaches the `fail_from` of another.
 8. Nobody gets an account except from the settings or the head's invitation, and an invitation never
    opens an account that has joined.
+9. Nobody can set another's password.
 
 ## Other rules
 - One server is one paint maker. Everyone in the lab sees every color, and accounts aren't deleted.
@@ -29,6 +30,8 @@
 - If a server already had several heads, they all stay until a start adds another.
 - A name that's only invited can be a new `HEAD_NAME`. One with a refused `HEAD_PASSWORD` adds nobody,
   and the server goes on with the head that it had.
+- A password has 8 to 4,096 characters, and isn't a well-known one or the member's name. Any other
+  gets 400, on joining and on changing it.
 - Nobody in the lab sits on a panel, and a judge can't join the lab while their study is open.
 - A reading has at most two decimal places, with L* from 0 to 100, and a* and b* from -200 to 200.
 - Differences are CIE's ΔL*, ΔC* and ΔH*, rounded to hundredths. A standard with C* under 5 has no

@@ -1,6 +1,7 @@
-// Joining, logging in and out, and who is in the lab or heads it.
+// Joining, logging in and out, passwords, and who is in the lab or heads it.
 import error
 import json { Json }
+import unicode
 import server/account
 import server/http { Anyone, NoLimit, Request, Response, SignedIn, Staff }
 import server/members
@@ -18,6 +19,7 @@ pub fn add_routes(edit router: http.Router<Text>) {
   router.with(members.slow, group => {
     group.write("POST /join", join)
     group.write("POST /login", log_in)
+    group.write("POST /password", change_password)
   })
 }
 
@@ -47,6 +49,25 @@ fn log_in(_: Anyone<NoLimit>, request: Request) -> Response {
 
 fn log_out(caller: SignedIn<Text>, request: Request) -> Response {
   members.log_out(request, caller, database)
+}
+
+fn change_password(caller: SignedIn<Text>, request: Request) -> Response {
+  old_password = account.password_in(request, "old_password")
+  new_password = account.password_in(request, "new_password")
+  members.new_password(request, caller, old_password, new_password, database, (_, member) => {
+    if is_own_name(request, member.name) {
+      fail error.bad_request("the password can't be your name", code: "bad_password")
+    }
+
+    member.to_response()
+  })
+}
+
+// server/members only applies this rule of its own to joining.
+fn is_own_name(request: Request, name: Str) -> Bool {
+  // A password can't be read as text if it has a NUL, and no name has one.
+  password = account.text_in(request, "new_password") catch _ { return false }
+  unicode.fold_simple(unicode.nfc(password)) == unicode.fold_simple(unicode.nfc(name))
 }
 
 data NewRole is Json { role: Role }

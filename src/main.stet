@@ -41,6 +41,10 @@ claim never uses members.add_account except [invitations.make_way]
 claim never uses members.sign_up_with_identity
 claim never uses members.sign_up_as_guest
 
+// Nobody sets a password without giving the old one.
+claim never uses members.set_password
+claim never uses account.reset_password
+
 // Only one route changes anyone's role. Otherwise only a start does, as it adds a new head.
 claim never uses members.set_role except [accounts.set_role, accounts.hand_over]
 claim never uses accounts.hand_over except [accounts.add_head]
@@ -62,10 +66,11 @@ fn add_routes(edit router: http.Router<Text>) {
   router.health("/healthz", () => true)
 }
 
-// All that someone outside the lab can call. A new route here needs its proof in secrecy.stet.
+// All that someone outside the lab can call. A new route here needs its proof in secrecy.stet,
+// unless it's only about their account.
 spec fn is_for_panelists(route: Str) -> Bool {
-  route is "POST /join" | "POST /login" | "POST /logout" | "GET /healthz" | "GET /sheets"
-    | "GET /sheets/:id" | "PUT /sheets/:id/pairs/:code"
+  route is "POST /join" | "POST /login" | "POST /logout" | "POST /password" | "GET /healthz"
+    | "GET /sheets" | "GET /sheets/:id" | "PUT /sheets/:id/pairs/:code"
 }
 
 fn sign_in(request: http.SignInRequest) -> auth.SignIn<Text> {

@@ -1,4 +1,5 @@
 // These tests run the real server on a simulated network, disk and clock.
+import json
 import tasks
 import server/access_test { Customer }
 import server/request_search
@@ -8,8 +9,8 @@ import server/scenarios {
 }
 import server/two_worlds
 import ./scenes {
-  Scene, answer, batch_path, verdict, fill_in, invite, join, try_log_in, ladder, ladder_votes,
-  log_in, set_up, sheet_path, sign_up, study_body, study_path, yellow,
+  Scene, admit, answer, batch_path, verdict, fill_in, invite, join, try_log_in, ladder,
+  ladder_votes, log_in, set_up, sheet_path, sign_up, study_body, study_path, yellow,
 }
 
 fn with_server(scene: fn()) {
@@ -168,14 +169,15 @@ test "when a code is sent twice as its name is invited again, one of the three w
       tasks.map_index(3, i => if i == 2 {
         invite(head, "ann")
       } else {
-        join(invited, "password {i}")
+        join(invited, "racing password {i}")
       })
     })
 
-    expect replies.count(reply => reply.status() < 300) == 1
-    expect replies.all(reply => reply.status() < 500)
+    expect replies.count(reply => reply.status() is 200 | 201) == 1
+    expect replies.count(reply => reply.status() is 403 | 409) == 2
     for i in 0..2 {
-      expect (try_log_in("ann", "password {i}").status() == 200) == (replies[i].status() == 200)
+      expect (try_log_in("ann", "racing password {i}").status() == 200)
+        == (replies[i].status() == 200)
     }
 
     if replies[2].status() == 201 { expect join(replies[2], "ann password").status() == 200 }
@@ -264,6 +266,75 @@ test "whatever happens, an account only comes from its name's latest invitation,
     for spelling, person in person_spelled {
       password = passwords.get(person) else continue
       expect try_log_in(spellings[spelling], password).status() == 200
+    }
+  })
+}
+
+fn change_password(member: TestClient, from: Str, to: Str) -> Reply {
+  member.post("/password", json.object().put("old_password", from).put("new_password", to).finish())
+}
+
+test "a new password ends every earlier token, and keeps the member's answers" with scenarios {
+  with_server(() => {
+    scene = set_up(["ann", "bo", "cy"])
+    (tokens, study) = ([scene.judges[0], log_in("ann")], scene.open(["79 0 80"]))
+    _ = answer(tokens[0], study, tokens[0].get(sheet_path(study)).text_at("pairs.0.code"), "reject")
+
+    expect change_password(tokens[0], "bo password", "a new password").status() == 403
+    expect change_password(anonymous(), "ann password", "a new password").status() == 401
+    for token in tokens { expect token.get("/sheets").status() == 200 }
+
+    ann = as_user("ann").with_login(change_password(tokens[0], "ann password", "a new password"))
+    for token in tokens { expect token.get("/sheets").status() == 401 }
+    expect try_log_in("ann", "ann password").status() == 401
+    expect try_log_in("ann", "a new password").status() == 200
+    expect ann.get(sheet_path(study)).text_at("pairs.0.answer") == "reject"
+    expect scene.judges[1].get("/sheets").status() == 200
+  })
+}
+
+test "a password that couldn't join can't be changed to either" with scenarios {
+  name = "Zo\u{eb} Marchbanks"
+  password = each(
+    "x"[..],
+    "",
+    "iloveyou",
+    name,
+    "ZO\u{cb} MARCHBANKS",
+    "Zoe\u{308} Marchbanks",
+    "a".repeat(4_097),
+  )
+  with_server(() => {
+    invited = invite(log_in("head"), name)
+    expect join(invited, password).status() == 400
+    member = as_user("zoe").with_login(join(invited, "a good password"))
+    expect change_password(member, "a good password", password).status() == 400
+    expect member.get("/sheets").status() == 200
+    expect try_log_in(name, "a good password").status() == 200
+  })
+}
+
+test "a restart doesn't bring back the head's old password" with scenarios {
+  with_server(() => {
+    head =
+      as_user("head").with_login(change_password(log_in("head"), "head password", "a new password"))
+    start([])
+    expect try_log_in("head", "head password").status() == 401
+    expect try_log_in("head", "a new password").status() == 200
+    expect invite(head, "ann").status() == 201
+  })
+}
+
+test "when two tokens change a password at once, only one change stands" with scenarios {
+  with_server(() => {
+    tokens = [sign_up("ann"), log_in("ann")]
+    replies = simulate(only: [], () => {
+      tasks.map_index(2, i => change_password(tokens[i], "ann password", "racing password {i}"))
+    })
+
+    expect replies.count(reply => reply.status() == 200) == 1
+    for i, reply in replies {
+      expect (try_log_in("ann", "racing password {i}").status() == 200) == (reply.status() == 200)
     }
   })
 }
@@ -814,7 +885,10 @@ test "a judge can't tell what's on the cards" with scenarios {
       fill_in(judge, study, "yn")
       _ = judge.post("{study_path(study)}/close", "")
       _ = judge.post("{scene.color}/batches", scenes.sample("79 0 80"))
+      _ = change_password(judge, "{judge.name} password", "a new password")
     }
+
+    _ = change_password(anonymous(), "ann password", "a new password")
   })
 }
 
@@ -841,13 +915,19 @@ test "nobody else can tell which answer a judge gave" with scenarios {
       _ = outsider.post("{scene.color}/batches", scenes.sample("79 0 80"))
       _ = outsider.put("/members/ann/role", `{"role":"lab"}`)
     }
+
+    for outsider in [scene.lab, scene.judges[1], anonymous()] {
+      _ = change_password(outsider, "ann password", "a new password")
+    }
   })
 }
 
 // A customer here is one panelist, on panels of their own. The set-up passes through every state of
 // a study, and leaves one that can be closed but has a card still to answer.
 fn set_up_panelist(name: Str) -> Customer {
-  scene = set_up([name, "{name}-second", "{name}-third", "{name}-fourth"])
+  var scene = set_up([name, "{name}-second", "{name}-third", "{name}-fourth"])
+  changed = change_password(scene.judges[0], "{name} password", "{name} password")
+  scene.judges[0] = as_user(name).with_login(changed)
   _ = scene.lab.put("/members/{name}/role", `{"role":"panelist"}`)
   _ = scene.lab.post("{study_path(scene.open(["79 0 80"]))}/cancel", "")
   _ = scene.agree(scene.open(["79 0 80"]), "y")
@@ -855,6 +935,8 @@ fn set_up_panelist(name: Str) -> Customer {
   fill_in(scene.judges[0], study, "yn", identical: "yyy")
   for judge in scene.judges[1..] { fill_in(judge, study, "yn") }
 
+  _ = admit(scene.lab, "{name}-clerk")
+  _ = scene.lab.put("/members/{name}-clerk/role", `{"role":"lab"}`)
   _ = invite(scene.lab, "{name}-invited")
   spare = log_in(name)
   Customer {
