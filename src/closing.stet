@@ -71,10 +71,12 @@ fn decide_batches(edit state: State, tx: Tx, study: Study, tallies: [Tally], ver
   }
 
   for at, trial in study.trials {
+    // No batch comes or goes.
     invariant every other: Text {
       (state.batches.row(other) is none) == ((old state).batches.row(other) is none)
     }
 
+    // Only the batches of the trials so far have changed.
     invariant has_decided(state, old state, study, tallies, version, at)
 
     id = trial.batch else continue

@@ -72,10 +72,6 @@ pub fn fit(findings: [Finding]) -> Tolerance {
   claim is_safe_fit(result, findings)
 
   tested = Direction.all.map(direction => findings.any(each => each.difference.tests(direction)))
-  prove every direction: Direction {
-    tested[Int(direction)] == findings.any(each => each.difference.tests(direction))
-  }
-
   noticed: Noticed = Direction.all.map(direction => least_noticed(findings, direction))
   var passing = Tolerance.from_limits(direction => Limit {
     pass_up_to: largest_accepted(findings, direction, below: none),
@@ -373,10 +369,6 @@ proof fn blame_has_room(fitted: Tolerance, noticed: Noticed, off: Difference, bl
   }
 
   claim 0 < off.amount(blamed) <= fitted.limit(blamed).pass_up_to
-
-  prove every direction: Direction {
-    telling_share(fitted, noticed, off, direction) <= whole_allowance
-  }
 }
 
 proof fn inside_is_unexplained(
@@ -391,10 +383,6 @@ proof fn inside_is_unexplained(
   }
 
   claim is_unexplained(findings, off)
-
-  prove every direction: Direction {
-    telling_share(fitted, noticed, off, direction) <= whole_allowance
-  }
 }
 
 // Returns the trial that wasn't accepted and is deepest inside the limits, if any is inside.

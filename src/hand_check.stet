@@ -48,16 +48,6 @@ proof fn each_error_is_within(limits: Tolerance, off: Difference) {
   claim if adds_up_to_at_most_one(limits, off) {
     every direction: Direction { off.amount(direction) <= limits.limit(direction).pass_up_to }
   }
-
-  (l, c, h) = terms(limits, off)
-  each_term_fits(l, c, h)
-}
-
-proof fn each_term_fits(a: Term, b: Term, c: Term) {
-  require a.error >= 0, b.error >= 0, c.error >= 0
-  claim if is_at_most_one(a, b, c) {
-    a.error <= a.limit and b.error <= b.limit and c.error <= c.limit
-  }
 }
 
 spec fn is_no_more(near: Term, far: Term) -> Bool {

@@ -213,9 +213,9 @@ pub proof fn worse_stays_outside(limits: Tolerance, near: Difference, far: Diffe
   directions_split_each_axis(far)
   (l, c, h) = terms(limits, far)
   (near_l, near_c, near_h) = terms(limits, near)
-  prove is_no_more(near_l, l)
-  prove is_no_more(near_c, c)
-  prove is_no_more(near_h, h)
+
+  // An exact sum shrinks one axis at a time.
+  prove is_no_more(near_l, l) and is_no_more(near_c, c) and is_no_more(near_h, h)
   less_still_fits(near_l, l, c, h)
   less_still_fits(near_c, c, h, near_l)
   less_still_fits(near_h, h, near_l, near_c)
