@@ -9,3 +9,5 @@ limits src/main.stet
   nobody may use saved_state.Tx.skip_proof
   // An index of the answers would let any route look them up.
   nobody may use private_rows.Private.read_for_index
+  // It has other ways to add an account, and to set a password without the old one.
+  nobody may use server/password_reset

@@ -32,7 +32,7 @@ fn join(_: Anyone<NoLimit>, request: Request) -> Response {
   login = members.Login(name, account.password_in(request))
   members.sign_up_and_log_in(request, login, database, (Draft { state, tx }, member) => {
     // The code may have been replaced while the password was hashed.
-    invitations.use_up(edit state, code, member.name, tx.now)
+    invitations.use_up(edit state, tx, code, member.name)
 
     // Nobody can be looked up by an email address until it's confirmed, which the head has done.
     if member.unconfirmed {

@@ -56,14 +56,14 @@ pub fn name_for(state: State, code: Str, now: Moment) -> Text {
 }
 
 // Fails unless the code lets this name join now.
-pub fn use_up(edit state: State, code: Str, name: Str, now: Moment) {
+pub fn use_up(edit state: State, tx: Tx, code: Str, name: Str) {
   claim if succeeds {
     (old state).invitations.row(sha256.sha256(code)) is some(invitation)
       and invitation.name == name
-      and now < invitation.ends
+      and tx.now < invitation.ends
       and state.invitations.row(sha256.sha256(code)) is none
   }
 
-  if name_for(state, code, now) != name { panic("a code is only ever for one name") }
+  if name_for(state, code, tx.now) != name { panic("a code is only ever for one name") }
   state.invitations.remove(sha256.sha256(code))
 }
