@@ -1,7 +1,10 @@
 # Notes
 
 ## Open questions
-None.
+- **Should the head be able to shut out an account?** Existing accounts stay, so any second account
+  that someone in the lab made before invitations still works. So does one that an earlier head made
+  with their own code. Today the head can only put such an account in the lab, which keeps it off
+  panels but shows it the lab's data. The alternative is a route that disables it.
 
 ## Rules that must always hold
 1. A batch that differs in a direction the panel never tested is referred, and never passed
@@ -28,10 +31,10 @@ None.
 - A new head leaves the rest of the lab as it is. The earlier heads keep their passwords and tokens,
   as panelists.
 - If a server already had several heads, they all stay until a start adds another.
-- A name that's only invited can be a new `HEAD_NAME`. One with a refused `HEAD_PASSWORD` adds nobody,
-  and the server goes on with the head that it had.
-- A password has 8 to 4,096 characters, and isn't a well-known one or the member's name. Any other
-  gets 400, on joining and on changing it.
+- A name that's only invited can be a new `HEAD_NAME`. One with a refused `HEAD_PASSWORD` adds
+  nobody, and the server goes on with the head that it had.
+- A password has at least 8 characters and at most 4,096 bytes, and isn't a well-known one or the
+  member's name. Any other gets 400, on joining and on changing it.
 - Nobody in the lab sits on a panel, and a judge can't join the lab while their study is open.
 - A reading has at most two decimal places, with L* from 0 to 100, and a* and b* from -200 to 200.
 - Differences are CIE's ΔL*, ΔC* and ΔH*, rounded to hundredths. A standard with C* under 5 has no
