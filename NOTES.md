@@ -1,10 +1,7 @@
 # Notes
 
 ## Open questions
-- **Should the head be able to shut out an account?** Existing accounts stay, so any second account
-  that someone in the lab made before invitations still works. So does one that an earlier head made
-  with their own code. Today the head can only put such an account in the lab, which keeps it off
-  panels but shows it the lab's data. The alternative is a route that disables it.
+None.
 
 ## Rules that must always hold
 1. A batch that differs in a direction the panel never tested is referred, and never passed
@@ -19,9 +16,15 @@
 8. Nobody gets an account except from the settings or the head's invitation, and an invitation never
    opens an account that has joined.
 9. Nobody can set another's password.
+10. Judging again gives a batch only the verdict that a new batch with its reading would get, and
+    never touches one that has passed or failed, or is in an open study.
+11. Every planned target tests its direction and no other, and can be entered as a trial as it
+    stands.
+12. Neither the plan nor judging again gives away anything about the answers in an open study.
 
 ## Other rules
 - One server is one paint maker. Everyone in the lab sees every color, and accounts aren't deleted.
+- No route shuts out an account, even a second one that someone made before invitations.
 - Inviting a name that couldn't join gets 400. Names that differ only in case are the same name.
 - A join gets 403 for a code that's wrong, used, replaced or out of time, and isn't told which. It
   gets 400 with no code. Any `name` that it sends is ignored.
@@ -81,7 +84,16 @@
   closing.
 - A version from before sums were exact still rounds each squared share up to millionths, so it can
   refer a batch that's on its edge.
-- A new version doesn't change earlier verdicts. A referred batch waits for a study that lists it.
+- A new version doesn't change earlier verdicts. A referred batch waits for a study that lists it,
+  or for the lab to judge its color again. Nothing else gives a batch another verdict.
+- Judging again leaves a batch exactly as it is if it would be referred again, even for another
+  reason. So one that split a panel always waits for another panel.
 - A panel's verdict on a referred batch stands even where the limits would refer it again. It names
   the version that the viewing published, which holds that finding.
+- A plan's `waiting` includes batches that are in an open study, or that split a panel. It's only
+  `batch` that passes over those, and it still names another batch that reads the same.
+- A planned trial is left out if its target, once rounded, is no valid reading. Unless the standard
+  is neutral, so is one that's duller, or off in hue, by more than the standard's C*. A trial that's
+  left out names no batch, so the direction's other trial may.
+- A plan is the same whether or not the color has room for another study.
 - Names and labels needn't be unique, so a lot that's measured again is a new batch.
