@@ -37,12 +37,20 @@ pub BatchIndexes is store.Indexes<Text, Batch> {
   }
 }
 
-pub data StudyIndexes { color: store.Index<Text>, open_color: store.Index<Text> }
+pub data StudyIndexes {
+  color: store.Index<Text>,
+  open_color: store.Index<Text>,
+  open_batch: store.Index<Text>,
+}
 
 pub StudyIndexes is store.Indexes<Text, Study> {
   fn add_keys(edit self, _id: Text, study: Study) {
     @color.add(study.color)
-    if study.status is :open { @open_color.add_unique(study.color) }
+    if study.status is not :open { return }
+    @open_color.add_unique(study.color)
+    for trial in study.trials {
+      if trial.batch is some(batch_id) { @open_batch.add(batch_id) }
+    }
   }
 }
 
@@ -73,6 +81,10 @@ pub fn State.color_of(self, study: Study) -> Color {
 
 pub fn State.is_open(self, study_id: Str) -> Bool {
   @studies.get(study_id) is some(study) and study.status is :open
+}
+
+pub fn State.is_in_open_study(self, batch_id: Str) -> Bool {
+  @studies.count_by(it => it.open_batch, batch_id) > 0
 }
 
 pub fn State.is_judging(self, member_id: Str) -> Bool {
@@ -137,6 +149,12 @@ fn State.has_panels_verdicts(self, study: Study, report: Report, version: Int) -
         and batch.verdict.version == version
         and batch.verdict.reason == after_viewing(report.tallies[at].consensus()))
   }
+}
+
+// A panel's verdict names a version that's published in the same change. Judging again names one
+// that was already there.
+fn State.has_version_of(self, batch: Batch) -> Bool {
+  @versions.has((batch.color, batch.verdict.version))
 }
 
 pub State is saved_state.Stored {
@@ -289,7 +307,10 @@ pub State is saved_state.Stored {
       batch = now else return true
       version = versions.get((batch.color, batch.verdict.version)) else return false
       reason = batch.verdict.reason
-      if batch.earlier.is_empty() { return reason == version.tolerance.judge(batch.difference) }
+      if batch.earlier.is_empty() or before.has_version_of(batch) {
+        return reason == version.tolerance.judge(batch.difference)
+      }
+
       study = studies.get(version.study) else return false
       before.is_open(version.study)
         and study.trials.any(trial => trial.batch == some(id))
@@ -299,6 +320,19 @@ pub State is saved_state.Stored {
     })
 
     tx.guard_rule("a verdict is what the version that it names says", verdicts_name_versions)
+
+    rejudging_decides = batches.all_changes(before.batches, (id, was, now) => {
+      batch = now else return true
+      if was is none or not before.has_version_of(batch) { return true }
+      batch.verdict.version == after.latest_version(batch.color)
+        and batch.verdict.reason.outcome is not :referred
+        and not before.is_in_open_study(id)
+    })
+
+    tx.guard_rule(
+      "judging again passes or fails a batch by the latest version, unless it's in an open study",
+      rejudging_decides,
+    )
 
     closings_are_whole = studies.all_changes(before.studies, (id, was, now) => {
       study = now else return true
@@ -314,11 +348,12 @@ pub State is saved_state.Stored {
       closings_are_whole,
     )
 
-    // The proofs of those three rest on what earlier changes left, which is in validity.stet.
+    // The proofs of those four rest on what earlier changes left, which is in validity.stet.
     if not tx.skips_proof {
       proved require if before.is_valid() { after.is_valid() }
       proved require if before.is_valid() { verdicts_are_kept }
       proved require if before.is_valid() { verdicts_name_versions }
+      proved require if before.is_valid() { rejudging_decides }
       proved require if before.is_valid() { closings_are_whole }
 
       // Checking these on each write would do the work a second time.

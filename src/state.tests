@@ -1,8 +1,10 @@
 // These tests break each rule in `State.rules` on purpose. The routes never do, so nothing else
 // would notice if a rule were weakened or removed.
 import server/members
+import ./cielab { Amount }
 import ./panel { Tally }
 import ./study { Status, Trial }
+import ./tolerance { Limit }
 
 const yellow = Color { name: "Yellow", standard: Reading { l: 80, a: 0, b: 80 } }
 const running = Study { color: "yellow", trials: [], identical_codes: ["1111", "2222"], panel: [] }
@@ -301,5 +303,61 @@ test "a study starts open, and closes with its version and its batches' verdicts
   expect not is_allowed("lee", :lab, state => {
     report = Report { standings: [], tallies: [] }
     state.studies.put("open", Study { ..running, status: :closed(report, each(1, 2)) })
+  })
+}
+
+// The sample state, with versions 2 and 3. They both have this limit for lighter.
+fn state_with_limit(pass_up_to: Amount, fail_from: Amount? = none) -> State {
+  var state = sample_state()
+  tolerance = Tolerance { lighter: Limit { is_tested: true, pass_up_to, fail_from } }
+  for number in 2..=3 {
+    state.versions.insert(("yellow", number), Version { ..version, tolerance })
+  }
+
+  state
+}
+
+fn judge_again(edit state: State, id: Str, number: Int, reason: Reason) {
+  _ = state.batches.update(id, batch => {
+    batch.earlier.push(batch.verdict)
+    batch.verdict = Verdict { version: number, reason, at: Moment.epoch() }
+  })
+}
+
+fn may_judge_again(before: State, id: Str, number: Int, reason: Reason, role: Role = :lab) -> Bool {
+  is_allowed_from(before, "lee", role, state => judge_again(edit state, id, number, reason))
+}
+
+test "judging again only passes or fails a batch, as the latest version does" {
+  (number, reason) = (each(1..=4), each(Reason.all))
+  expect may_judge_again(state_with_limit(1), "referred", number, reason)
+    == (number == 3 and reason is :within_limits)
+  expect may_judge_again(state_with_limit(0.5, 1), "referred", number, reason)
+    == (number == 3 and reason is :beyond_limit)
+  expect not may_judge_again(state_with_limit(0.5), "referred", number, reason)
+}
+
+test "only the lab judges again, and only a referred batch that no open study shows" {
+  var before = state_with_limit(1)
+  expect not may_judge_again(before, "referred", 3, :within_limits, :panelist)
+  expect not may_judge_again(before, "failed", 3, :within_limits)
+
+  status = each(Status.open, Status.canceled)
+  trial = Trial { sample: referred.sample, batch: "referred", code: "3333", repeat_code: "4444" }
+  before.studies.put("open", Study { ..running, trials: [trial], status })
+  expect may_judge_again(before, "referred", 3, :within_limits) == (status is :canceled)
+  expect may_judge_again(before, "twin", 3, :within_limits)
+}
+
+test "a closing doesn't judge other batches again, by its own version or an earlier one" {
+  (before, number) = (state_with_limit(1), each(3, 4))
+  judges_again = each(false, true)
+  expect judges_again != is_allowed_from(before, "lee", :lab, state => {
+    close_as(edit state, 4)
+    _ = state.versions.update(("yellow", 4), added => {
+      added.tolerance.lighter = Limit { is_tested: true, pass_up_to: 1 }
+    })
+
+    if judges_again { judge_again(edit state, "referred", number, :within_limits) }
   })
 }
