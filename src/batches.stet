@@ -5,12 +5,14 @@ import server/http { Created, Reply, Request, Response, Staff }
 import server/verbs { Verbs }
 import ./cielab { Difference, difference, Direction, Reading }
 import ./paging { PageSize }
+import ./rejudging
 import ./state { Batch, database, State, Verdict }
 import ./study { Sample }
 import ./tolerance { Outcome, Reason }
 
 pub fn add_routes(edit router: http.Router<Text>) {
   router.write("POST /colors/:id/batches", submit)
+  router.write("POST /colors/:id/rejudge", rejudge)
   router.read("GET /colors/:id/batches", list)
   router.read("GET /batches/:id", show)
 }
@@ -61,16 +63,19 @@ fn verdict_view(state: State, batch: Batch, verdict: Verdict) -> VerdictView {
 fn submit(caller: Staff<Text>, request: Request, id: Str, sample: Sample) -> Response {
   database.write(request, caller, (state, tx) => {
     color = error.found(state.colors.get(id))
-    number = state.latest_version(id)
-    version = state.versions.get((id, number))
-      else fail error.conflict("the color has no tolerance yet", code: "no_tolerance")
-
+    (number, limits) = state.latest_tolerance(id)
     off = difference(color.standard, sample.measured)
-    verdict = Verdict { version: number, reason: version.tolerance.judge(off), at: tx.now }
+    verdict = Verdict { version: number, reason: limits.judge(off), at: tx.now }
     batch = Batch { color: id, sample, difference: off, verdict }
     batch_id = tx.new_id()
     state.batches.insert(batch_id, batch)
     Created(view(state, batch_id, batch)).respond()
+  })
+}
+
+fn rejudge(caller: Staff<Text>, request: Request, id: Str) -> Response {
+  database.write(request, caller, (state, tx) => {
+    http.json_of(200, rejudging.rejudge(edit state, tx, id))
   })
 }
 

@@ -13,7 +13,7 @@ import ./scenes {
   ladder_votes, log_in, set_up, sheet_path, sign_up, study_body, study_path, yellow,
 }
 
-fn with_server(scene: fn()) {
+pub fn with_server(scene: fn()) {
   scenarios.run(main, settings: ["HEAD_NAME=head", "HEAD_PASSWORD=head password"], scene)
 }
 
@@ -758,7 +758,7 @@ test "a rejected trial that's exactly on the edge lowers a limit" with scenarios
 // color has the study of the test above, and a referred batch that reads `on_the_edge`.
 const old_data = embed "../test/old_data/"
 
-fn with_old_server(scene: fn()) {
+pub fn with_old_server(scene: fn()) {
   scenarios.run(main, autostart: false, () => {
     for (name, contents) in old_data { write_file("data/{name}", contents) }
     start(["HEAD_NAME=pat", "HEAD_PASSWORD=pat password"])
@@ -885,6 +885,7 @@ test "a judge can't tell what's on the cards" with scenarios {
       fill_in(judge, study, "yn")
       _ = judge.post("{study_path(study)}/close", "")
       _ = judge.post("{scene.color}/batches", scenes.sample("79 0 80"))
+      _ = judge.post("{scene.color}/rejudge", "")
       _ = change_password(judge, "{judge.name} password", "a new password")
     }
 
@@ -907,12 +908,14 @@ test "nobody else can tell which answer a judge gave" with scenarios {
 
     _ = scene.close(study)
     _ = scene.submit("79 0 80")
+    _ = scene.rejudge()
     _ = scene.lab.put("/members/ann/role", `{"role":"lab"}`)
 
     // The other outsiders try the lab's writes too.
     for outsider in [scene.judges[1], anonymous()] {
       _ = outsider.post("{study_path(study)}/close", "")
       _ = outsider.post("{scene.color}/batches", scenes.sample("79 0 80"))
+      _ = outsider.post("{scene.color}/rejudge", "")
       _ = outsider.put("/members/ann/role", `{"role":"lab"}`)
     }
 
@@ -923,7 +926,8 @@ test "nobody else can tell which answer a judge gave" with scenarios {
 }
 
 // A customer here is one panelist, on panels of their own. The set-up passes through every state of
-// a study, and leaves one that can be closed but has a card still to answer.
+// a study, and leaves one that can be closed but has a card still to answer. The latest version
+// would pass a referred batch that's in that study, and one that isn't.
 fn set_up_panelist(name: Str) -> Customer {
   var scene = set_up([name, "{name}-second", "{name}-third", "{name}-fourth"])
   changed = change_password(scene.judges[0], "{name} password", "{name} password")
@@ -931,7 +935,10 @@ fn set_up_panelist(name: Str) -> Customer {
   _ = scene.lab.put("/members/{name}/role", `{"role":"panelist"}`)
   _ = scene.lab.post("{study_path(scene.open(["79 0 80"]))}/cancel", "")
   _ = scene.agree(scene.open(["79 0 80"]), "y")
-  study = scene.review([scene.submit("81 0 80"), scene.submit("80 1 80")])
+  referred = ["81 0 80", "80 1 80", "80.5 0 80"].map(reading => scene.submit(reading))
+  _ = scene.rejudge()
+  _ = scene.agree(scene.open(["81 0 80"]), "y")
+  study = scene.review(referred[..2])
   fill_in(scene.judges[0], study, "yn", identical: "yyy")
   for judge in scene.judges[1..] { fill_in(judge, study, "yn") }
 

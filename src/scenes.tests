@@ -108,17 +108,68 @@ pub fn verdict(batch: Reply) -> Text {
 
 pub fn batch_path(batch: Reply) -> Text { "/batches/{batch.text_at("id")}" }
 
-// Opens another viewing of these batches.
-pub fn Scene.review(self, batches: [Reply]) -> Reply {
-  body = json.object()
-    .put("batches", batches.map(batch => batch.text_at("id")))
-    .put("panel", @judges.map(judge => judge.name))
-
-  @lab.post("{@color}/studies", body.finish())
+// Opens another viewing of these batches. Any other trials come before them.
+pub fn Scene.review(self, batches: [Reply], readings: [Str] = []) -> Reply {
+  ids = json.encode(batches.map(batch => batch.text_at("id")))
+  rest = study_body(readings, @judges.map(judge => judge.name)).trim_prefix("\{")
+  @lab.post("{@color}/studies", "\{\"batches\":{ids},{rest}")
 }
+
+pub fn Scene.rejudge(self) -> Reply { @lab.post("{@color}/rejudge", "") }
 
 // The same lab and judges, with a new color whose standard is (50, 0, 0).
 pub fn Scene.with_gray(self) -> Scene {
   gray = @lab.post("/colors", `{"name":"Gray","standard":{"l":50,"a":0,"b":0}}`)
   Scene { ..self, color: "/colors/{gray.text_at("id")}" }
+}
+
+// A gray with four judges, whose first study leaves hue untested.
+pub fn gray_after_first_study() -> Scene {
+  scene = set_up(["ann", "bo", "cy", "dee"]).with_gray()
+  accepted: List<Str> = ["50.5 0 0", "49 0 0", "50 0 0.5", "50 0 -0.5"]
+  _ = scene.agree(scene.open(accepted + ["51.5 0 0", "48.81 0 0", "50 0 0.7"]), "yyyynnn")
+  scene
+}
+
+const lots: List<(Str, Str)> = [
+  ("A", "50.8 0 0"),
+  ("B", "50.86 0 0"),
+  ("C", "51.3 0 0"),
+  ("D", "50 -0.5 0"),
+  ("E", "50 -0.48 0.3"),
+  ("F", "50 -0.95 0"),
+  ("G", "50 -1.11 0"),
+  ("H", "50 0 0.6"),
+  ("I", "49 0 0"),
+]
+
+// Returns the replies by label. That first study passes I, and refers the rest.
+pub fn Scene.submit_lots(self) -> Map<Text, Reply> {
+  Map.of(lots, ((label, reading)) => {
+    ("{label}", @lab.post("{@color}/batches", sample(reading).replace(reading, label)))
+  })
+}
+
+pub fn Scene.open_second_study(self, f: Reply) -> Reply {
+  @review([f], ["50.9 0 0", "50 -0.6 0", "51.2 0 0", "49.2 0 0"])
+}
+
+// The judges accept two trials, reject two, and split on the batch.
+pub fn Scene.answer_second_study(self, study: Reply) {
+  for at, judge in @judges {
+    fill_in(judge, study, if at < 2 { "yynny" } else { "yynnn" })
+  }
+}
+
+// Returns the lots as they read after both studies.
+pub fn Scene.run_second_study(self) -> Map<Text, Reply> {
+  submitted = @submit_lots()
+  study = @open_second_study(submitted["F"])
+  @answer_second_study(study)
+  _ = @close(study)
+  @reread(submitted)
+}
+
+pub fn Scene.reread(self, batches: Map<Text, Reply>) -> Map<Text, Reply> {
+  Map.of_pairs(batches.map((label, batch) => (copy label, @lab.get(batch_path(batch)))))
 }

@@ -11,7 +11,7 @@ import ./fit { Finding, is_safe_fit }
 import ./panel { Answer }
 import ./roles { Role }
 import ./study { Name, Report, Sample, Sheet, Study }
-import ./tolerance { after_viewing, Reason, Tolerance }
+import ./tolerance { after_viewing, Outcome, Reason, Tolerance }
 
 pub data Color { name: Name, standard: Reading }
 
@@ -117,6 +117,20 @@ pub fn State.answered(self, study_id: Str, judge_id: Str) -> Int {
 
 // Returns 0 if the color has no tolerance yet.
 pub fn State.latest_version(self, color_id: Str) -> Int { @versions.count_under(color_id) }
+
+// Returns the number and the limits of the version that batches are judged by.
+pub fn State.latest_tolerance(self, color_id: Str) -> (Int, Tolerance) {
+  number = @latest_version(color_id)
+  version = @versions.get((color_id, number))
+    else fail error.conflict("the color has no tolerance yet", code: "no_tolerance")
+
+  (number, version.tolerance)
+}
+
+// The oldest comes first.
+pub fn State.referred_ids(self, color_id: Str) -> List<Text> {
+  @batches.all_with_key(it => it.outcome, (color_id, Outcome.referred.name)).keys()
+}
 
 pub fn State.findings(self, color_id: Str) -> List<Finding> {
   claim is_all_evidence(result, @versions, color_id)
