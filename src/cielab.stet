@@ -63,6 +63,12 @@ pub fn Difference.tests(self, direction: Direction) -> Bool {
   part > 0 and 4 * part * part >= l * l + c * c + h * h
 }
 
+pub fn Difference.tests_only(self, direction: Direction) -> Bool {
+  claim result == every other: Direction { @tests(other) == (other == direction) }
+
+  Direction.all.all(other => @tests(other) == (other == direction))
+}
+
 const least_chroma = 5  // Below this C*, a standard counts as a white, a gray or a black.
 
 fn Reading.chroma_squared(self) -> Int { @a.units * @a.units + @b.units * @b.units }
@@ -102,6 +108,38 @@ fn rounded(hundredths: F64) -> Offset {
   claim never panics
 
   Hundredths.units(hundredths.round().to_int(-60_000, 60_000) else panic("readings are in range"))
+}
+
+// The inverse of `difference`: the reading that's off by this amount in this direction alone, to
+// the nearest hundredth. Returns none if that's out of range, or if a standard that has a hue would
+// be duller, or off in hue, by more than its C*.
+pub fn Reading.off_by(self, amount: Amount, direction: Direction) -> Reading? {
+  off = Difference.from_amounts(each => if each == direction { amount } else { 0 })
+  l = try Lightness.of(@l + off.lightness)
+  if @is_neutral() {
+    return Reading { l, a: try Opponent.of(@a - off.hue), b: try Opponent.of(@b + off.intensity) }
+  }
+
+  if direction is :duller | :hue_plus | :hue_minus and amount.units.pow(2) > @chroma_squared() {
+    return none
+  }
+
+  // ΔH* is a chord of the standard's hue circle. These multiply (a*, b*), and the same turned 90°.
+  chroma = F64(@chroma_squared()).sqrt()
+  chord = F64(off.hue.units) / chroma
+  along = 1.0 + F64(off.intensity.units) / chroma - chord * chord / 2.0
+  across = chord * (1.0 - chord * chord / 4.0).sqrt()
+
+  (a, b) = (F64(@a.units), F64(@b.units))
+  Reading {
+    l,
+    a: try nearest_opponent(along * a - across * b),
+    b: try nearest_opponent(along * b + across * a),
+  }
+}
+
+fn nearest_opponent(hundredths: F64) -> Opponent? {
+  Opponent.of(Hundredths.units(hundredths.round().to_int() else panic("a coordinate is finite")))
 }
 
 // A tinter's word for an error in this direction.

@@ -144,3 +144,85 @@ test "the words change exactly at the start of each range of hues" {
     }
   }
 }
+
+test "a reading that's off in one direction stays in range, and within its standard's C*" {
+  white = Reading { l: 99.5, a: 0, b: 2 }
+  expect white.off_by(0.5, :lighter) == Reading { ..white, l: 100 }
+  expect white.off_by(0.51, :lighter) is none
+  expect white.off_by(3, :duller) == Reading { ..white, b: -1 }
+  expect white.off_by(200.01, :hue_plus) is none
+
+  faint = Reading { l: 50, a: 3, b: 4 }
+  expect faint.off_by(5, :duller) == gray
+  expect faint.off_by(5, :hue_plus) == Reading { l: 50, a: -1.96, b: 4.6 }
+  expect faint.off_by(5.01, each(Direction.duller, Direction.hue_plus, Direction.hue_minus)) is none
+  expect faint.off_by(10, :stronger) == Reading { l: 50, a: 9, b: 12 }
+
+  // The second has an a* of 200.0015 before it's rounded.
+  expect Reading { l: 50, a: 200, b: 0 }.off_by(0.01, :stronger) is none
+  expect Reading { l: 50, a: 200, b: 0.8 }.off_by(1, :hue_minus)
+    == Reading { l: 50, a: 200, b: -0.2 }
+}
+
+// L*, a* and b* in hundredths, by the textbook's hue angles and with nothing rounded.
+fn textbook_target(standard: Reading, amount: Amount, direction: Direction) -> [F64; 3]? {
+  (l, a, b) = (F64(standard.l.units), F64(standard.a.units), F64(standard.b.units))
+  step = F64(amount.units) * if direction is :lighter | :stronger | :hue_plus { 1.0 } else { -1.0 }
+  if direction is :lighter | :darker { return [l + step, a, b] }
+
+  (chroma, angle) = ((a * a + b * b).sqrt(), b.atan2(a))
+  is_hue = direction is :hue_plus | :hue_minus
+  if chroma < 500.0 {
+    return if is_hue { [l, a - step, b] } else { [l, a, b + step] }
+  }
+
+  if direction is not :stronger and step.abs() > chroma { return none }
+
+  radius = if is_hue { chroma } else { chroma + step }
+  turned = if is_hue { angle + 2.0 * (step / (2.0 * chroma)).asin() } else { angle }
+  [l, radius * turned.cos(), radius * turned.sin()]
+}
+
+fn check_off_by(standard: Reading, amount: Amount, direction: Direction) {
+  found = standard.off_by(amount, direction)
+  [l, a, b] = textbook_target(standard, amount, direction) else {
+    expect found is none
+    return
+  }
+
+  target = found else {
+    expect l < 0.0 or l > 10_000.0 or max(a.abs(), b.abs()) > 20_000.499_999
+    return
+  }
+
+  expect F64(target.l.units) == l
+  expect max((F64(target.a.units) - a).abs(), (F64(target.b.units) - b).abs()) < 0.500_001
+
+  // No plan asks for less than a third of 0.20.
+  if amount >= 0.06 { expect difference(standard, target).tests_only(direction) }
+}
+
+test "a target is the nearest reading to the textbook's, and tests just its direction" (
+  standard: Reading,
+  amount: Amount,
+) {
+  for direction in Direction.all { check_off_by(standard, amount, direction) }
+}
+
+test "rounding never makes a target test another direction, all around the circle" {
+  chroma = each(499.0, 500.0, 501.0, 8_000.0, 19_999.0)
+  for step in 0..720 {
+    angle = tau * F64(step) / 720.0
+    standard = Reading {
+      l: 50,
+      a: nearest_opponent(chroma * angle.cos()) else panic("it's in range"),
+      b: nearest_opponent(chroma * angle.sin()) else panic("it's in range"),
+    }
+
+    // Rounding matters most to the smallest amounts, and to those that leave almost no chroma.
+    most = standard.chroma_squared().isqrt()
+    for units in [6, 7, 13, 40, 100, most - 2, most - 1, most, most + 1] {
+      for direction in Direction.all { check_off_by(standard, Hundredths.units(units), direction) }
+    }
+  }
+}
