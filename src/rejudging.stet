@@ -2,7 +2,7 @@
 import error
 import json { Json }
 import server/saved_state { Tx }
-import ./state { Batch, State, Verdict }
+import ./state { State, Verdict }
 import ./tolerance { Reason, Tolerance }
 
 pub data Decided { id: Text, label: Text }
@@ -17,8 +17,8 @@ pub data Rejudged {
 pub Rejudged is Json
 
 // Returns none if this referred batch has to stay as it is.
-pub fn decision(state: State, limits: Tolerance, id: Str, batch: Batch) -> Reason? {
-  reason = limits.judge(batch.difference)
+pub fn decision(state: State, limits: Tolerance, id: Str) -> Reason? {
+  reason = limits.judge(state.batch(id).difference)
   if reason.outcome is :referred or state.is_in_open_study(id) { none } else { reason }
 }
 
@@ -28,12 +28,12 @@ pub fn rejudge(edit state: State, tx: Tx, color_id: Str) -> Rejudged {
 
   var done = Rejudged { tolerance_version: version }
   for id in state.referred_ids(color_id) {
-    var batch = state.batches.get(id) else panic("a batch is never removed")
-    reason = decision(state, limits, id, batch) else {
+    reason = decision(state, limits, id) else {
       done.referred += 1
       continue
     }
 
+    var batch = state.batch(id)
     decided = Decided { id, label: batch.sample.label }
     if reason.outcome is :passed { done.passed.push(decided) } else { done.failed.push(decided) }
     batch.earlier.push(batch.verdict)

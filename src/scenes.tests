@@ -115,13 +115,18 @@ pub fn Scene.review(self, batches: [Reply], readings: [Str] = []) -> Reply {
   @lab.post("{@color}/studies", "\{\"batches\":{ids},{rest}")
 }
 
+pub fn Scene.plan(self) -> Reply { @lab.get("{@color}/plan") }
+
 pub fn Scene.rejudge(self) -> Reply { @lab.post("{@color}/rejudge", "") }
 
-// The same lab and judges, with a new color whose standard is (50, 0, 0).
-pub fn Scene.with_gray(self) -> Scene {
-  gray = @lab.post("/colors", `{"name":"Gray","standard":{"l":50,"a":0,"b":0}}`)
-  Scene { ..self, color: "/colors/{gray.text_at("id")}" }
+// The same lab and judges, with a new color.
+pub fn Scene.with_standard(self, reading: Str) -> Scene {
+  color =
+    @lab.post("/colors", sample(reading).replace("label", "name").replace("measured", "standard"))
+  Scene { ..self, color: "/colors/{color.text_at("id")}" }
 }
+
+pub fn Scene.with_gray(self) -> Scene { @with_standard("50 0 0") }
 
 // A gray with four judges, whose first study leaves hue untested.
 pub fn gray_after_first_study() -> Scene {

@@ -79,6 +79,10 @@ pub fn State.color_of(self, study: Study) -> Color {
   @colors.get(study.color) else panic("a study's color is never removed")
 }
 
+pub fn State.batch(self, id: Str) -> Batch {
+  @batches.get(id) else panic("a batch is never removed")
+}
+
 pub fn State.is_open(self, study_id: Str) -> Bool {
   @studies.get(study_id) is some(study) and study.status is :open
 }

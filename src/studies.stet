@@ -7,17 +7,23 @@ import server/verbs { Verbs }
 import ./closing
 import ./paging { Paging }
 import ./panel { quorum }
+import ./planning { Plan }
 import ./roles { Role }
 import ./state { database, is_waiting, State }
 import ./study { Entry, Judge, max_judges, max_trials, plan, Sample, Study }
 import ./study_view { StudyView }
 
 pub fn add_routes(edit router: http.Router<Text>) {
+  router.read("GET /colors/:id/plan", show_plan)
   router.write("POST /colors/:id/studies", open)
   router.read("GET /colors/:id/studies", list)
   router.read("GET /studies/:id", show)
   router.write("POST /studies/:id/close", close)
   router.write("POST /studies/:id/cancel", cancel)
+}
+
+fn show_plan(_: Staff<Text>, request: Request, id: Str) -> Plan {
+  database.read(request, state => planning.plan(state, id))
 }
 
 // Each closing fits all of a color's trials again, and other writers wait for it.

@@ -1,0 +1,80 @@
+// Planning a color's next study: which directions hold up its referred batches, and what to mix.
+import error
+import json { Json }
+import ./cielab { Amount, Difference, difference, Direction, Reading }
+import ./rejudging
+import ./state { State }
+import ./tolerance { Limit, Tolerance }
+
+pub data PlannedTrial { amount: Amount, target: Reading }
+pub PlannedTrial is Json { writes_null = true }
+
+pub data DirectionPlan {
+  direction: Direction,
+  looks: Text,
+  waiting: Int,
+  trials: List<PlannedTrial>,
+}
+
+pub data Plan { tolerance_version: Int?, decidable: Int, directions: List<DirectionPlan> }
+pub Plan is Json { writes_null = true }
+
+// A referred batch that the latest version would still refer.
+data Referral { difference: Difference }
+
+pub fn plan(state: State, color_id: Str) -> Plan {
+  standard = error.found(state.colors.get(color_id)).standard
+  number = state.latest_version(color_id)
+  limits = state.versions.get((color_id, number))?.tolerance else Tolerance {}
+
+  ids = state.referred_ids(color_id)
+  referrals = ids.filter_map(id => still_referred(state, limits, id))
+  directions = Direction.all.map(each => plan_for(standard, each, limits.limit(each), referrals))
+  Plan {
+    tolerance_version: if number == 0 { none } else { number },
+    decidable: ids.count(id => rejudging.decision(state, limits, id) is not none),
+    directions: directions.sorted_by(each => (-each.waiting, Int(each.direction))),
+  }
+}
+
+fn still_referred(state: State, limits: Tolerance, id: Str) -> Referral? {
+  batch = state.batch(id)
+  if limits.judge(batch.difference).outcome is not :referred { return none }
+  Referral { difference: batch.difference }
+}
+
+fn plan_for(
+  standard: Reading,
+  direction: Direction,
+  limit: Limit,
+  referrals: [Referral],
+) -> DirectionPlan {
+  waiting = referrals.filter(each => each.difference.amount(direction) > limit.pass_up_to)
+
+  var trials = List<PlannedTrial>()
+  for amount in amounts_to_try(limit) {
+    target = target_for(standard, amount, direction) else continue
+    trials.push(PlannedTrial { amount, target })
+  }
+
+  DirectionPlan { direction, looks: standard.looks(direction), waiting: waiting.size, trials }
+}
+
+fn amounts_to_try(limit: Limit) -> List<Amount> {
+  passing = limit.pass_up_to
+  failing = limit.fail_from else return [passing + 0.4, passing + 1]
+  gap = failing - passing
+  if gap < 0.2 { return [] }  // The direction is settled.
+  [passing + gap.div(3, :down), passing + (gap * 2).div(3, :down)]
+}
+
+// Rounding moves a target by under 0.01, which is too little to test another direction when no
+// amount is under 0.06. That's about floats, so it's checked here and not proved.
+fn target_for(standard: Reading, amount: Amount, direction: Direction) -> Reading? {
+  target = try standard.off_by(amount, direction)
+  if not difference(standard, target).tests_only(direction) {
+    panic("a target tests its direction and no other")
+  }
+
+  target
+}

@@ -1,0 +1,138 @@
+import server/scenarios { Reply, anonymous }
+import ./main { with_old_server, with_server }
+import ./scenes { Scene, gray_after_first_study, log_in, set_up }
+
+// The path of each item of a list in a reply.
+fn items(reply: Reply, list: Str) -> List<Text> {
+  List.filled_by(reply.int_at("{list}.size"), at => "{list}.{at}")
+}
+
+// A line for each direction, such as "lighter 3: 0.83 1.16", where 3 are waiting.
+fn outline(plan: Reply) -> List<Text> {
+  items(plan, "directions").map(path => {
+    trials = items(plan, "{path}.trials").map(trial => " {plan.json_at("{trial}.amount")}")
+    "{plan.text_at("{path}.direction")} {plan.int_at("{path}.waiting")}:{trials.join("")}"
+  })
+}
+
+fn path_to(plan: Reply, direction: Direction) -> Text {
+  items(plan, "directions").first_where(path => plan.text_at("{path}.direction") == direction.name)
+    else panic("a plan has every direction")
+}
+
+// Each is "L a b".
+fn targets(plan: Reply, direction: Direction) -> List<Text> {
+  items(plan, "{path_to(plan, direction)}.trials").map(trial => {
+    ["l", "a", "b"].map(axis => plan.json_at("{trial}.target.{axis}")).join(" ")
+  })
+}
+
+test "only the lab sees a plan, and only of a color that exists" with scenarios {
+  with_server(() => {
+    scene = set_up(["ann"])
+    expect scene.judges[0].get("{scene.color}/plan").status() == 403
+    expect anonymous().get("{scene.color}/plan").status() == 401
+    expect scene.lab.get("/colors/missing/plan").status() == 404
+  })
+}
+
+test "a new color's plan is a study that tests each direction twice" with scenarios {
+  with_server(() => {
+    scene = set_up(["ann", "bo", "cy", "dee"])
+    plan = scene.plan()
+    expect plan.json_at("tolerance_version") == "null" and plan.int_at("decidable") == 0
+    order = ["lighter", "darker", "stronger", "duller", "hue_plus", "hue_minus"]
+    expect outline(plan) == order.map(name => "{name} 0: 0.40 1.00")
+    expect Direction.all.map(each => targets(plan, each)[1]) == [
+      "81.00 0.00 80.00",
+      "79.00 0.00 80.00",
+      "80.00 0.00 81.00",
+      "80.00 0.00 79.00",
+      "80.00 -1.00 79.99",
+      "80.00 1.00 79.99",
+    ]
+
+    readings = Direction.all.flat_map(each => targets(plan, each))
+    study = scene.open(readings.map(each => each[..]))
+    for at in 0..12 {
+      expect study.json_at("trials.{at}.tests") == "[\"{order[at / 2]}\"]"
+    }
+  })
+}
+
+test "a target follows its standard's hue, and is left out if nobody could mix it" with scenarios {
+  with_server(() => {
+    scene = set_up(["ann", "bo", "cy", "dee"])
+    orange = scene.with_standard("45 30 40").plan()
+    expect targets(orange, :stronger)[1] == "45.00 30.60 40.80"
+    expect targets(orange, :hue_plus)[1] == "45.00 29.19 40.59"
+    expect targets(orange, :hue_minus)[1] == "45.00 30.79 39.39"
+    expect orange.text_at("{path_to(orange, :hue_plus)}.looks") == "yellower"
+
+    white = scene.with_standard("99.5 0 2").plan()
+    expect targets(white, :lighter) == ["99.90 0.00 2.00"]
+    expect targets(white, :hue_plus) == ["99.50 -0.40 2.00", "99.50 -1.00 2.00"]
+
+    faint = scene.with_standard("50 3 4")
+    _ = faint.agree(faint.open(["50 0.48 0.64"]), "y")
+    expect outline(faint.plan())[3] == "duller 0: 4.60"
+    expect targets(faint.plan(), :duller) == ["50.00 0.24 0.32"]
+  })
+}
+
+test "a plan looks between the limits, and starts where the most batches wait" with scenarios {
+  with_server(() => {
+    scene = gray_after_first_study()
+    expect outline(scene.plan()) == [
+      "lighter 0: 0.83 1.16",
+      "darker 0:",
+      "stronger 0: 0.56 0.63",
+      "duller 0: 0.90 1.50",
+      "hue_plus 0: 0.40 1.00",
+      "hue_minus 0: 0.40 1.00",
+    ]
+
+    _ = scene.submit_lots()
+    plan = scene.plan()
+    expect plan.int_at("tolerance_version") == 1 and plan.int_at("decidable") == 0
+    expect outline(plan) == [
+      "hue_plus 4: 0.40 1.00",
+      "lighter 3: 0.83 1.16",
+      "stronger 1: 0.56 0.63",
+      "darker 0:",
+      "duller 0: 0.90 1.50",
+      "hue_minus 0: 0.40 1.00",
+    ]
+  })
+}
+
+test "a batch that the latest version would decide is no longer waiting" with scenarios {
+  with_server(() => {
+    scene = gray_after_first_study()
+    lots = scene.run_second_study()
+    plan = scene.plan()
+    expect plan.int_at("tolerance_version") == 2 and plan.int_at("decidable") == 5
+    expect outline(plan)[..4] == [
+      "hue_plus 2: 1.00 1.60",
+      "stronger 1: 0.56 0.63",
+      "lighter 0: 1.00 1.10",
+      "darker 0: 0.39 0.79",
+    ]
+
+    _ = scene.review([lots["B"]])
+    expect scene.plan().int_at("decidable") == 4
+    _ = scene.rejudge()
+    expect scene.plan().int_at("decidable") == 0 and outline(scene.plan()) == outline(plan)
+  })
+}
+
+test "an older server's color has a plan" with scenarios {
+  with_old_server(() => {
+    lab = log_in("head")
+    plan = lab.get("/colors/{lab.get("/colors").text_at("colors.1.id")}/plan")
+    expect plan.int_at("tolerance_version") == 1 and plan.int_at("decidable") == 0
+
+    // Its one batch is referred for the sum of its errors, so it waits in no direction.
+    expect outline(plan)[..2] == ["lighter 0: 1.10 1.70", "darker 0: 0.40 1.00"]
+  })
+}
