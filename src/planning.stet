@@ -1,12 +1,12 @@
 // Planning a color's next study: which directions hold up its referred batches, and what to mix.
 import error
 import json { Json }
-import ./cielab { Amount, Difference, difference, Direction, Reading }
+import ./cielab { Amount, Difference, difference, Direction, Hundredths, Reading }
 import ./rejudging
 import ./state { State }
 import ./tolerance { Limit, Tolerance }
 
-pub data PlannedTrial { amount: Amount, target: Reading }
+pub data PlannedTrial { amount: Amount, target: Reading, batch: Text? }
 pub PlannedTrial is Json { writes_null = true }
 
 pub data DirectionPlan {
@@ -20,7 +20,7 @@ pub data Plan { tolerance_version: Int?, decidable: Int, directions: List<Direct
 pub Plan is Json { writes_null = true }
 
 // A referred batch that the latest version would still refer.
-data Referral { difference: Difference }
+data Referral { id: Text, difference: Difference, can_be_shown: Bool }
 
 pub fn plan(state: State, color_id: Str) -> Plan {
   standard = error.found(state.colors.get(color_id)).standard
@@ -40,7 +40,10 @@ pub fn plan(state: State, color_id: Str) -> Plan {
 fn still_referred(state: State, limits: Tolerance, id: Str) -> Referral? {
   batch = state.batch(id)
   if limits.judge(batch.difference).outcome is not :referred { return none }
-  Referral { difference: batch.difference }
+
+  // Only a panel refers a batch a second time, so one that has split a panel still says so.
+  can_be_shown = batch.verdict.reason is not :panel_split and not state.is_in_open_study(id)
+  Referral { id, difference: batch.difference, can_be_shown }
 }
 
 fn plan_for(
@@ -54,7 +57,8 @@ fn plan_for(
   var trials = List<PlannedTrial>()
   for amount in amounts_to_try(limit) {
     target = target_for(standard, amount, direction) else continue
-    trials.push(PlannedTrial { amount, target })
+    batch = stand_in(waiting, direction, amount, trials)
+    trials.push(PlannedTrial { amount, target, batch })
   }
 
   DirectionPlan { direction, looks: standard.looks(direction), waiting: waiting.size, trials }
@@ -66,6 +70,28 @@ fn amounts_to_try(limit: Limit) -> List<Amount> {
   gap = failing - passing
   if gap < 0.2 { return [] }  // The direction is settled.
   [passing + gap.div(3, :down), passing + (gap * 2).div(3, :down)]
+}
+
+// Picks a batch to show instead of mixing a trial. The batches come oldest first, and `min_by`
+// keeps the first of a tie.
+fn stand_in(
+  waiting: [Referral],
+  direction: Direction,
+  amount: Amount,
+  earlier: [PlannedTrial],
+) -> Text? {
+  fitting = waiting.filter(each => {
+    each.can_be_shown
+      and each.difference.tests_only(direction)
+      and each.distance_from(amount, direction) <= 0.1
+      and not earlier.any(trial => trial.batch == some(each.id))
+  })
+
+  fitting.min_by(each => each.distance_from(amount, direction))?.id
+}
+
+fn Referral.distance_from(self, amount: Amount, direction: Direction) -> Hundredths {
+  (@difference.amount(direction) - amount).abs()
 }
 
 // Rounding moves a target by under 0.01, which is too little to test another direction when no

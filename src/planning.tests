@@ -1,6 +1,6 @@
 import server/scenarios { Reply, anonymous }
 import ./main { with_old_server, with_server }
-import ./scenes { Scene, gray_after_first_study, log_in, set_up }
+import ./scenes { Scene, gray_after_first_study, log_in, set_up, study_path }
 
 // The path of each item of a list in a reply.
 fn items(reply: Reply, list: Str) -> List<Text> {
@@ -27,6 +27,17 @@ fn targets(plan: Reply, direction: Direction) -> List<Text> {
   })
 }
 
+// The label of each trial's batch, or "-" if it has none.
+fn Scene.stand_ins(self, direction: Direction) -> Text {
+  plan = @plan()
+  labels = items(plan, "{path_to(plan, direction)}.trials").map(trial => {
+    if plan.json_at("{trial}.batch") == "null" { return "-" }
+    @lab.get("/batches/{plan.text_at("{trial}.batch")}").text_at("label")
+  })
+
+  labels.join(", ")
+}
+
 test "only the lab sees a plan, and only of a color that exists" with scenarios {
   with_server(() => {
     scene = set_up(["ann"])
@@ -51,6 +62,8 @@ test "a new color's plan is a study that tests each direction twice" with scenar
       "80.00 -1.00 79.99",
       "80.00 1.00 79.99",
     ]
+
+    for direction in Direction.all { expect scene.stand_ins(direction) == "-, -" }
 
     readings = Direction.all.flat_map(each => targets(plan, each))
     study = scene.open(readings.map(each => each[..]))
@@ -123,6 +136,44 @@ test "a batch that the latest version would decide is no longer waiting" with sc
     expect scene.plan().int_at("decidable") == 4
     _ = scene.rejudge()
     expect scene.plan().int_at("decidable") == 0 and outline(scene.plan()) == outline(plan)
+  })
+}
+
+test "a plan names a waiting batch that's near a trial, unless it's in a study or split one"
+    with scenarios {
+  with_server(() => {
+    scene = gray_after_first_study()
+    f = scene.submit_lots()["F"]
+    before = scene.plan()
+    expect Direction.all.map(each => scene.stand_ins(each))
+      == ["A, -", "", "H, -", "-, -", "D, F", "-, -"]
+
+    without_f = before.body.replace(f.json_at("id"), "null")
+    canceled = scene.review([f])
+    expect scene.plan().body == without_f
+    _ = scene.lab.post("{study_path(canceled)}/cancel", "")
+    expect scene.plan().body == before.body
+
+    study = scene.open_second_study(f)
+    expect scene.plan().body == without_f
+    scene.answer_second_study(study)
+    expect scene.plan().body == without_f
+
+    _ = scene.close(study)
+    _ = scene.rejudge()
+    expect scene.stand_ins(:hue_plus) == "-, -"
+  })
+}
+
+test "the nearest batch wins, then the oldest, and the smaller amount picks first" with scenarios {
+  with_server(() => {
+    scene = gray_after_first_study()
+    for reading in ["50.93 0 0", "50.73 0 0", "51.25 0 0", "51.1 0 0"] { _ = scene.submit(reading) }
+    expect scene.stand_ins(:lighter) == "50.93 0 0, 51.1 0 0"
+
+    // The amounts are 0.56 and 0.63.
+    for reading in ["50 0 0.69", "50 0 0.63"] { _ = scene.submit(reading) }
+    expect scene.stand_ins(:stronger) == "50 0 0.63, 50 0 0.69"
   })
 }
 
