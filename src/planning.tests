@@ -1,6 +1,10 @@
+import server/saved_state
 import server/scenarios { Reply, anonymous }
 import ./main { with_old_server, with_server }
 import ./scenes { Scene, gray_after_first_study, log_in, set_up, study_path }
+import ./state { Batch, Color, Verdict, Version }
+import ./study { Sample, Study, Trial }
+import ./tolerance { Reason }
 
 // The path of each item of a list in a reply.
 fn items(reply: Reply, list: Str) -> List<Text> {
@@ -186,4 +190,146 @@ test "an older server's color has a plan" with scenarios {
     // Its one batch is referred for the sum of its errors, so it waits in no direction.
     expect outline(plan)[..2] == ["lighter 0: 1.10 1.70", "darker 0: 0.40 1.00"]
   })
+}
+
+// The rest compares a plan with a slow model, which is written from the ticket and works in
+// hundredths. The standard is nearly white, so some lighter trials are left out.
+const near_white = Reading { l: 99, a: 0, b: 0 }
+
+// Errors and limits go in steps of 0.05, so that ties and edges are common.
+type Steps = Int where 0 <= it <= 20
+type Trace = Int where -3 <= it <= 3
+type History = referred | in_open_study | in_canceled_study | split | passed | of_another_color
+
+data Lot { direction: Direction, steps: Steps, extra_hue: Trace, history: History }
+data Span { passing: Steps, gap: Steps }
+
+// In the order of the directions.
+fn Lot.errors(self) -> List<Int> {
+  var axes = [0, 0, 5 * @extra_hue]
+  axes[Int(@direction) / 2] += if Int(@direction) % 2 == 0 { 5 * @steps } else { -5 * @steps }
+  axes.flat_map(axis => [max(axis, 0), max(-axis, 0)])
+}
+
+fn Lot.difference(self) -> Difference {
+  Difference.from_amounts(direction => Hundredths.units(@errors()[Int(direction)]))
+}
+
+fn Lot.tested(self) -> List<Direction> {
+  errors = @errors()
+  Direction.all.filter(each => 4 * errors[Int(each)].pow(2) >= errors.sum(size => size * size))
+}
+
+fn limits_of(spans: [Span; 6]) -> Tolerance {
+  Tolerance.from_limits(direction => {
+    Span { passing, gap } = spans[Int(direction)]
+    Limit {
+      is_tested: passing + gap > 0,
+      pass_up_to: Hundredths.units(5 * passing),
+      fail_from: if gap == 0 { none } else { Hundredths.units(5 * (passing + gap)) },
+    }
+  })
+}
+
+fn id_of(at: Int) -> Text { at.zero_pad(6) }
+
+fn state_of(limits: Tolerance, lots: [Lot]) -> State {
+  var state = State {}
+  state.colors.insert("white", Color { name: "White", standard: near_white })
+  version = Version { study: "", published: Moment.epoch(), findings: [], tolerance: limits }
+  state.versions.insert(("white", 1), Version { ..version, tolerance: Tolerance {} })
+  state.versions.insert(("white", 2), version)
+
+  sample = Sample { label: "lot", measured: near_white }
+  var open = Study { color: "white", trials: [], identical_codes: [], panel: [] }
+  var canceled = Study { ..open, status: :canceled }
+  for at, lot in lots {
+    reason: Reason = match lot.history {
+      :split => :panel_split
+      :passed => :panel_accepted
+      else => :untested_direction
+    }
+
+    state.batches.insert(id_of(at), Batch {
+      color: if lot.history is :of_another_color { "other" } else { "white" },
+      sample,
+      difference: lot.difference(),
+      verdict: Verdict { version: 1, reason, at: Moment.epoch() },
+    })
+
+    trial = Trial { sample, batch: id_of(at), code: "", repeat_code: "" }
+    if lot.history is :in_open_study { open.trials.push(trial) }
+    if lot.history is :in_canceled_study { canceled.trials.push(trial) }
+  }
+
+  state.studies.insert("open", open)
+  state.studies.insert("canceled", canceled)
+  state
+}
+
+// How many wait, and each trial's amount and batch.
+fn model_of(direction: Direction, spans: [Span; 6], lots: [Lot]) -> (Int, List<(Int, Text?)>) {
+  (passing, gap) = (5 * spans[Int(direction)].passing, 5 * spans[Int(direction)].gap)
+  var waiting = List<Int>()
+  for at, lot in lots {
+    if lot.history is :passed | :of_another_color { continue }
+    is_referred = limits_of(spans).judge(lot.difference()).outcome is :referred
+    if is_referred and lot.errors()[Int(direction)] > passing { waiting.push(at) }
+  }
+
+  if 0 < gap < 20 { return (waiting.size, []) }
+
+  var trials = List<(Int, Text?)>(), named = Set<Int>()
+  for step in if gap == 0 { [40, 100] } else { [gap / 3, 2 * gap / 3] } {
+    amount = passing + step
+    if direction is :lighter and amount > 100 { continue }
+
+    var batch: Text? = none
+    for distance in 0..=10 {
+      for at in waiting {
+        if batch is none
+            and lots[at].history is :referred | :in_canceled_study
+            and lots[at].tested() == [direction]
+            and (lots[at].errors()[Int(direction)] - amount).abs() == distance
+            and named.add(at) {
+          batch = id_of(at)
+        }
+      }
+    }
+
+    trials.push((amount, batch))
+  }
+
+  (waiting.size, trials)
+}
+
+fn check_against_model(spans: [Span; 6], lots: [Lot]) {
+  var state = state_of(limits_of(spans), lots)
+  planned = plan(state, "white")
+
+  models = Direction.all.map(direction => (direction, model_of(direction, spans, lots)))
+  var expected = List<(Direction, (Int, List<(Int, Text?)>))>()
+  for waiting in reverse 0..=lots.size {
+    expected.append(models.filter(((_, model)) => model.0 == waiting))
+  }
+
+  expect expected == planned.directions.map(each => {
+    (
+      each.direction,
+      (each.waiting, each.trials.map(trial => (trial.amount.units, copy trial.batch))),
+    )
+  })
+
+  done = rejudging.rejudge(edit state, saved_state.fake_tx("lee", Moment.epoch()), "white")
+  expect planned.decidable == done.passed.size + done.failed.size
+  expect done.referred == state.referred_ids("white").size
+  expect plan(state, "white") == Plan { ..planned, decidable: 0 }
+}
+
+test "a plan agrees with the model, and foretells judging again" (spans: [Span; 6], lots: [Lot]) {
+  check_against_model(spans, lots)
+
+  // With every lot in one direction, they compete for its trials.
+  crowded = lots.first()?.direction else return
+  check_against_model(spans, lots.map(lot => Lot { ..lot, direction: crowded }))
 }
