@@ -79,6 +79,9 @@ fn sign_in(request: http.SignInRequest) -> auth.SignIn<Text> {
 
 const http_config = http.Config {
   max_body: 262_144,
+
+  // A retry needs the first reply, and judging 10,000 batches again can give one of 6.5 MB.
+  max_kept_response: 16 << 20,
   staff_role: Role.lab.rank,
   logged_params: ["id"],
 }
