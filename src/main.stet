@@ -18,6 +18,7 @@ import ./batches
 import ./closing
 import ./colors
 import ./invitations
+import ./rejudging
 import ./roles { Role }
 import ./secrecy
 import ./sheets
@@ -33,6 +34,9 @@ claim never uses ballot_box.count except [closing.close]
 
 // A saved answer can be compared with a guess, so no other code may seal one.
 claim never uses private_rows.Private.new except [ballot_box.cast]
+
+// A closing only decides its own batches, and the lab chooses when the others are judged again.
+claim never uses rejudging.rejudge except [batches.rejudge]
 
 // Apart from the settings, only `join` adds an account. `make_way` can't keep the one that it
 // tries.

@@ -23,11 +23,33 @@ pub fn decision(state: State, limits: Tolerance, id: Str) -> Reason? {
 }
 
 pub fn rejudge(edit state: State, tx: Tx, color_id: Str) -> Rejudged {
+  // Every batch that's due a verdict gets it, and no other batch changes.
+  claim if succeeds {
+    (old state).versions.row((color_id, (old state).latest_version(color_id))) is some(latest)
+      and result.tolerance_version == (old state).latest_version(color_id)
+      and every id: Text {
+        if is_due(old state, color_id, latest.tolerance, id) {
+          has_new_verdict(state, old state, result.tolerance_version, latest.tolerance, id)
+        } else {
+          identical(state.batches.row(id), (old state).batches.row(id))
+        }
+      }
+  }
+
   _ = error.found(state.colors.get(color_id))
   (version, limits) = state.latest_tolerance(color_id)
 
   var done = Rejudged { tolerance_version: version }
-  for id in state.referred_ids(color_id) {
+  ids = state.referred_ids(color_id)
+  for at, id in ids {
+    invariant every other: Text {
+      if ids[..at].has(other) and is_due(old state, color_id, limits, other) {
+        has_new_verdict(state, old state, version, limits, other)
+      } else {
+        identical(state.batches.row(other), (old state).batches.row(other))
+      }
+    }
+
     reason = decision(state, limits, id) else {
       done.referred += 1
       continue
@@ -42,4 +64,31 @@ pub fn rejudge(edit state: State, tx: Tx, color_id: Str) -> Rejudged {
   }
 
   done
+}
+
+spec fn is_due(state: State, color_id: Str, limits: Tolerance, id: Str) -> Bool {
+  state.batches.row(id) is some(batch)
+    and batch.color == color_id
+    and batch.verdict.reason.outcome is :referred
+    and limits.judge(batch.difference).outcome is not :referred
+    and not any study_id: Text {
+      state.studies.row(study_id) is some(study) and study.is_showing(id)
+    }
+}
+
+spec fn has_new_verdict(
+  state: State,
+  was: State,
+  version: Int,
+  limits: Tolerance,
+  id: Str,
+) -> Bool {
+  was.batches.row(id) is some(previous)
+    and state.batches.row(id) is some(batch)
+    and batch.color == previous.color
+    and batch.sample == previous.sample
+    and batch.difference == previous.difference
+    and batch.earlier == previous.earlier + [previous.verdict]
+    and batch.verdict.version == version
+    and batch.verdict.reason == limits.judge(previous.difference)
 }

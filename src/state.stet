@@ -45,6 +45,19 @@ pub data StudyIndexes {
 
 pub StudyIndexes is store.Indexes<Text, Study> {
   fn add_keys(edit self, _id: Text, study: Study) {
+    claim every key: Text {
+      @color.has(key) == ((old @color).has(key) or key == study.color)
+    }
+
+    claim every key: Text {
+      @open_color.has(key)
+        == ((old @open_color).has(key) or (study.status is :open and key == study.color))
+    }
+
+    claim every key: Text {
+      @open_batch.has(key) == ((old @open_batch).has(key) or study.is_showing(key))
+    }
+
     @color.add(study.color)
     if study.status is not :open { return }
     @open_color.add_unique(study.color)
@@ -88,6 +101,10 @@ pub fn State.is_open(self, study_id: Str) -> Bool {
 }
 
 pub fn State.is_in_open_study(self, batch_id: Str) -> Bool {
+  claim result == any id: Text {
+    @studies.row(id) is some(study) and study.is_showing(batch_id)
+  }
+
   @studies.count_by(it => it.open_batch, batch_id) > 0
 }
 
@@ -133,6 +150,17 @@ pub fn State.latest_tolerance(self, color_id: Str) -> (Int, Tolerance) {
 
 // The oldest comes first.
 pub fn State.referred_ids(self, color_id: Str) -> List<Text> {
+  claim every id: Text {
+    result.has(id)
+      == (@batches.row(id) is some(batch)
+        and batch.color == color_id
+        and batch.verdict.reason.outcome is :referred)
+  }
+
+  claim every at, id in result {
+    every earlier in 0..at { result[earlier] != id }
+  }
+
   @batches.all_with_key(it => it.outcome, (color_id, Outcome.referred.name)).keys()
 }
 

@@ -54,6 +54,10 @@ pub spec fn Study.has_each_batch_once(self) -> Bool {
   }
 }
 
+pub spec fn Study.is_showing(self, batch_id: Str) -> Bool {
+  @status is :open and any trial in @trials { trial.batch is some(id) and id == batch_id }
+}
+
 // Someone who was seated twice would be counted twice.
 pub spec fn Study.has_each_judge_once(self) -> Bool {
   every at, judge in @panel {
