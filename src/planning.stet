@@ -23,18 +23,60 @@ pub Plan is Json { writes_null = true }
 data Referral { id: Text, difference: Difference, can_be_shown: Bool }
 
 pub fn plan(state: State, color_id: Str) -> Plan {
+  // Each target tests just its own direction.
+  claim if succeeds {
+    state.colors.row(color_id) is some(color)
+      and every each in result.directions { has_sound_targets(each, color.standard) }
+  }
+
+  // The lab is never sent for a batch that a study would refuse, or that's had its viewing.
+  claim if succeeds {
+    every each in result.directions {
+      every trial in each.trials {
+        if trial.batch is some(id) {
+          can_stand_in(state, color_id, id, each.direction, trial.amount)
+        }
+      }
+    }
+  }
+
   standard = error.found(state.colors.get(color_id)).standard
   number = state.latest_version(color_id)
   limits = state.versions.get((color_id, number))?.tolerance else Tolerance {}
 
-  ids = state.referred_ids(color_id)
-  referrals = ids.filter_map(id => still_referred(state, limits, id))
+  referrals = state.referred_ids(color_id).filter_map(id => still_referred(state, limits, id))
   directions = Direction.all.map(each => plan_for(standard, each, limits.limit(each), referrals))
   Plan {
     tolerance_version: if number == 0 { none } else { number },
-    decidable: ids.count(id => rejudging.decision(state, limits, id) is not none),
+    decidable: rejudging.decisions(state, color_id, limits).size,
     directions: directions.sorted_by(each => (-each.waiting, Int(each.direction))),
   }
+}
+
+spec fn has_sound_targets(planned: DirectionPlan, standard: Reading) -> Bool {
+  every trial in planned.trials {
+    difference(standard, trial.target).tests_only(planned.direction)
+  }
+}
+
+spec fn can_stand_in(
+  state: State,
+  color_id: Str,
+  id: Str,
+  direction: Direction,
+  amount: Amount,
+) -> Bool {
+  state.batches.row(id) is some(batch)
+    and batch.color == color_id
+    and batch.verdict.reason is :between_limits | :untested_direction
+    and is_close(batch.difference, direction, amount)
+    and not any study_id: Text {
+      state.studies.row(study_id) is some(study) and study.is_showing(id)
+    }
+}
+
+spec fn is_close(off: Difference, direction: Direction, amount: Amount) -> Bool {
+  off.tests_only(direction) and -10 <= off.amount(direction).units - amount.units <= 10
 }
 
 fn still_referred(state: State, limits: Tolerance, id: Str) -> Referral? {
@@ -52,6 +94,15 @@ fn plan_for(
   limit: Limit,
   referrals: [Referral],
 ) -> DirectionPlan {
+  claim result.direction == direction and has_sound_targets(result, standard)
+  claim every trial in result.trials {
+    if trial.batch is some(id) {
+      any each in referrals {
+        each.id == id and each.can_be_shown and is_close(each.difference, direction, trial.amount)
+      }
+    }
+  }
+
   waiting = referrals.filter(each => each.difference.amount(direction) > limit.pass_up_to)
 
   var trials = List<PlannedTrial>()
@@ -65,6 +116,12 @@ fn plan_for(
 }
 
 fn amounts_to_try(limit: Limit) -> List<Amount> {
+  // No panel is asked about an error that already passes, or already fails.
+  claim every amount in result {
+    amount.units >= limit.pass_up_to.units + 6
+      and not (limit.fail_from is some(least) and amount >= least)
+  }
+
   passing = limit.pass_up_to
   failing = limit.fail_from else return [passing + 0.4, passing + 1]
   gap = failing - passing

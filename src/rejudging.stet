@@ -3,23 +3,54 @@ import error
 import json { Json }
 import server/saved_state { Tx }
 import ./state { State, Verdict }
-import ./tolerance { Reason, Tolerance }
+import ./tolerance { Outcome, Reason, Tolerance }
 
 pub data Decided { id: Text, label: Text }
 
 pub data Rejudged {
   tolerance_version: Int,
-  passed: List<Decided> = [],
-  failed: List<Decided> = [],
-  referred: Int = 0,
+  passed: List<Decided>,
+  failed: List<Decided>,
+  referred: Int,
 }
 
 pub Rejudged is Json
 
-// Returns none if this referred batch has to stay as it is.
-pub fn decision(state: State, limits: Tolerance, id: Str) -> Reason? {
-  reason = limits.judge(state.batch(id).difference)
-  if reason.outcome is :referred or state.is_in_open_study(id) { none } else { reason }
+pub data Decision { id: Text, label: Text, reason: Reason }
+
+// What judging again by these limits would decide, with the oldest batch first.
+pub fn decisions(state: State, color_id: Str, limits: Tolerance) -> List<Decision> {
+  claim has_each_batch_once(result)
+  claim every id: Text {
+    is_due(state, color_id, limits, id) == any each in result { each.id == id }
+  }
+
+  claim every each in result {
+    state.batches.row(each.id) is some(batch) and each.reason == limits.judge(batch.difference)
+  }
+
+  var due = List<Decision>()
+  ids = state.referred_ids(color_id)
+  for at, id in ids {
+    invariant has_each_batch_once(due)
+    invariant every other: Text {
+      (ids[..at].has(other) and is_due(state, color_id, limits, other))
+        == any each in due { each.id == other }
+    }
+
+    batch = state.batch(id)
+    reason = limits.judge(batch.difference)
+    if reason.outcome is :referred or state.is_in_open_study(id) { continue }
+    due.push(Decision { id, label: batch.sample.label, reason })
+  }
+
+  due
+}
+
+spec fn has_each_batch_once(due: [Decision]) -> Bool {
+  every at, each in due {
+    every earlier in 0..at { due[earlier].id != each.id }
+  }
 }
 
 pub fn rejudge(edit state: State, tx: Tx, color_id: Str) -> Rejudged {
@@ -28,8 +59,13 @@ pub fn rejudge(edit state: State, tx: Tx, color_id: Str) -> Rejudged {
     (old state).versions.row((color_id, (old state).latest_version(color_id))) is some(latest)
       and result.tolerance_version == (old state).latest_version(color_id)
       and every id: Text {
-        if is_due(old state, color_id, latest.tolerance, id) {
-          has_new_verdict(state, old state, result.tolerance_version, latest.tolerance, id)
+        if (old state).batches.row(id) is some(batch)
+            and is_due(old state, color_id, latest.tolerance, id) {
+          has_new_verdict(state, old state, id, Verdict {
+            version: result.tolerance_version,
+            reason: latest.tolerance.judge(batch.difference),
+            at: tx.now,
+          })
         } else {
           identical(state.batches.row(id), (old state).batches.row(id))
         }
@@ -39,31 +75,55 @@ pub fn rejudge(edit state: State, tx: Tx, color_id: Str) -> Rejudged {
   _ = error.found(state.colors.get(color_id))
   (version, limits) = state.latest_tolerance(color_id)
 
-  var done = Rejudged { tolerance_version: version }
-  ids = state.referred_ids(color_id)
-  for at, id in ids {
-    invariant every other: Text {
-      if ids[..at].has(other) and is_due(old state, color_id, limits, other) {
-        has_new_verdict(state, old state, version, limits, other)
-      } else {
-        identical(state.batches.row(other), (old state).batches.row(other))
-      }
-    }
-
-    reason = decision(state, limits, id) else {
-      done.referred += 1
-      continue
-    }
-
-    var batch = state.batch(id)
-    decided = Decided { id, label: batch.sample.label }
-    if reason.outcome is :passed { done.passed.push(decided) } else { done.failed.push(decided) }
-    batch.earlier.push(batch.verdict)
-    batch.verdict = Verdict { version, reason, at: tx.now }
-    state.batches.put(id, batch)
+  due = decisions(state, color_id, limits)
+  referred = state.referred_ids(color_id).size - due.size
+  save(edit state, due, version, tx.now)
+  Rejudged {
+    tolerance_version: version,
+    passed: with_outcome(due, :passed),
+    failed: with_outcome(due, :failed),
+    referred,
   }
+}
 
-  done
+fn with_outcome(due: [Decision], outcome: Outcome) -> List<Decided> {
+  due
+    .filter(each => each.reason.outcome == outcome)
+    .map(each => Decided { id: each.id, label: each.label })
+}
+
+fn save(edit state: State, due: [Decision], version: Int, now: Moment) {
+  proved require has_each_batch_once(due)
+
+  claim has_saved(state, old state, due, version, now, due.size)
+
+  for at, each in due {
+    invariant has_saved(state, old state, due, version, now, at)
+
+    var batch = state.batch(each.id)
+    batch.earlier.push(batch.verdict)
+    batch.verdict = Verdict { version, reason: each.reason, at: now }
+    state.batches.put(each.id, batch)
+  }
+}
+
+// The first `done` decisions are saved, and no other batch has changed.
+spec fn has_saved(
+  state: State,
+  was: State,
+  due: [Decision],
+  version: Int,
+  now: Moment,
+  done: Int,
+) -> Bool {
+  0 <= done <= due.size
+    and (every at in 0..done {
+      has_new_verdict(state, was, due[at].id, Verdict { version, reason: due[at].reason, at: now })
+    })
+    and every id: Text {
+      identical(state.batches.row(id), was.batches.row(id))
+        or any at in 0..done { due[at].id == id }
+    }
 }
 
 spec fn is_due(state: State, color_id: Str, limits: Tolerance, id: Str) -> Bool {
@@ -76,19 +136,12 @@ spec fn is_due(state: State, color_id: Str, limits: Tolerance, id: Str) -> Bool 
     }
 }
 
-spec fn has_new_verdict(
-  state: State,
-  was: State,
-  version: Int,
-  limits: Tolerance,
-  id: Str,
-) -> Bool {
+spec fn has_new_verdict(state: State, was: State, id: Str, verdict: Verdict) -> Bool {
   was.batches.row(id) is some(previous)
     and state.batches.row(id) is some(batch)
     and batch.color == previous.color
     and batch.sample == previous.sample
     and batch.difference == previous.difference
     and batch.earlier == previous.earlier + [previous.verdict]
-    and batch.verdict.version == version
-    and batch.verdict.reason == limits.judge(previous.difference)
+    and batch.verdict == verdict
 }

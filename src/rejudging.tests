@@ -170,3 +170,20 @@ test "an older server's batches are judged again, and its versions still round" 
     expect verdicts(scene, [darker]) == ["passed within_limits v2 after 1"]
   })
 }
+
+test "neither the plan nor judging again depends on an open study's answers" with scenarios {
+  var seen = List<Text>()
+  for votes in ["", "yy", "yn", "nn"] {
+    with_two_to_decide((scene, batches) => {
+      study = scene.review([batches[0], scene.submit("51.4 0 0")])
+      if votes != "" {
+        for judge in scene.judges { fill_in(judge, study, votes) }
+      }
+
+      seen.push("{scene.plan().body} {summary(scene.rejudge())} {verdicts(scene, batches)}")
+    })
+  }
+
+  expect seen[0].contains("v2 passed [] failed [53 0 0] left 2")
+  expect seen.all(each => each == seen[0])
+}

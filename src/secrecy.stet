@@ -7,6 +7,8 @@ import server/saved_state { Tx }
 import ./judging { SheetList, SheetView }
 import ./paging { Paging }
 import ./panel { Answer }
+import ./planning { Plan }
+import ./rejudging { Rejudged }
 import ./state { State }
 import ./study { Study }
 import ./study_view { StudyView }
@@ -18,6 +20,8 @@ type Outcome =
   | listed(SheetList)
   | shown(SheetView)
   | viewed(StudyView)
+  | planned(Plan)
+  | rejudged(Rejudged)
   | saved
   | refused(error.Error)
 
@@ -146,4 +150,42 @@ pub fn an_answer_changes_no_study_view(
   state.answers.put(key, Private(key.1, other))
   after = outcome_for_lab(state, id)
   proof_only(identical(before, after))
+}
+
+fn outcome_of_planning(state: State, color_id: Str) -> Outcome {
+  :planned(planning.plan(state, color_id) catch e { return :refused(e) })
+}
+
+// These two swap in any answers at all, so not even how many have come in can matter.
+pub fn answers_change_no_plan(edit state: State, color_id: Str, other: State) -> ProofOnly<Bool>
+    fails nothing {
+  claim result
+
+  before = outcome_of_planning(state, color_id)
+  state.answers = copy other.answers
+  after = outcome_of_planning(state, color_id)
+  proof_only(identical(before, after))
+}
+
+fn outcome_of_rejudging(edit state: State, tx: Tx, color_id: Str) -> Outcome {
+  :rejudged(rejudging.rejudge(edit state, tx, color_id) catch e { return :refused(e) })
+}
+
+pub fn answers_change_no_rejudging(
+  edit state: State,
+  tx: Tx,
+  color_id: Str,
+  other: State,
+) -> ProofOnly<Bool> fails nothing {
+  claim result
+
+  var swapped = copy state
+
+  // allow(lost-edit): the copy is only there to be compared.
+  swapped.answers = copy other.answers
+  before = outcome_of_rejudging(edit state, tx, color_id)
+  after = outcome_of_rejudging(edit swapped, tx, color_id)
+  proof_only(
+    identical(before, after) and every id: Text { state.batches.row(id) == swapped.batches.row(id) }
+  )
 }
