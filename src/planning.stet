@@ -29,7 +29,7 @@ pub fn plan(state: State, color_id: Str) -> Plan {
       and every each in result.directions { has_sound_targets(each, color.standard) }
   }
 
-  // The lab is never sent for a batch that a study would refuse, or that's had its viewing.
+  // The lab is never sent for a batch that a study would refuse, or that has split a panel.
   claim if succeeds {
     every each in result.directions {
       every trial in each.trials {

@@ -32,7 +32,6 @@ pub fn decisions(state: State, color_id: Str, limits: Tolerance) -> List<Decisio
   var due = List<Decision>()
   ids = state.referred_ids(color_id)
   for at, id in ids {
-    invariant has_each_batch_once(due)
     invariant every other: Text {
       (ids[..at].has(other) and is_due(state, color_id, limits, other))
         == any each in due { each.id == other }
@@ -95,35 +94,21 @@ fn with_outcome(due: [Decision], outcome: Outcome) -> List<Decided> {
 fn save(edit state: State, due: [Decision], version: Int, now: Moment) {
   proved require has_each_batch_once(due)
 
-  claim has_saved(state, old state, due, version, now, due.size)
+  claim every each in due {
+    has_new_verdict(state, old state, each.id, Verdict { version, reason: each.reason, at: now })
+  }
 
-  for at, each in due {
-    invariant has_saved(state, old state, due, version, now, at)
+  claim every id: Text {
+    identical(state.batches.row(id), (old state).batches.row(id))
+      or any each in due { each.id == id }
+  }
 
+  for each in due {
     var batch = state.batch(each.id)
     batch.earlier.push(batch.verdict)
     batch.verdict = Verdict { version, reason: each.reason, at: now }
     state.batches.put(each.id, batch)
   }
-}
-
-// The first `done` decisions are saved, and no other batch has changed.
-spec fn has_saved(
-  state: State,
-  was: State,
-  due: [Decision],
-  version: Int,
-  now: Moment,
-  done: Int,
-) -> Bool {
-  0 <= done <= due.size
-    and (every at in 0..done {
-      has_new_verdict(state, was, due[at].id, Verdict { version, reason: due[at].reason, at: now })
-    })
-    and every id: Text {
-      identical(state.batches.row(id), was.batches.row(id))
-        or any at in 0..done { due[at].id == id }
-    }
 }
 
 spec fn is_due(state: State, color_id: Str, limits: Tolerance, id: Str) -> Bool {
