@@ -90,8 +90,8 @@ None.
   reason. So one that split a panel always waits for another panel.
 - A panel's verdict on a referred batch stands even where the limits would refer it again. It names
   the version that the viewing published, which holds that finding.
-- Judging again is one change to the store, which gets about a second. That's enough for some
-  100,000 batches. With too many it's refused, and decides none.
+- Judging again is one change to the store, which gets about a second. That's enough for tens of
+  thousands of batches. With too many it's refused, and decides none.
 - A plan's `waiting` includes batches that are in an open study, or that split a panel. It's only
   `batch` that passes over those, and it still names another batch that reads the same.
 - A planned trial is left out if its target, once rounded, is no valid reading. Unless the standard
