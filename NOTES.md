@@ -1,7 +1,12 @@
 # Notes
 
 ## Open questions
-None.
+- Should a study that was already open when `POST /studies/:id/panel` was installed take judges who
+  were already members? Earlier builds kept no record of who left the lab, so someone who left it
+  during such a study, and before the upgrade, looks like any other panelist. Today they can be
+  added, since refusing them means refusing every existing panelist for those studies. If there is
+  such a person, the head can bar them by making them `lab` and then `panelist` again. The question
+  ends when those studies do.
 
 ## Rules that must always hold
 1. A batch that differs in a direction the panel never tested is referred, and never passed
@@ -21,6 +26,9 @@ None.
 11. Every planned target tests its direction and no other, and can be entered as a trial as it
     stands.
 12. Neither the plan nor judging again gives away anything about the answers in an open study.
+13. Adding a judge changes none of the study's trials or codes, and nobody else's sheet or answers.
+14. At closing, an added judge is screened and counted exactly as if they'd been on the panel from
+    the start.
 
 ## Other rules
 - One server is one paint maker. Everyone in the lab sees every color, and accounts aren't deleted.
@@ -39,6 +47,13 @@ None.
 - A password has at least 8 characters and at most 4,096 bytes, and isn't a well-known one or the
   member's name. Any other gets 400, on joining and on changing it.
 - Nobody in the lab sits on a panel, and a judge can't join the lab while their study is open.
+- Someone who has been in the lab at any time since a study opened could have seen its key, so adding
+  them to it gets 400, even if they never looked. That includes a head who was replaced. They can
+  judge any study that opens after they left.
+- An added judge comes last on the panel, and nobody is ever taken off one. A judge who never
+  finishes still takes one of its 100 seats.
+- Adding a judge to a study that has ended gets 409, whoever is named. If it's only full, a name that
+  can't be seated gets 400.
 - A reading has at most two decimal places, with L* from 0 to 100, and a* and b* from -200 to 200.
 - Differences are CIE's ΔL*, ΔC* and ΔH*, rounded to hundredths. A standard with C* under 5 has no
   real hue, so its intensity is Δb* (yellower or bluer) and its hue is -Δa* (greener or redder).
