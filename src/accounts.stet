@@ -4,7 +4,7 @@ import json { Json }
 import unicode
 import server/account
 import server/http { Anyone, NoLimit, Request, Response, SignedIn, Staff }
-import server/members
+import server/members { Member, Permission }
 import server/saved_state { Draft, Tx }
 import server/verbs { Verbs }
 import ./invitations
@@ -87,9 +87,17 @@ fn set_role(caller: Staff<Text>, request: Request, name: Str, new: NewRole) -> R
       fail error.conflict("they're on the panel of an open study", code: "on_panel")
     }
 
-    members.set_role(edit tx, member.id, new.role.rank, permission, database)
+    give_role(edit state, edit tx, member, new.role, permission)
     http.empty(204)
   })
+}
+
+// Someone who leaves the lab takes with them what they've seen of the open studies.
+fn give_role(edit state: State, edit tx: Tx, member: Member, role: Role, permission: Permission) {
+  members.set_role(edit tx, member.id, role.rank, permission, database)
+  if member.role != Role.panelist.rank and role is :panelist {
+    state.left_lab.put(member.id, tx.new_id())
+  }
 }
 
 // Adds the head that the settings name, unless that name is a member's or was used before.
@@ -112,7 +120,7 @@ fn hand_over(edit state: State, edit tx: Tx, head_id: Str) {
 
   for member in tx.members.list().items {
     if member.role < Role.head.rank or member.id == head_id { continue }
-    members.set_role(edit tx, member.id, Role.panelist.rank, members.allowed_by_app(), database)
+    give_role(edit state, edit tx, member, :panelist, members.allowed_by_app())
   }
 
   state.invitations.clear()

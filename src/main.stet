@@ -53,6 +53,9 @@ claim never uses account.reset_password
 claim never uses members.set_role except [accounts.set_role, accounts.hand_over]
 claim never uses accounts.hand_over except [accounts.add_head]
 
+// Nobody leaves the lab without a record of it.
+claim never uses members.set_role except [accounts.give_role]
+
 fn add_routes(edit router: http.Router<Text>) {
   claim before http.Router.adds(_, route, _) {
     route.entry is :staff or is_for_panelists(route.text)

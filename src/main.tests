@@ -10,7 +10,7 @@ import server/scenarios {
 import server/two_worlds
 import ./scenes {
   Scene, admit, answer, batch_path, verdict, fill_in, invite, join, try_log_in, ladder,
-  ladder_votes, log_in, set_up, sheet_path, sign_up, study_body, study_path, yellow,
+  ladder_votes, log_in, set_role, set_up, sheet_path, sign_up, study_body, study_path, yellow,
 }
 
 pub fn with_server(scene: fn()) {
@@ -55,6 +55,19 @@ test "only the head says who is in the lab" with scenarios {
     expect head.put("/members/head/role", `{"role":"lab"}`).status() == 403
     expect head.put("/members/lee/role", `{"role":"panelist"}`).status() == 204
     expect lee.get("/colors").status() == 403
+  })
+}
+
+test "a record is kept of each member who leaves the lab, and of nobody else" with scenarios {
+  with_server(() => {
+    (head, _) = (log_in("head"), sign_up("lee"))
+    for role in ["panelist", "lab", "lab"] { expect set_role(head, "lee", role).status() == 204 }
+    expect stored_rows("left_lab").is_empty()
+    expect set_role(head, "lee", "panelist").status() == 204
+    expect stored_rows("left_lab").size == 1
+
+    start_with_head("pat")
+    expect stored_rows("left_lab").size == 2
   })
 }
 

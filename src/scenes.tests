@@ -26,6 +26,10 @@ pub fn log_in(name: Str) -> TestClient {
     .with_login(anonymous().post("/login", "name={name}&password={name}+password", :form))
 }
 
+pub fn set_role(head: TestClient, name: Str, role: Str) -> Reply {
+  head.put("/members/{name}/role", json.object().put("role", role).finish())
+}
+
 pub const yellow = `{"name":"Cadmium Yellow","standard":{"l":80,"a":0,"b":80}}`
 
 // Takes a reading as "L a b", and uses that as its label too.

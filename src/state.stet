@@ -82,6 +82,10 @@ pub type State {
   pub versions: store.Table<(Text, Int), Version> = store.Table(),
   pub batches: store.Table<Text, Batch, store.InMemory, BatchIndexes> = store.Table(),
   pub invitations: store.Table<[u8; 32], Invitation> = store.Table(),  // by the code's SHA-256
+
+  // When each member last left the lab, as a `tx.new_id()`. It sorts among the studies' ids in the
+  // order that things happened, even if the clock is set back.
+  pub left_lab: store.Table<Text, Text> = store.Table(),
 }
 
 pub State is store.Tables
@@ -117,6 +121,10 @@ pub fn State.is_judging(self, member_id: Str) -> Bool {
   }
 
   @sheets.all().under(member_id).keys().any(((_, study_id)) => @is_open(study_id))
+}
+
+pub fn State.has_left_lab_since(self, member_id: Str, study_id: Str) -> Bool {
+  @left_lab.get(member_id) is some(left) and study_id < left
 }
 
 pub fn State.open_study(self, id: Str) -> Study {
@@ -208,7 +216,7 @@ pub State is saved_state.Stored {
 
   fn rules(before: State, after: State, edit tx: Tx) {
     // A new table won't compile until it's listed here.
-    State { colors, studies, sheets, answers, versions, batches, invitations } = after
+    State { colors, studies, sheets, answers, versions, batches, invitations, left_lab } = after
     by_lab = tx.role >= Role.lab.rank
 
     head_invites = invitations.all_changes(before.invitations, (_, _, now) => {
@@ -243,7 +251,7 @@ pub State is saved_state.Stored {
       tx.keeps_rule("a panel is seated as its study opens, and never changes", sheets_are_fixed)
     proved require kept_sheets_are_fixed
 
-    // The lab can see what's behind each code, so these two keep it apart from every open panel.
+    // The lab can see what's behind each code, so these four keep it apart from every open panel.
     judges_are_panelists = sheets.all_changes(before.sheets, ((judge_id, _), _, _) => {
       tx.members.get(judge_id)?.role == some(Role.panelist.rank)
     })
@@ -255,6 +263,20 @@ pub State is saved_state.Stored {
     })
 
     tx.guard_rule("a judge can't join the lab while their study is open", judges_stay_panelists)
+
+    judges_are_blind = sheets.all_changes(before.sheets, ((judge_id, study_id), _, _) => {
+      // This reads the row for itself, and not by the route's `has_left_lab_since`.
+      left_lab.get(judge_id) is not some(left) or left <= study_id
+    })
+
+    tx.guard_rule("nobody is seated who left the lab after the study opened", judges_are_blind)
+
+    leavings_are_kept = left_lab.all_changes(before.left_lab, (_, was, now) => {
+      left = now else return false
+      was is not some(earlier) or earlier <= left
+    })
+
+    tx.guard_rule("leaving the lab is never forgotten, or moved earlier", leavings_are_kept)
 
     answers_are_own = answers.all_changes(
       before.answers,

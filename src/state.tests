@@ -125,6 +125,26 @@ test "a judge can't join the lab while their study is open" {
   expect (broken_rule(state, state, tx) is none) == (study_id == "ended")
 }
 
+test "nobody is seated who left the lab after the study opened" {
+  (tx, id) = add_member(:panelist)
+  left = each("id 1", "id 3")
+  var before = sample_state()
+  before.colors.insert("blue", yellow)
+  before.left_lab.insert(id, left)
+  var after = copy before
+  after.studies.insert("id 2", Study { ..running, color: "blue" })
+  after.sheets.insert((id, "id 2"), sheet)
+  expect (broken_rule(before, after, tx) is none) == (left == "id 1")
+}
+
+test "leaving the lab is never forgotten, or moved earlier" {
+  var before = sample_state()
+  before.left_lab.insert("lee", "id 2")
+  expect is_allowed_from(before, "head", :head, state => state.left_lab.put("lee", "id 3"))
+  expect not is_allowed_from(before, "head", :head, state => state.left_lab.put("lee", "id 1"))
+  expect not is_allowed_from(before, "head", :head, state => state.left_lab.remove("lee"))
+}
+
 fn may_answer(user_id: Str, key: (Text, Text, Text), owner: Str) -> Bool {
   is_allowed(user_id, :panelist, state => state.answers.put(key, Private(owner, Answer.reject)))
 }
