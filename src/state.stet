@@ -231,24 +231,31 @@ pub State is saved_state.Stored {
       tx.keeps_rule("only the lab adds a color, and its standard never changes", colors_are_fixed)
     proved require kept_colors_are_fixed
 
-    studies_only_end = studies.all_changes(before.studies, (_, was, now) => {
+    studies_grow_or_end = studies.all_changes(before.studies, (_, was, now) => {
       study = now else return false
       earlier = was else return by_lab and colors.has(study.color)
-      by_lab and Study { ..study, status: :open } == earlier
+      if study.status is not :open {
+        return by_lab and Study { ..study, status: :open } == earlier
+      }
+
+      by_lab and Study { ..study, panel: study.panel.first_items(earlier.panel.size) } == earlier
     })
 
-    kept_studies_only_end = tx.keeps_rule(
-      "only the lab opens a study, and all it can do then is end it",
-      studies_only_end,
+    kept_studies_grow_or_end = tx.keeps_rule(
+      "only the lab opens a study, and all it can do then is add judges or end it",
+      studies_grow_or_end,
     )
-    proved require kept_studies_only_end
+    proved require kept_studies_grow_or_end
 
-    sheets_are_fixed = sheets.all_changes(before.sheets, ((_, study_id), was, _) => {
-      was is none and studies.has(study_id) and not before.studies.has(study_id)
+    sheets_are_fixed = sheets.all_changes(before.sheets, ((judge_id, study_id), was, _) => {
+      if was is not none { return false }
+      study = studies.get(study_id) else return false
+      earlier = before.studies.get(study_id) else return true
+      study.has_judge(judge_id) and not earlier.has_judge(judge_id)
     })
 
     kept_sheets_are_fixed =
-      tx.keeps_rule("a panel is seated as its study opens, and never changes", sheets_are_fixed)
+      tx.keeps_rule("a sheet is made as its judge is seated, and never changes", sheets_are_fixed)
     proved require kept_sheets_are_fixed
 
     // The lab can see what's behind each code, so these four keep it apart from every open panel.

@@ -3,7 +3,7 @@
 import server/members
 import ./cielab { Amount }
 import ./panel { Tally }
-import ./study { Status, Trial }
+import ./study { Judge, Status, Trial }
 import ./tolerance { Limit }
 
 const yellow = Color { name: "Yellow", standard: Reading { l: 80, a: 0, b: 80 } }
@@ -76,7 +76,7 @@ test "only the lab adds a color, and its standard never changes" {
   })
 }
 
-test "only the lab opens a study, and all it can do then is end it" {
+test "only the lab opens a study, and all it can do then is add judges or end it" {
   canceled = Study { ..running, status: :canceled }
   expect is_allowed("lee", :lab, state => state.studies.put("open", canceled))
   expect not is_allowed("ann", :panelist, state => state.studies.put("open", canceled))
@@ -88,7 +88,38 @@ test "only the lab opens a study, and all it can do then is end it" {
   })
 }
 
-test "a panel is seated as its study opens, and never changes" {
+fn with_panel(ids: [Text]) -> Study {
+  Study { ..running, panel: ids.map(id => Judge { id, name: id }) }
+}
+
+// Returns whether someone with this role may turn one study into the other.
+fn may_change(role: Role, was: Study, now: Study) -> Bool {
+  var before = sample_state()
+  before.studies.put("open", was)
+  is_allowed_from(before, "lee", role, state => state.studies.put("open", now))
+}
+
+test "a panel only grows at its end, in a study that stays open and is otherwise the same" {
+  (two, three) = (with_panel(["ann", "bo"]), with_panel(["ann", "bo", "cy"]))
+  expect may_change(:lab, two, three)
+  expect not may_change(:panelist, two, three)
+  expect not may_change(:lab, three, two)
+  expect not may_change(:lab, two, with_panel(["cy", "ann", "bo"]))
+  expect not may_change(:lab, two, with_panel(["ann", "cy"]))
+  expect not may_change(:lab, two, Study { ..three, identical_codes: ["1111", "3333"] })
+  expect not may_change(:lab, two, Study { ..three, status: :canceled })
+  expect not may_change(
+    :lab,
+    Study { ..two, status: :canceled },
+    Study { ..three, status: each(Status.open, Status.canceled) },
+  )
+}
+
+test "a sheet is made as its judge is seated, and never changes" {
+  expect not is_allowed("lee", :lab, state => state.sheets.put(("ann", "open"), Sheet {
+    codes: [],
+  }))
+
   expect not is_allowed("lee", :lab, state => state.sheets.insert(("bo", "open"), sheet))
   expect not is_allowed("lee", :lab, state => state.sheets.remove(("ann", "open")))
 }
@@ -115,6 +146,17 @@ test "only a panelist is seated" {
   // The next rule would refuse this too, so check which one did.
   expect broken_rule(sample_state(), after, tx)
     == if role is :panelist { none } else { some("only a panelist is seated") }
+}
+
+test "in a study that's already open, only the judge who's being added gets a sheet" {
+  (tx, id) = add_member(:panelist)
+  (was_seated, is_seated) = each((false, true), (false, false), (true, true))
+  var before = sample_state()
+  if was_seated { before.studies.put("open", with_panel([id])) }
+  var after = copy before
+  if is_seated { after.studies.put("open", with_panel([id])) }
+  after.sheets.insert((id, "open"), sheet)
+  expect (broken_rule(before, after, tx) is none) == (is_seated and not was_seated)
 }
 
 test "a judge can't join the lab while their study is open" {

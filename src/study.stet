@@ -48,6 +48,8 @@ pub data Study {
   status: Status = :open,
 }
 
+pub fn Study.has_judge(self, member_id: Str) -> Bool { @panel.any(judge => judge.id == member_id) }
+
 pub spec fn Study.has_each_batch_once(self) -> Bool {
   every at, trial in @trials {
     every earlier in 0..at { trial.batch is none or @trials[earlier].batch != trial.batch }
