@@ -886,16 +886,18 @@ test "whatever fails, a closing is saved whole or not at all" with scenarios {
 test "a judge can't tell what's on the cards" with scenarios {
   set_time_limit(5m)
   two_worlds.run(with_server, worlds => {
-    scene = set_up(["ann", "bo", "cy"])
+    (scene, dee) = (set_up(["ann", "bo", "cy"]), sign_up("dee"))
     study = worlds.secretly_either(
       owner: scene.lab,
-      outsiders: scene.judges + [anonymous()],
+      outsiders: scene.judges + [dee, anonymous()],
       () => scene.open(["79 0 80", "80 1 80"]),
       () => scene.open(["80 0 85", "70 -3 80"]),
     )
 
-    for judge in scene.judges {
+    _ = scene.add_judge(study, "dee")
+    for judge in scene.judges + [dee] {
       fill_in(judge, study, "yn")
+      _ = judge.post("{study_path(study)}/panel", `{"name":"dee"}`)
       _ = judge.post("{study_path(study)}/close", "")
       _ = judge.post("{scene.color}/batches", scenes.sample("79 0 80"))
       _ = judge.post("{scene.color}/rejudge", "")
@@ -911,28 +913,30 @@ test "nobody else can tell which answer a judge gave" with scenarios {
   two_worlds.run(with_server, worlds => {
     scene = set_up(["ann", "bo", "cy"])
     (ann, study) = (scene.judges[0], scene.open(["79 0 80"]))
-    code = study.text_at("trials.0.code")
+    (code, dee) = (study.text_at("trials.0.code"), sign_up("dee"))
     _ = worlds.secretly_either(
       owner: ann,
-      outsiders: [scene.lab, scene.judges[1], anonymous()],
+      outsiders: [scene.lab, scene.judges[1], dee, anonymous()],
       () => answer(ann, study, code, "accept"),
       () => answer(ann, study, code, "reject"),
     )
 
+    _ = scene.add_judge(study, "dee")
     _ = scene.close(study)
     _ = scene.submit("79 0 80")
     _ = scene.rejudge()
     _ = scene.lab.put("/members/ann/role", `{"role":"lab"}`)
 
     // The other outsiders try the lab's writes too.
-    for outsider in [scene.judges[1], anonymous()] {
+    for outsider in [scene.judges[1], dee, anonymous()] {
+      _ = outsider.post("{study_path(study)}/panel", `{"name":"dee"}`)
       _ = outsider.post("{study_path(study)}/close", "")
       _ = outsider.post("{scene.color}/batches", scenes.sample("79 0 80"))
       _ = outsider.post("{scene.color}/rejudge", "")
       _ = outsider.put("/members/ann/role", `{"role":"lab"}`)
     }
 
-    for outsider in [scene.lab, scene.judges[1], anonymous()] {
+    for outsider in [scene.lab, scene.judges[1], dee, anonymous()] {
       _ = change_password(outsider, "ann password", "a new password")
     }
   })
@@ -952,6 +956,8 @@ fn set_up_panelist(name: Str) -> Customer {
   _ = scene.rejudge()
   _ = scene.agree(scene.open(["81 0 80"]), "y")
   study = scene.review(referred[..2])
+  for late in ["{name}-late", "{name}-spare"] { _ = admit(scene.lab, late) }
+  _ = scene.add_judge(study, "{name}-late")
   fill_in(scene.judges[0], study, "yn", identical: "yyy")
   for judge in scene.judges[1..] { fill_in(judge, study, "yn") }
 

@@ -84,6 +84,10 @@ pub fn fill_in(
   }
 }
 
+pub fn Scene.add_judge(self, study: Reply, name: Str) -> Reply {
+  @lab.post("{study_path(study)}/panel", json.object().put("name", name).finish())
+}
+
 pub fn Scene.close(self, study: Reply) -> Reply { @lab.post("{study_path(study)}/close", "") }
 
 // Has every judge vote the same way, and closes the study.

@@ -18,6 +18,7 @@ pub fn add_routes(edit router: http.Router<Text>) {
   router.write("POST /colors/:id/studies", open)
   router.read("GET /colors/:id/studies", list)
   router.read("GET /studies/:id", show)
+  router.write("POST /studies/:id/panel", add_judge)
   router.write("POST /studies/:id/close", close)
   router.write("POST /studies/:id/cancel", cancel)
 }
@@ -138,6 +139,37 @@ fn list(_: Staff<Text>, request: Request, id: Str, paging: Paging) -> StudyList 
 
 fn show(_: Staff<Text>, request: Request, id: Str) -> StudyView {
   database.read(request, state => study_view.of(state, id))
+}
+
+data NewJudge is Json { name: Text }
+
+fn add_judge(caller: Staff<Text>, request: Request, id: Str, new: NewJudge) -> Response {
+  database.write(request, caller, (state, tx) => {
+    seat_late(edit state, tx, id, new.name)
+    http.json_of(200, study_view.of(state, id))
+  })
+}
+
+fn seat_late(edit state: State, tx: Tx, study_id: Str, name: Str) {
+  var study = state.open_study(study_id)
+  member = tx.members.by_name(name) else fail error.bad_request("nobody of that name has joined")
+  error.check(member.role == Role.panelist.rank, "they're in the lab, and see the codes")
+  error.check(
+    not state.has_left_lab_since(member.id, study_id),
+    "they were in the lab while this study was open, and could see the codes",
+  )
+
+  if study.has_judge(member.id) {
+    fail error.conflict("they're already on the panel", code: "on_panel")
+  }
+
+  if study.panel.size >= max_judges {
+    fail error.conflict("a panel has at most {max_judges} judges", code: "too_many")
+  }
+
+  state.sheets.insert((member.id, study_id), study.new_sheet())
+  study.panel.push(Judge { id: member.id, name: member.name })
+  state.studies.put(study_id, study)
 }
 
 fn close(caller: Staff<Text>, request: Request, id: Str) -> Response {

@@ -1,0 +1,148 @@
+// Scenes in which a judge is added to a study that's already open.
+import server/scenarios { TestClient, anonymous, power_loss, start }
+import ./main { with_server }
+import ./scenes {
+  Scene, answer, fill_in, invite, log_in, set_up, sheet_path, sign_up, study_body, study_path,
+}
+
+fn gray_panel() -> Scene { set_up(["ann", "bob", "cyd"]).with_gray() }
+
+// One field of each judge, such as "ann 8, bob 0".
+fn panel_by(study: scenarios.Reply, field: Str) -> Text {
+  List
+    .filled_by(study.int_at("panel.size"), at => {
+      "{study.text_at("panel.{at}.name")} {study.json_at("panel.{at}.{field}").trim_chars("\"")}"
+    })
+    .join(", ")
+}
+
+fn codes_of(judge: TestClient, study: scenarios.Reply) -> List<Text> {
+  sheet = judge.get(sheet_path(study))
+  List.filled_by(sheet.int_at("pairs.size"), at => sheet.text_at("pairs.{at}.code"))
+}
+
+test "an added judge gets the same cards, and lets a stuck study close" with scenarios {
+  with_server(() => {
+    (scene, dee) = (gray_panel(), sign_up("dee"))
+    study = scene.open(["50.5 0 0", "51.5 0 0"])
+    for judge in scene.judges[..2] { fill_in(judge, study, "yn") }
+    fill_in(scene.judges[2], study, "", identical: "y")
+    expect scene.close(study).status() == 409
+    expect dee.get(sheet_path(study)).status() == 404
+    sheets = scene.judges.map(judge => judge.get(sheet_path(study)).body)
+
+    added = scene.add_judge(study, "DEE")
+    expect added.status() == 200 and added.body == scene.lab.get(study_path(study)).body
+    expect panel_by(added, "answered") == "ann 8, bob 8, cyd 1, dee 0"
+    for field in ["trials", "identical_codes"] {
+      expect added.json_at(field) == study.json_at(field)
+    }
+
+    expect scene.judges.map(judge => judge.get(sheet_path(study)).body) == sheets
+    expect dee.get("/sheets").json_at("sheets")
+      == `[{"id":"` + study.text_at("id") + `","is_open":true,"pairs":8,"answered":0}]`
+    expect codes_of(dee, study).sorted() == codes_of(scene.judges[0], study).sorted()
+
+    fill_in(dee, study, "yn")
+    closed = scene.close(study)
+    expect panel_by(closed, "standing") == "ann kept, bob kept, cyd unfinished, dee kept"
+    expect closed.json_at("trials.0.votes") == `{"accepts":3,"rejects":0}`
+    expect closed.json_at("trials.1.votes") == `{"accepts":0,"rejects":3}`
+    expect closed.text_at("trials.0.consensus") == "accepted"
+    expect closed.text_at("trials.1.consensus") == "rejected"
+    expect scene.limits(1, "lighter") == "0.50 / 1.50"
+  })
+}
+
+test "added judges are screened too, and one who comes back can still finish" with scenarios {
+  with_server(() => {
+    (scene, dee, eve) = (gray_panel(), sign_up("dee"), sign_up("eve"))
+    study = scene.open(["50.8 0 0"])
+    for judge in scene.judges[..2] { fill_in(judge, study, "y") }
+    for name in ["dee", "eve"] { expect scene.add_judge(study, name).status() == 200 }
+    fill_in(dee, study, "n")
+    fill_in(eve, study, "y", identical: "yynn")
+    fill_in(scene.judges[2], study, "n")
+
+    closed = scene.close(study)
+    expect panel_by(closed, "standing")
+      == "ann kept, bob kept, cyd kept, dee kept, eve rejected_identical"
+    expect closed.json_at("trials.0.votes") == `{"accepts":2,"rejects":2}`
+    expect closed.text_at("trials.0.consensus") == "split"
+  })
+}
+
+test "only the lab adds a judge, and only a panelist who isn't on the panel yet" with scenarios {
+  with_server(() => {
+    (scene, dee) = (gray_panel(), sign_up("dee"))
+    study = scene.open(["50.5 0 0"])
+    (path, _) = ("{study_path(study)}/panel", invite(scene.lab, "flo"))
+    expect scene.add_judge(study, "ANN").status() == 409
+    for name in ["nobody", "flo", "", "dee\u{0}", "d".repeat(250_000)] {
+      refused = scene.add_judge(study, name)
+      expect refused.status() == 400 and refused.contains("nobody of that name has joined")
+    }
+
+    in_lab = scene.add_judge(study, "head")
+    expect in_lab.status() == 400 and in_lab.contains("they're in the lab")
+    expect scene.lab.post(path, `{}`).status() == 400
+    expect scene.judges[0].post(path, `{"name":"dee"}`).status() == 403
+    expect anonymous().post(path, `{"name":"dee"}`).status() == 401
+
+    expect scene.lab.get(study_path(study)).body == study.body
+    expect dee.get(sheet_path(study)).status() == 404
+    expect scene.lab.post("/studies/missing/panel", `{"name":"dee"}`).status() == 404
+  })
+}
+
+test "a study that has ended takes no judge" with scenarios {
+  status = each("closed", "canceled", "inconclusive")
+  with_server(() => {
+    (scene, dee) = (gray_panel(), sign_up("dee"))
+    study = scene.open(["50.5 0 0"])
+    for judge in scene.judges {
+      fill_in(judge, study, "y", repeats: if status == "closed" { "y" } else { "n" })
+    }
+
+    ending = if status == "canceled" { "cancel" } else { "close" }
+    ended = scene.lab.post("{study_path(study)}/{ending}", "")
+    expect ended.text_at("status") == status
+    for name in ["dee", "nobody"] { expect scene.add_judge(study, name).status() == 409 }
+    expect scene.lab.get(study_path(study)).body == ended.body
+    expect dee.get(sheet_path(study)).status() == 404
+  })
+}
+
+test "adding a judge can be retried, and outlasts a restart" with scenarios {
+  with_server(() => {
+    (scene, dee) = (gray_panel(), sign_up("dee"))
+    study = scene.open(["50.5 0 0"])
+    replies = ["first", "first", "second"].map(key => {
+      Scene { ..scene, lab: scene.lab.with_header("Idempotency-Key", key) }.add_judge(study, "dee")
+    })
+
+    expect replies.map(reply => reply.status()) == [200, 200, 409]
+    expect replies[1].body == replies[0].body
+
+    fill_in(dee, study, "n", identical: "")
+    sheet = dee.get(sheet_path(study))
+    power_loss()
+    start([])
+    expect panel_by(scene.lab.get(study_path(study)), "answered") == "ann 0, bob 0, cyd 0, dee 2"
+    expect dee.get(sheet_path(study)).body == sheet.body
+  })
+}
+
+test "a panel grows to 100 judges, and no further" with scenarios {
+  set_time_limit(5m)
+  with_server(() => {
+    names = List.filled_by(101, i => "judge{i}")
+    scene = set_up(names.map(name => name[..])).with_gray()
+    study = scene.lab.post("{scene.color}/studies", study_body(["50.5 0 0"], names[..99]))
+    full = scene.add_judge(study, names[99])
+    expect full.status() == 200 and full.int_at("panel.size") == 100
+    expect scene.add_judge(study, names[100]).status() == 409
+    expect scene.add_judge(study, "nobody").status() == 400
+    expect scene.lab.get(study_path(study)).body == full.body
+  })
+}
