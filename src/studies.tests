@@ -1,8 +1,9 @@
 // Scenes in which a judge is added to a study that's already open.
-import server/scenarios { TestClient, anonymous, power_loss, start }
-import ./main { with_server }
+import server/scenarios { TestClient, anonymous, move_clock, power_loss, start }
+import ./main { with_old_server, with_server }
 import ./scenes {
-  Scene, answer, fill_in, invite, log_in, set_up, sheet_path, sign_up, study_body, study_path,
+  Scene, answer, fill_in, invite, log_in, set_role, set_up, sheet_path, sign_up, study_body,
+  study_path,
 }
 
 fn gray_panel() -> Scene { set_up(["ann", "bob", "cyd"]).with_gray() }
@@ -144,5 +145,113 @@ test "a panel grows to 100 judges, and no further" with scenarios {
     expect scene.add_judge(study, names[100]).status() == 409
     expect scene.add_judge(study, "nobody").status() == 400
     expect scene.lab.get(study_path(study)).body == full.body
+  })
+}
+
+fn has_seen_key(refusal: scenarios.Reply) -> Bool {
+  refusal.status() == 400 and refusal.contains("were in the lab while this study was open")
+}
+
+test "someone who was in the lab during a study can't be added to it, but can to a later one"
+    with scenarios {
+  (joins_lab_first, clock_step) = (each(true, false), each(0s, -2h))
+  with_server(() => {
+    (scene, lee) = (gray_panel(), sign_up("lee"))
+    if joins_lab_first { _ = set_role(scene.lab, "lee", "lab") }
+    study = scene.open(["50.5 0 0"])
+    _ = set_role(scene.lab, "lee", "lab")
+    expect lee.get(study_path(study)).body == study.body
+
+    move_clock(clock_step)
+    expect set_role(scene.lab, "lee", "panelist").status() == 204
+    start([])
+    expect has_seen_key(scene.add_judge(study, "lee"))
+    expect lee.get(sheet_path(study)).status() == 404
+
+    move_clock(clock_step)
+    later = scene.with_gray().open(["50.5 0 0"])
+    expect scene.add_judge(later, "lee").status() == 200
+    expect has_seen_key(scene.add_judge(study, "lee"))
+  })
+}
+
+test "a head who was replaced during a study can't be added to it" with scenarios {
+  with_server(() => {
+    var scene = gray_panel()
+    study = scene.open(["50.5 0 0"])
+    start(["HEAD_NAME=pat", "HEAD_PASSWORD=pat password"])
+    scene.lab = log_in("pat")
+    expect has_seen_key(scene.add_judge(study, "head"))
+    expect scene.add_judge(scene.with_gray().open(["50.5 0 0"]), "head").status() == 200
+  })
+}
+
+test "an older server's heads are kept out too, if they're replaced during a study" with scenarios {
+  with_old_server(() => {
+    judges = ["ann", "bo", "cy"].map(name => log_in(name))
+    var scene = Scene { lab: log_in("head"), color: "", judges }.with_gray()
+    study = scene.open(["50.5 0 0"])
+    start(["HEAD_NAME=sam", "HEAD_PASSWORD=sam password"])
+    scene.lab = log_in("sam")
+    for name in ["head", "pat"] { expect has_seen_key(scene.add_judge(study, name)) }
+    expect scene.add_judge(study, "dee@example.com").status() == 400
+  })
+}
+
+type Step = open | cancel(study: u8) | join_lab | leave_lab | add(study: u8) | restart
+type Steps = List<Step> where it.size <= 16
+
+data Watched {
+  study: scenarios.Reply,
+  is_open: Bool = true,
+  key_was_read: Bool = false,
+  is_judged: Bool = false,
+}
+
+// After every step, lee tries to read each study's key.
+test "whatever happens, a judge is added exactly if they could never read the study's key" (
+  steps: Steps,
+) with scenarios {
+  set_time_limit(5m)
+  with_server(() => {
+    (scene, lee) = (gray_panel(), sign_up("lee"))
+    var watched = List<Watched>()
+    for step in [Step.open] + steps + [Step.leave_lab, Step.add(0), Step.add(1)] {
+      match step {
+        :open => watched.push(Watched { study: scene.with_gray().open(["50.5 0 0"]) })
+        :cancel(at) => {
+          edit chosen = watched[at % watched.size]
+          _ = scene.lab.post("{study_path(chosen.study)}/cancel", "")
+          chosen.is_open = false
+        }
+        :join_lab => expect set_role(scene.lab, "lee", "lab").status()
+          == if watched.any(one => one.is_open and one.is_judged) { 409 } else { 204 }
+        :leave_lab => expect set_role(scene.lab, "lee", "panelist").status() == 204
+        :add(at) => {
+          edit chosen = watched[at % watched.size]
+          status = scene.add_judge(chosen.study, "lee").status()
+          expect status
+            == if not chosen.is_open or chosen.is_judged {
+              409
+            } else if chosen.key_was_read {
+              400
+            } else {
+              200
+            }
+
+          if status == 200 { chosen.is_judged = true }
+        }
+        :restart => {
+          power_loss()
+          start([])
+        }
+      }
+
+      for edit one in watched {
+        if lee.get(study_path(one.study)).status() == 200 { one.key_was_read = true }
+        expect (lee.get(sheet_path(one.study)).status() == 200) == one.is_judged
+        expect not (one.is_open and one.is_judged and one.key_was_read)
+      }
+    }
   })
 }
