@@ -1,4 +1,5 @@
 // Scenes in which a judge is added to a study that's already open.
+import tasks
 import server/scenarios { TestClient, anonymous, move_clock, power_loss, start }
 import ./main { with_old_server, with_server }
 import ./scenes {
@@ -175,6 +176,17 @@ test "someone who was in the lab during a study can't be added to it, but can to
   })
 }
 
+test "going back to the lab, however briefly, keeps someone out of the studies since they left"
+    with scenarios {
+  with_server(() => {
+    (scene, _) = (gray_panel(), sign_up("lee"))
+    for role in ["lab", "panelist"] { _ = set_role(scene.lab, "lee", role) }
+    study = scene.open(["50.5 0 0"])
+    for role in ["lab", "panelist"] { _ = set_role(scene.lab, "lee", role) }
+    expect has_seen_key(scene.add_judge(study, "lee"))
+  })
+}
+
 test "a head who was replaced during a study can't be added to it" with scenarios {
   with_server(() => {
     var scene = gray_panel()
@@ -253,5 +265,126 @@ test "whatever happens, a judge is added exactly if they could never read the st
         expect not (one.is_open and one.is_judged and one.key_was_read)
       }
     }
+  })
+}
+
+test "an added judge's order is their own" with scenarios {
+  with_server(() => {
+    (scene, dee) = (gray_panel(), sign_up("dee"))
+    study = scene.open(List.filled(10, "50.5 0 0"[..]))
+    _ = scene.add_judge(study, "dee")
+    expect Set.of((scene.judges + [dee]).map(judge => codes_of(judge, study))).size == 4
+  })
+}
+
+// How one judge answers a study of two trials.
+table Habit | votes: Str | repeats: Str | identical: Str {
+  typical   | "yn"       | "yn"         | "yyyy"
+  lenient   | "yy"       | "yy"         | "yyyy"
+  strict    | "nn"       | "nn"         | "yyyn"
+  wavering  | "ny"       | "nn"         | "yyyy"
+  jumpy     | "ny"       | "ny"         | "yynn"
+  absent    | "ny"       | "ny"         | "yyy"
+}
+
+type Habits = List<Habit> where it.size <= 3
+
+// All that a closing decided, apart from the ids and codes that differ between studies.
+fn Scene.outcome_of_closing(self, study: scenarios.Reply) -> List<Text> {
+  reply = @close(study)
+  if reply.status() != 200 { return [reply.body] }
+  screening = [reply.text_at("status"), reply.json_at("panel")]
+  if reply.text_at("status") != "closed" { return screening }
+  screening + [0, 1].map(at => reply.json_at("trials.{at}.votes")) + [@limits(1, "lighter")]
+}
+
+test "a study closes the same whether its judges were added or were there from the start" (
+  third: Habit,
+  added: Habits,
+) with scenarios {
+  set_time_limit(5m)
+  habits = [Habit.typical, Habit.typical, third] + added
+  with_server(() => {
+    whole = set_up(["ann", "bob", "cyd", "dee", "eve", "flo"][..habits.size]).with_gray()
+    grown = Scene { ..whole, judges: whole.judges[..3] }.with_gray()
+    trials: List<Str> = ["50.5 0 0", "51.5 0 0"]
+    (whole_study, grown_study) = (whole.open(trials), grown.open(trials))
+    for at, judge in whole.judges {
+      if at >= 3 {
+        expect grown.add_judge(grown_study, judge.name).status() == 200
+      }
+
+      habit = habits[at]
+      for study in [whole_study, grown_study] {
+        fill_in(judge, study, habit.votes, habit.repeats, habit.identical)
+      }
+    }
+
+    expect grown.outcome_of_closing(grown_study) == whole.outcome_of_closing(whole_study)
+  })
+}
+
+test "when judges are added at once, each is seated once" with scenarios {
+  with_server(() => {
+    (scene, _, _) = (gray_panel(), sign_up("dee"), sign_up("eve"))
+    (study, names) = (scene.open(["50.5 0 0"]), ["dee", "DEE", "eve"])
+    statuses =
+      simulate(only: [], () => tasks.map_index(3, i => scene.add_judge(study, names[i]).status()))
+    expect statuses[..2].sorted() == [200, 409] and statuses[2] == 200
+    expect panel_by(
+      scene.lab.get(study_path(study)),
+      "answered",
+    ) is "ann 0, bob 0, cyd 0, dee 0, eve 0" | "ann 0, bob 0, cyd 0, eve 0, dee 0"
+  })
+}
+
+test "someone who's added as they join the lab gets one or the other" with scenarios {
+  with_server(() => {
+    (scene, dee) = (gray_panel(), sign_up("dee"))
+    study = scene.open(["50.5 0 0"])
+    statuses = simulate(only: [], () => {
+      tasks.map_index(2, i => if i == 0 {
+        scene.add_judge(study, "dee").status()
+      } else {
+        set_role(scene.lab, "dee", "lab").status()
+      })
+    })
+
+    reads = [sheet_path(study), study_path(study)].map(path => dee.get(path).status())
+    expect statuses + reads is [200, 409, 200, 403] | [400, 204, 404, 200]
+  })
+}
+
+test "a judge who's added as the study closes is screened, or isn't seated" with scenarios {
+  with_server(() => {
+    (scene, _) = (gray_panel(), sign_up("dee"))
+    study = scene.open(["50.5 0 0"])
+    for judge in scene.judges { fill_in(judge, study, "y") }
+    replies = simulate(only: [], () => {
+      tasks.map_index(2, i => if i == 0 {
+        scene.add_judge(study, "dee")
+      } else {
+        scene.close(study)
+      })
+    })
+
+    expect scene.lab.get(study_path(study)).body == replies[1].body
+    expect (replies[0].status(), panel_by(replies[1], "standing")) is (
+      200,
+      "ann kept, bob kept, cyd kept, dee unfinished",
+    ) | (409, "ann kept, bob kept, cyd kept")
+  })
+}
+
+test "whatever fails, a judge gets both a seat and a sheet, or neither" with scenarios {
+  set_time_limit(5m)
+  with_server(() => {
+    (scene, dee) = (gray_panel(), sign_up("dee"))
+    study = scene.open(["50.5 0 0"])
+    reply = simulate(() => scene.add_judge(study, "dee"))
+    is_seated = scene.lab.get(study_path(study)).int_at("panel.size") == 4
+    if reply.end is :status(200) { expect is_seated }
+    expect dee.get(sheet_path(study)).status() == if is_seated { 200 } else { 404 }
+    expect scene.add_judge(study, "dee").status() == if is_seated { 409 } else { 200 }
   })
 }
