@@ -94,6 +94,10 @@ fn set_role(caller: Staff<Text>, request: Request, name: Str, new: NewRole) -> R
 
 // Someone who leaves the lab takes with them what they've seen of the open studies.
 fn give_role(edit state: State, edit tx: Tx, member: Member, role: Role, permission: Permission) {
+  claim if succeeds and member.role > Role.panelist.rank and role is :panelist {
+    any Tx.new_id(_) returned now { state.left_lab.row(member.id) == some(now) }
+  }
+
   members.set_role(edit tx, member.id, role.rank, permission, database)
   if member.role != Role.panelist.rank and role is :panelist {
     state.left_lab.put(member.id, tx.new_id())

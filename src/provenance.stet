@@ -11,6 +11,15 @@ pub spec fn State.has_planned_fairly(self, before: State) -> Bool {
   }
 }
 
+// Adding judges never seats one twice.
+pub spec fn State.has_added_fairly(self, before: State) -> Bool {
+  every id: Text {
+    if @studies.row(id) is some(study) and before.studies.row(id) is some(earlier) {
+      if earlier.has_each_judge_once() { study.has_each_judge_once() }
+    }
+  }
+}
+
 // A study ends with the count of its saved answers, once three judges have finished. It has tallies
 // exactly when three are kept, since those of one or two would give away their answers.
 pub spec fn State.has_counted_fairly(self, before: State) -> Bool {

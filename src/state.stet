@@ -433,6 +433,7 @@ pub State is saved_state.Stored {
 
       // Checking these on each write would do the work a second time.
       proved require after.has_planned_fairly(before)
+      proved require after.has_added_fairly(before)
       proved require after.has_counted_fairly(before)
       proved require after.has_used_all_evidence(before)
     }

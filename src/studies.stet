@@ -151,6 +151,33 @@ fn add_judge(caller: Staff<Text>, request: Request, id: Str, new: NewJudge) -> R
 }
 
 fn seat_late(edit state: State, tx: Tx, study_id: Str, name: Str) {
+  // Whoever is named comes last, and their sheet has the study's codes and no others.
+  claim if succeeds {
+    tx.members.by_name(name) is some(named)
+      and (old state).studies.row(study_id) is some(was)
+      and state.studies.row(study_id)
+        == some(Study { ..was, panel: was.panel + [Judge { id: named.id, name: named.name }] })
+      and state.sheets.row((named.id, study_id)) is some(sheet)
+      and every code: Text { sheet.codes.has(code) == was.has_code(code) }
+  }
+
+  // Nothing else changes.
+  claim identical(state, State { ..old state, studies: state.studies, sheets: state.sheets })
+  claim state.studies.differs_only_at((old state).studies, study_id)
+  claim if tx.members.by_name(name) is some(named) {
+    state.sheets.differs_only_at((old state).sheets, (named.id, study_id))
+  }
+
+  // Nobody else is seated, and nobody else is refused.
+  claim succeeds
+    == (tx.members.by_name(name) is some(named)
+      and named.role == Role.panelist.rank
+      and ((old state).left_lab.row(named.id) is not some(left) or left <= study_id)
+      and (old state).studies.row(study_id) is some(was)
+      and was.status is :open
+      and was.panel.size < 100
+      and was.panel.all(judge => judge.id != named.id))
+
   var study = state.open_study(study_id)
   member = tx.members.by_name(name) else fail error.bad_request("nobody of that name has joined")
   error.check(member.role == Role.panelist.rank, "they're in the lab, and see the codes")

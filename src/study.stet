@@ -67,6 +67,11 @@ pub spec fn Study.has_each_judge_once(self) -> Bool {
   }
 }
 
+pub spec fn Study.has_code(self, code: Text) -> Bool {
+  @identical_codes.has(code)
+    or @trials.any(trial => trial.code == code or trial.repeat_code == code)
+}
+
 // No two cards share a code, so a vote is never also a repeat, or a vote on another trial.
 pub spec fn Study.has_each_code_once(self) -> Bool {
   (every at, trial in @trials {
@@ -121,11 +126,7 @@ fn draw_codes(count: Size) -> List<Text> {
 
 // Each judge gets an order of their own, so that tired eyes don't always fall on the same cards.
 pub fn Study.new_sheet(self) -> Sheet {
-  claim every code: Text {
-    result.codes.has(code)
-      == (@identical_codes.has(code)
-        or @trials.any(trial => trial.code == code or trial.repeat_code == code))
-  }
+  claim every code: Text { result.codes.has(code) == @has_code(code) }
 
   var codes = @trials.map(trial => trial.code) + @trials.map(trial => trial.repeat_code)
   codes.extend(@identical_codes)
