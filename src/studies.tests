@@ -146,6 +146,9 @@ test "a panel grows to 100 judges, and no further" with scenarios {
     expect scene.add_judge(study, names[100]).status() == 409
     expect scene.add_judge(study, "nobody").status() == 400
     expect scene.lab.get(study_path(study)).body == full.body
+
+    opened_full = Scene { ..scene, judges: scene.judges[..100] }.with_gray().open(["50.5 0 0"])
+    expect scene.add_judge(opened_full, names[100]).status() == 409
   })
 }
 

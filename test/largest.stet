@@ -70,6 +70,12 @@ fn fill_in(judge: web.Client, study: Study) {
   })
 }
 
+fn add_judge(lab: web.Client, study: Study, name: Str) {
+  (body, started) = (json.object().put("name", name).finish(), Clock.monotonic())
+  if lab.post_json<Study>("/studies/{study.id}/panel", body) != study { panic("a card changed") }
+  Console.print("Adding the last judge took {Clock.monotonic() - started}.")
+}
+
 fn random_trial(edit rng: random.Rng) -> Sample {
   measured = Reading {
     // Odd, so never the standard's.
@@ -98,11 +104,14 @@ fn main() {
     seats = if version == 100 { 100 } else { 3 }
     new = NewStudy {
       trials: List.filled_by(100, _ => random_trial(edit rng)),
-      panel: copy names[..seats],
+      panel: copy names[..min(seats, 99)],
     }
 
     study = lab.post_json<Study>("/colors/{color}/studies", json.encode(new))
-    for judge in judges[..seats] { fill_in(judge, study) }
+    for at, judge in judges[..seats] {
+      if at == new.panel.size { add_judge(lab, study, names[at]) }
+      fill_in(judge, study)
+    }
 
     started = Clock.monotonic()
     closed = lab.post_json<Closed>("/studies/{study.id}/close", json.object().finish())
