@@ -136,6 +136,10 @@ pub fn State.open_study(self, id: Str) -> Study {
   study
 }
 
+fn State.is_seated(self, judge_id: Str, study_id: Str) -> Bool {
+  @studies.get(study_id) is some(study) and study.has_judge(judge_id)
+}
+
 pub fn State.is_on_sheet(self, judge_id: Str, study_id: Str, code: Str) -> Bool {
   @sheets.get((judge_id, study_id)) is some(sheet) and sheet.codes.has(code)
 }
@@ -248,10 +252,8 @@ pub State is saved_state.Stored {
     proved require kept_studies_grow_or_end
 
     sheets_are_fixed = sheets.all_changes(before.sheets, ((judge_id, study_id), was, _) => {
-      if was is not none { return false }
-      study = studies.get(study_id) else return false
-      earlier = before.studies.get(study_id) else return true
-      study.has_judge(judge_id) and not earlier.has_judge(judge_id)
+      is_added = after.is_seated(judge_id, study_id) and not before.is_seated(judge_id, study_id)
+      was is none and studies.has(study_id) and (not before.studies.has(study_id) or is_added)
     })
 
     kept_sheets_are_fixed =

@@ -60,6 +60,16 @@ fn begin(edit state: State, study_id: Str, study: Study) {
   claim if succeeds and (old state).has_one_open_study_each() { state.has_one_open_study_each() }
   claim if succeeds and (old state).views_only_referrals() { state.views_only_referrals() }
 
+  // The study is new, and the only sheets that change are new ones for it.
+  claim if succeeds {
+    (old state).studies.row(study_id) is none and state.studies.row(study_id) == some(study)
+  }
+
+  claim every key: (Text, Text) {
+    identical(state.sheets.row(key), (old state).sheets.row(key))
+      or (key.1 == study_id and (old state).sheets.row(key) is none)
+  }
+
   if state.studies.count_by(it => it.open_color, study.color) > 0 {
     fail error.conflict("this color already has an open study", code: "study_open")
   }
