@@ -44,3 +44,53 @@ README.md called it proved that a rejected error with no other direction to blam
 `fail_from`. The claim and the program also need the trial to test that direction. With (48, 0, 0)
 and (50, -0.2, 0) accepted and (49, -0.3, 0) rejected, greener gets no `fail_from`. That refers a
 batch and doesn't scrap it, and agrees with NOTES.md, so it's README.md that is corrected.
+
+## 2027-01-09, of 94039e0
+**One small bug was found.** This review looked where the one above didn't. Readings and standards
+are as there.
+
+### The bug
+1. **`POST /password` takes a member's own name in forms that joining refuses.**
+   - Input: invite `Ann Kowalski`, and join with any good password. Then send `POST /password` with
+     `"new_password": "Ann Kowalski "`, which ends in a space.
+   - Right answer: 400, and the old password stays. README.md says that a new password "meets the
+     rules for joining", and NOTES.md gives one rule for both. Joining with that same password gets
+     400, "the password can't be the name that you sign in with".
+   - What it did: 200, and that password then logged in.
+   - The same goes for a space before the name or a newline after it, for `Ida Strauss` as the
+     password of `Ida Strauß`, and for `İPEK YILMAZ` as that of `İpek Yılmaz`. The exact name gets
+     400 on both routes.
+
+### What was tried, on the built server
+- 35 passwords on both joining and changing, and 44 odd names through inviting, joining, logging in,
+  roles and seating. One `Idempotency-Key` reused across logins, logouts and changes of password.
+  100 people joining at once. Nine restarts with new, used, invalid and missing heads.
+- Upgrades from four earlier builds, back to the first saved layout, each killed with 15 studies
+  open. The data read as before, and each study then took a new judge and closed. Rolling back was
+  refused wherever the earlier build couldn't hold the data.
+- A disk that filled before a closing, and then had room again. 30 flipped bits in the data, and its
+  folder replaced while in use. Nothing that had been confirmed was silently lost.
+- Paging through 300 versions, studies and sheets, with another caller's or list's cursor, and while
+  batches were being decided. Three colors of 10,000 conflicting trials, whose closings each took
+  under 10 ms.
+- In a scene that isn't committed: a study left open for a month, and a clock set back a year.
+
+### For the owner to decide
+Each of these could hurt a user, and isn't listed above. The worst comes first.
+
+1. **A rejection that two errors could explain together is blamed on one.** With (50.5, 0, 0) and
+   (50, 0, 1) accepted and (50.6, 0, 1) rejected, the batch (50.6, 0, 0) fails as lighter. That trial
+   was also at its full limit for yellower, and by the service's own sum errors add up. No panel
+   rejected lightness alone, and a failed batch gets no other viewing.
+2. **A mistyped trial can't be taken back once its study closes.** With 4.95 entered for an L* of
+   49.5, and the card accepted, the batch (10, 0, 0) passed automatically. Nothing warns of a trial
+   that's 45 off. In the other direction, one rejection of (50.01, 0, 0) dropped lighter's limit from
+   2.00 to 0, and 20 acceptances of that reading didn't raise it.
+3. **A replaced head can keep a way into the lab.** The head invited `spare`, joined as it and made it
+   `lab`. After a new head took over, `spare` read a new study's key and canceled the study. No route
+   lists the members, so the new head can only demote an account whose name they already know.
+4. **Closing a little early can throw away a whole study.** Three of five judges had finished, one of
+   them erratic, and the other two had one card left each. Closing made the study inconclusive for
+   good, and the next answer got 409. Should closing be refused while unfinished judges could save it?
+5. **A retry is only safe for a day,** which README.md doesn't say. A batch sent again with its
+   `Idempotency-Key` got the first reply after 23 hours, and became a second batch after 25.
