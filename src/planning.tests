@@ -1,7 +1,7 @@
 import server/saved_state
 import server/scenarios { Reply, anonymous }
 import ./main { with_old_server, with_server }
-import ./scenes { Scene, gray_after_first_study, log_in, set_up, study_path }
+import ./scenes { Scene, fill_in, gray_after_first_study, log_in, set_up, study_path, verdict }
 import ./state { Batch, Color, Verdict, Version }
 import ./study { Sample, Study, Trial }
 import ./tolerance { Reason }
@@ -189,6 +189,67 @@ test "an older server's color has a plan" with scenarios {
 
     // Its one batch is referred for the sum of its errors, so it waits in no direction.
     expect outline(plan)[..2] == ["lighter 0: 1.10 1.70", "darker 0: 0.40 1.00"]
+  })
+}
+
+fn gray_with_four_judges() -> Scene { set_up(["ann", "bo", "cy", "dee"]).with_gray() }
+
+// Runs a study. `votes` has a y or an n for each trial, or an s to split two against two.
+fn Scene.find(self, readings: [Str], votes: Str) {
+  study = @open(readings)
+  for at, judge in @judges {
+    fill_in(judge, study, votes.replace("s", if at < 2 { "y" } else { "n" }))
+  }
+
+  expect @close(study).text_at("status") == "closed"
+}
+
+test "a plan works in from both sides of a disputed range, until its batch passes" with scenarios {
+  with_server(() => {
+    scene = gray_with_four_judges()
+    scene.find(["52 0 0", "50.3 0 0"], "yn")
+    expect verdict(scene.submit("50.2 0 0")) == "referred between_limits v1"
+    expect outline(scene.plan())[0] == "lighter 1: 0.15 2.40"
+    expect scene.stand_ins(:lighter) == "50.2 0 0, -"
+
+    scene.find(["50.15 0 0", "52.4 0 0"], "yn")
+    expect outline(scene.plan())[0] == "lighter 1: 0.22 2.20"
+    expect scene.stand_ins(:lighter) == "50.2 0 0, -"
+
+    scene.find(["50.22 0 0", "52.2 0 0"], "yn")
+    expect outline(scene.plan())[0] == "lighter 0: 2.10"
+    expect scene.stand_ins(:lighter) == "-"
+    expect scene.rejudge().text_at("passed.0.label") == "50.2 0 0"
+  })
+}
+
+test "a plan names no batch in a disputed range, and stops 0.12 short of each side" with scenarios {
+  with_server(() => {
+    scene = gray_with_four_judges()
+    scene.find(["50.5 0 0", "50.62 0 0", "50.74 0 0"], "ysn")
+    expect verdict(scene.submit("50.62 0 0")) == "referred between_limits v1"
+    expect outline(scene.plan())[0] == "lighter 1: 0.56 0.68"
+    expect scene.stand_ins(:lighter) == "-, -"
+
+    scene.find(["50.51 0 0", "50.73 0 0"], "yn")
+    expect outline(scene.plan())[0] == "lighter 1:"
+  })
+}
+
+test "a trial that tests two directions can end a disputed range, but can't start one"
+    with scenarios {
+  with_server(() => {
+    scene = gray_with_four_judges()
+    scene.find(["49 0 0", "49.2 0 0", "48.81 0 0"], "ynn")
+    expect outline(scene.plan())[1] == "darker 0: 0.40 1.09"
+    expect scene.stand_ins(:darker) == "-, -"
+
+    other = scene.with_gray()
+    other.find(["50.5 0 0", "51.5 0 0", "50.8 0 0.8"], "yns")
+    expect outline(other.plan())[0] == "lighter 0: 0.83 1.16"
+    other.find(["50.7 0 0"], "s")
+    expect outline(other.plan())[0] == "lighter 0: 0.60 1.15"
+    expect other.stand_ins(:lighter) == "-, -"
   })
 }
 
