@@ -2,6 +2,7 @@
 import error
 import json { Json }
 import ./cielab { Amount, Difference, difference, Direction, Hundredths, Reading }
+import ./fit { Finding }
 import ./rejudging
 import ./state { State }
 import ./tolerance { Limit, Tolerance }
@@ -40,6 +41,24 @@ pub fn plan(state: State, color_id: Str) -> Plan {
     }
   }
 
+  // No panel is asked about an error that passes or is disputed, by a target or by a batch.
+  claim if succeeds {
+    every each in result.directions {
+      every trial in each.trials {
+        is_worth_asking(state, color_id, each.direction, trial.amount)
+          and if trial.batch is some(id) {
+            state.batches.row(id) is some(batch)
+              and is_worth_asking(
+                state,
+                color_id,
+                each.direction,
+                batch.difference.amount(each.direction),
+              )
+          }
+      }
+    }
+  }
+
   standard = error.found(state.colors.get(color_id)).standard
   number = state.latest_version(color_id)
   limits = state.versions.get((color_id, number))?.tolerance else Tolerance {}
@@ -72,6 +91,31 @@ spec fn can_stand_in(
     and is_close(batch.difference, direction, amount)
     and not any study_id: Text {
       state.studies.row(study_id) is some(study) and study.is_showing(id)
+    }
+}
+
+spec fn latest_limits(state: State, color_id: Str) -> Tolerance {
+  state.versions.row((color_id, state.latest_version(color_id)))?.tolerance else Tolerance {}
+}
+
+spec fn is_worth_asking(state: State, color_id: Str, direction: Direction, amount: Amount) -> Bool {
+  passing = latest_limits(state, color_id).limit(direction).pass_up_to
+  amount > passing and not is_disputed(state.findings(color_id), direction, passing, amount)
+}
+
+// Showing this direction alone, at no more than this, didn't get it passed. Yet a panel didn't
+// reject as much or more.
+spec fn is_disputed(
+  findings: [Finding],
+  direction: Direction,
+  passing: Amount,
+  amount: Amount,
+) -> Bool {
+  (any each in findings {
+    each.difference.tests_only(direction) and passing < each.difference.amount(direction) <= amount
+  })
+    and any each in findings {
+      each.consensus is not :rejected and amount <= each.difference.amount(direction)
     }
 }
 

@@ -1,6 +1,8 @@
 import server/saved_state
 import server/scenarios { Reply, anonymous }
+import ./fit { fit }
 import ./main { with_old_server, with_server }
+import ./panel { Consensus }
 import ./scenes { Scene, fill_in, gray_after_first_study, log_in, set_up, study_path, verdict }
 import ./state { Batch, Color, Verdict, Version }
 import ./study { Sample, Study, Trial }
@@ -393,4 +395,39 @@ test "a plan agrees with the model, and foretells judging again" (spans: [Span; 
   // With every lot in one direction, they compete for its trials.
   crowded = lots.first()?.direction else return
   check_against_model(spans, lots.map(lot => Lot { ..lot, direction: crowded }))
+}
+
+data Seen { direction: Direction, steps: Steps, extra_hue: Trace, consensus: Consensus }
+
+// A trial has to differ from the standard, so one that doesn't is left out.
+fn findings_of(seen: [Seen]) -> List<Finding> {
+  seen.filter_map(each => {
+    Seen { direction, steps, extra_hue, consensus } = each
+    lot = Lot { direction, steps, extra_hue, history: :referred }
+    if lot.errors().sum() == 0 { return none }
+    Finding { difference: lot.difference(), consensus }
+  })
+}
+
+// The lab shows every planned trial, round after round, and the panels say anything at all.
+test "whatever the panels say, a plan never asks for a trial that one has already seen" (
+  seen: [Seen],
+  verdicts: [Consensus; 7],
+) {
+  var state = State {}, findings = findings_of(seen), shown = List<Difference>()
+  state.colors.insert("white", Color { name: "White", standard: near_white })
+  for number in 1..=6 {
+    shown.extend(findings.map(each => each.difference))
+    tolerance = fit(state.findings("white") + findings)
+    version = Version { study: "", published: Moment.epoch(), findings, tolerance }
+    state.versions.insert(("white", number), version)
+
+    trials = plan(state, "white").directions.flat_map(each => copy each.trials)
+    findings = List.filled_by(trials.size, at => Finding {
+      difference: difference(near_white, trials[at].target),
+      consensus: verdicts[(shown.size + at) % 7],
+    })
+
+    for finding in findings { expect not shown.has(finding.difference) }
+  }
 }
