@@ -24,6 +24,7 @@ None.
 13. Adding a judge changes none of the study's trials or codes, and nobody else's sheet or answers.
 14. At closing, an added judge is screened and counted exactly as if they'd been on the panel from
     the start.
+15. A plan never asks for an amount in a disputed range, or names a batch that's in one.
 
 ## Other rules
 - One server is one paint maker. Everyone in the lab sees every color, and accounts aren't deleted.
@@ -78,7 +79,7 @@ None.
 - The lab sees each judge's standing and each trial's tally, but only after closing. A unanimous
   tally does show how each kept judge voted.
 - Each version is fitted to the trials of all of the color's closed studies.
-- If a later panel disagrees with an earlier one, both count, and the disputed range is referred.
+- If a later panel disagrees with an earlier one, both count, and what lies between is referred.
   To start afresh, the lab enters the color again.
 - For both limits, a trial's error in a direction is a trace, and is overlooked in placing blame,
   only when all three of these hold. Any other error counts.

@@ -43,6 +43,12 @@ pub fn fit(findings: [Finding]) -> Tolerance {
     }
   }
 
+  claim every direction: Direction {
+    every finding in findings {
+      if finding.consensus is not :rejected { not result.is_beyond(finding.difference, direction) }
+    }
+  }
+
   // A direction only fails from a rejection that had no other direction to blame.
   claim every direction: Direction {
     if result.limit(direction).fail_from is some(least) {

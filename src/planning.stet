@@ -64,7 +64,9 @@ pub fn plan(state: State, color_id: Str) -> Plan {
   limits = state.versions.get((color_id, number))?.tolerance else Tolerance {}
 
   referrals = state.referred_ids(color_id).filter_map(id => still_referred(state, limits, id))
-  directions = Direction.all.map(each => plan_for(standard, each, limits.limit(each), referrals))
+  findings = state.findings(color_id)
+  directions =
+    Direction.all.map(each => plan_for(standard, each, limits.limit(each), findings, referrals))
   Plan {
     tolerance_version: if number == 0 { none } else { number },
     decidable: rejudging.decisions(state, color_id, limits).size,
@@ -136,52 +138,116 @@ fn plan_for(
   standard: Reading,
   direction: Direction,
   limit: Limit,
+  findings: [Finding],
   referrals: [Referral],
 ) -> DirectionPlan {
   claim result.direction == direction and has_sound_targets(result, standard)
   claim every trial in result.trials {
+    trial.amount > limit.pass_up_to
+      and not is_disputed(findings, direction, limit.pass_up_to, trial.amount)
+  }
+
+  claim every trial in result.trials {
     if trial.batch is some(id) {
       any each in referrals {
-        each.id == id and each.can_be_shown and is_close(each.difference, direction, trial.amount)
+        each.id == id
+          and each.can_be_shown
+          and is_close(each.difference, direction, trial.amount)
+          and each.difference.amount(direction) > limit.pass_up_to
+          and not is_disputed(
+            findings,
+            direction,
+            limit.pass_up_to,
+            each.difference.amount(direction),
+          )
       }
     }
   }
 
   waiting = referrals.filter(each => each.difference.amount(direction) > limit.pass_up_to)
+  disputed = disputed_range(findings, direction, limit.pass_up_to)
+  worth_showing = waiting.filter(each => not is_in(disputed, each.difference.amount(direction)))
 
   var trials = List<PlannedTrial>()
-  for amount in amounts_to_try(limit) {
+  for amount in amounts_to_try(limit, disputed) {
     target = target_for(standard, amount, direction) else continue
-    batch = stand_in(waiting, direction, amount, trials)
+    batch = stand_in(worth_showing, direction, amount, trials)
     trials.push(PlannedTrial { amount, target, batch })
   }
 
   DirectionPlan { direction, looks: standard.looks(direction), waiting: waiting.size, trials }
 }
 
-fn amounts_to_try(limit: Limit) -> List<Amount> {
+// Both ends are included.
+data Range { start: Amount, end: Amount }
+
+fn is_in(range: Range?, amount: Amount) -> Bool {
+  range is some(found) and found.start <= amount <= found.end
+}
+
+// Accepting a trial in this range can't raise `pass_up_to`, and rejecting one can't set
+// `fail_from`.
+fn disputed_range(findings: [Finding], direction: Direction, passing: Amount) -> Range? {
+  claim every amount: Amount {
+    is_in(result, amount) == is_disputed(findings, direction, passing, amount)
+  }
+
+  claim if result is some(range) { passing < range.start <= range.end }
+
+  start = try findings
+    .filter(
+      each => each.difference.tests_only(direction) and each.difference.amount(direction) > passing
+    )
+    .map(each => each.difference.amount(direction))
+    .min()
+  end = try findings
+    .filter(each => each.consensus is not :rejected)
+    .map(each => each.difference.amount(direction))
+    .max()
+  if start > end { none } else { Range { start, end } }
+}
+
+fn amounts_to_try(limit: Limit, disputed: Range?) -> List<Amount> {
+  // The fit puts `fail_from` above every trial that wasn't rejected.
+  require if disputed is some(range) {
+    limit.pass_up_to < range.start <= range.end
+      and not (limit.fail_from is some(least) and range.end >= least)
+  }
+
   // No panel is asked about an error that already passes, or already fails.
   claim every amount in result {
     amount.units >= limit.pass_up_to.units + 6
       and not (limit.fail_from is some(least) and amount >= least)
   }
 
+  claim every amount in result { not is_in(disputed, amount) }
+
   passing = limit.pass_up_to
+  if disputed is some(Range { start, end }) {
+    least = limit.fail_from else return halfway(passing, start) + [end + 0.4]
+    return halfway(passing, start) + halfway(end, least)
+  }
+
   failing = limit.fail_from else return [passing + 0.4, passing + 1]
   gap = failing - passing
   if gap < 0.2 { return [] }  // The direction is settled.
   [passing + gap.div(3, :down), passing + (gap * 2).div(3, :down)]
 }
 
+// Returns nothing if the two are too close to be worth a trial.
+fn halfway(low: Amount, high: Amount) -> List<Amount> {
+  if high - low < 0.12 { [] } else { [low + (high - low).div(2, :down)] }
+}
+
 // Picks a batch to show instead of mixing a trial. The batches come oldest first, and `min_by`
 // keeps the first of a tie.
 fn stand_in(
-  waiting: [Referral],
+  batches: [Referral],
   direction: Direction,
   amount: Amount,
   earlier: [PlannedTrial],
 ) -> Text? {
-  fitting = waiting.filter(each => {
+  fitting = batches.filter(each => {
     each.can_be_shown
       and each.difference.tests_only(direction)
       and each.distance_from(amount, direction) <= 0.1

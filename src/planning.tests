@@ -132,10 +132,10 @@ test "a batch that the latest version would decide is no longer waiting" with sc
     plan = scene.plan()
     expect plan.int_at("tolerance_version") == 2 and plan.int_at("decidable") == 5
     expect outline(plan)[..4] == [
-      "hue_plus 2: 1.00 1.60",
+      "hue_plus 2: 0.77 1.35",
       "stronger 1: 0.56 0.63",
       "lighter 0: 1.00 1.10",
-      "darker 0: 0.39 0.79",
+      "darker 0: 0.40 1.09",
     ]
 
     _ = scene.review([lots["B"]])
@@ -283,6 +283,26 @@ fn Lot.tested(self) -> List<Direction> {
   Direction.all.filter(each => 4 * errors[Int(each)].pow(2) >= errors.sum(size => size * size))
 }
 
+data Seen { direction: Direction, steps: Steps, extra_hue: Trace, consensus: Consensus }
+
+// A trial has to differ from the standard, so one that doesn't is left out.
+fn findings_of(seen: [Seen]) -> List<Finding> {
+  seen.filter_map(each => {
+    Seen { direction, steps, extra_hue, consensus } = each
+    lot = Lot { direction, steps, extra_hue, history: :referred }
+    if lot.errors().sum() == 0 { return none }
+    Finding { difference: lot.difference(), consensus }
+  })
+}
+
+// Keeps the findings that could have led to these limits.
+fn history_of(limits: Tolerance, seen: [Seen]) -> List<Finding> {
+  findings_of(seen).filter(each => {
+    each.consensus is :rejected
+      or not Direction.all.any(direction => limits.is_beyond(each.difference, direction))
+  })
+}
+
 fn limits_of(spans: [Span; 6]) -> Tolerance {
   Tolerance.from_limits(direction => {
     Span { passing, gap } = spans[Int(direction)]
@@ -296,12 +316,17 @@ fn limits_of(spans: [Span; 6]) -> Tolerance {
 
 fn id_of(at: Int) -> Text { at.zero_pad(6) }
 
-fn state_of(limits: Tolerance, lots: [Lot]) -> State {
+fn state_of(limits: Tolerance, findings: [Finding], lots: [Lot]) -> State {
   var state = State {}
   state.colors.insert("white", Color { name: "White", standard: near_white })
-  version = Version { study: "", published: Moment.epoch(), findings: [], tolerance: limits }
-  state.versions.insert(("white", 1), Version { ..version, tolerance: Tolerance {} })
-  state.versions.insert(("white", 2), version)
+  version = Version { study: "", published: Moment.epoch(), findings: [], tolerance: Tolerance {} }
+  half = findings.size / 2
+  state.versions.insert(("white", 1), Version { ..version, findings: findings[..half] })
+  state.versions.insert(("white", 2), Version {
+    ..version,
+    findings: findings[half..],
+    tolerance: limits,
+  })
 
   sample = Sample { label: "lot", measured: near_white }
   var open = Study { color: "white", trials: [], identical_codes: [], panel: [] }
@@ -330,8 +355,41 @@ fn state_of(limits: Tolerance, lots: [Lot]) -> State {
   state
 }
 
+// Every amount in the disputed range, in order.
+fn model_of_range(direction: Direction, passing: Int, findings: [Finding]) -> List<Int> {
+  var start = 1_000, end = 0
+  for finding in findings {
+    amount = finding.difference.amount(direction).units
+    tested = Direction.all.filter(each => finding.difference.tests(each))
+    if finding.consensus is :accepted | :split { end = max(end, amount) }
+    if tested == [direction] and amount > passing { start = min(start, amount) }
+  }
+
+  List.filled_by(1_000, amount => Int(amount)).filter(amount => start <= amount <= end)
+}
+
+// A gap of 0 means that there's no `fail_from`.
+fn model_of_amounts(passing: Int, gap: Int, range: [Int]) -> List<Int> {
+  if range.is_empty() {
+    if gap == 0 { return [passing + 40, passing + 100] }
+    return if gap < 20 { [] } else { [passing + gap / 3, passing + 2 * gap / 3] }
+  }
+
+  (start, end) = (range[0], range[range.size - 1])
+  var amounts = List<Int>()
+  if start - passing >= 12 { amounts.push((passing + start) / 2) }
+  if gap == 0 { amounts.push(end + 40) }
+  if gap > 0 and passing + gap - end >= 12 { amounts.push((end + passing + gap) / 2) }
+  amounts
+}
+
 // How many wait, and each trial's amount and batch.
-fn model_of(direction: Direction, spans: [Span; 6], lots: [Lot]) -> (Int, List<(Int, Text?)>) {
+fn model_of(
+  direction: Direction,
+  spans: [Span; 6],
+  findings: [Finding],
+  lots: [Lot],
+) -> (Int, List<(Int, Text?)>) {
   (passing, gap) = (5 * spans[Int(direction)].passing, 5 * spans[Int(direction)].gap)
   var waiting = List<Int>()
   for at, lot in lots {
@@ -340,11 +398,9 @@ fn model_of(direction: Direction, spans: [Span; 6], lots: [Lot]) -> (Int, List<(
     if is_referred and lot.errors()[Int(direction)] > passing { waiting.push(at) }
   }
 
-  if 0 < gap < 20 { return (waiting.size, []) }
-
+  range = model_of_range(direction, passing, findings)
   var trials = List<(Int, Text?)>(), named = Set<Int>()
-  for step in if gap == 0 { [40, 100] } else { [gap / 3, 2 * gap / 3] } {
-    amount = passing + step
+  for amount in model_of_amounts(passing, gap, range) {
     if direction is :lighter and amount > 100 { continue }
 
     var batch: Text? = none
@@ -353,6 +409,7 @@ fn model_of(direction: Direction, spans: [Span; 6], lots: [Lot]) -> (Int, List<(
         if batch is none
             and lots[at].history is :referred | :in_canceled_study
             and lots[at].tested() == [direction]
+            and not range.has(lots[at].errors()[Int(direction)])
             and (lots[at].errors()[Int(direction)] - amount).abs() == distance
             and named.add(at) {
           batch = id_of(at)
@@ -366,11 +423,12 @@ fn model_of(direction: Direction, spans: [Span; 6], lots: [Lot]) -> (Int, List<(
   (waiting.size, trials)
 }
 
-fn check_against_model(spans: [Span; 6], lots: [Lot]) {
-  var state = state_of(limits_of(spans), lots)
+fn check_against_model(spans: [Span; 6], seen: [Seen], lots: [Lot]) {
+  findings = history_of(limits_of(spans), seen)
+  var state = state_of(limits_of(spans), findings, lots)
   planned = plan(state, "white")
 
-  models = Direction.all.map(direction => (direction, model_of(direction, spans, lots)))
+  models = Direction.all.map(direction => (direction, model_of(direction, spans, findings, lots)))
   var expected = List<(Direction, (Int, List<(Int, Text?)>))>()
   for waiting in reverse 0..=lots.size {
     expected.append(models.filter(((_, model)) => model.0 == waiting))
@@ -389,24 +447,18 @@ fn check_against_model(spans: [Span; 6], lots: [Lot]) {
   expect plan(state, "white") == Plan { ..planned, decidable: 0 }
 }
 
-test "a plan agrees with the model, and foretells judging again" (spans: [Span; 6], lots: [Lot]) {
-  check_against_model(spans, lots)
+test "a plan agrees with the model, and foretells judging again" (
+  spans: [Span; 6],
+  seen: [Seen],
+  lots: [Lot],
+) {
+  check_against_model(spans, seen, lots)
 
   // With every lot in one direction, they compete for its trials.
   crowded = lots.first()?.direction else return
-  check_against_model(spans, lots.map(lot => Lot { ..lot, direction: crowded }))
-}
-
-data Seen { direction: Direction, steps: Steps, extra_hue: Trace, consensus: Consensus }
-
-// A trial has to differ from the standard, so one that doesn't is left out.
-fn findings_of(seen: [Seen]) -> List<Finding> {
-  seen.filter_map(each => {
-    Seen { direction, steps, extra_hue, consensus } = each
-    lot = Lot { direction, steps, extra_hue, history: :referred }
-    if lot.errors().sum() == 0 { return none }
-    Finding { difference: lot.difference(), consensus }
-  })
+  crowd = lots.map(lot => Lot { ..lot, direction: crowded })
+  check_against_model(spans, [], crowd)
+  check_against_model(spans, seen.map(each => Seen { ..each, direction: crowded }), crowd)
 }
 
 // The lab shows every planned trial, round after round, and the panels say anything at all.
