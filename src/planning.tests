@@ -21,6 +21,11 @@ fn outline(plan: Reply) -> List<Text> {
   })
 }
 
+// The directions in which batches wait, such as "stronger 3, lighter 2".
+fn waiting_in(plan: Reply) -> Text {
+  outline(plan).map(line => "{line.cut(':').0}").filter(line => not line.ends_with(" 0")).join(", ")
+}
+
 fn path_to(plan: Reply, direction: Direction) -> Text {
   items(plan, "directions").first_where(path => plan.text_at("{path}.direction") == direction.name)
     else panic("a plan has every direction")
@@ -189,8 +194,8 @@ test "an older server's color has a plan" with scenarios {
     plan = lab.get("/colors/{lab.get("/colors").text_at("colors.1.id")}/plan")
     expect plan.int_at("tolerance_version") == 1 and plan.int_at("decidable") == 0
 
-    // Its one batch is referred for the sum of its errors, so it waits in no direction.
-    expect outline(plan)[..2] == ["lighter 0: 1.10 1.70", "darker 0: 0.40 1.00"]
+    // Its one batch is referred for the sum of its errors, of which lighter is the largest.
+    expect outline(plan)[..2] == ["lighter 1: 1.10 1.70", "darker 0: 0.40 1.00"]
   })
 }
 
@@ -252,6 +257,47 @@ test "a trial that tests two directions can end a disputed range, but can't star
     other.find(["50.7 0 0"], "s")
     expect outline(other.plan())[0] == "lighter 0: 0.60 1.15"
     expect other.stand_ins(:lighter) == "-, -"
+  })
+}
+
+test "a batch that's referred for its sum waits where it uses most of a limit" with scenarios {
+  with_server(() => {
+    scene = gray_with_four_judges()
+    scene.find(["52 0 0", "50 0 1"], "yy")
+    var counts = List<Text>()
+    for reading in ["51.6 0 0.8", "51.4 0 0.9", "51.2 0 0.95", "52.1 0 0.5", "51.9 0 1.1"] {
+      expect verdict(scene.submit(reading)) == "referred between_limits v1"
+      counts.push(waiting_in(scene.plan()))
+    }
+
+    expect counts == [
+      "lighter 1",
+      "lighter 1, stronger 1",
+      "stronger 2, lighter 1",
+      "lighter 2, stronger 2",
+      "stronger 3, lighter 2",
+    ]
+  })
+}
+
+test "a batch that only waits for its sum is never shown instead of a trial" with scenarios {
+  with_server(() => {
+    scene = gray_with_four_judges()
+    scene.find(["51 0 0", "50 0 0.5", "51.2 0 0"], "yyn")
+    expect verdict(scene.submit("50.99 0 0.2")) == "referred between_limits v1"
+    expect outline(scene.plan())[0] == "lighter 1: 1.06 1.13"
+    expect scene.stand_ins(:lighter) == "-, -"
+  })
+}
+
+test "fractions of a limit are compared with nothing rounded" with scenarios {
+  with_server(() => {
+    scene = gray_with_four_judges()
+    scene.find(["90 0 0", "50 0 40.01"], "yy")
+
+    // Squared and rounded up to millionths, 39.99 / 40 and 40 / 40.01 are the same.
+    _ = scene.submit("89.99 0 40")
+    expect waiting_in(scene.plan()) == "stronger 1"
   })
 }
 
