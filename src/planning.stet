@@ -21,7 +21,7 @@ pub data Plan { tolerance_version: Int?, decidable: Int, directions: List<Direct
 pub Plan is Json { writes_null = true }
 
 // A referred batch that the latest version would still refer.
-data Referral { id: Text, difference: Difference, can_be_shown: Bool }
+data Referral { id: Text, difference: Difference, waits_in: List<Direction>, can_be_shown: Bool }
 
 pub fn plan(state: State, color_id: Str) -> Plan {
   // Each target tests just its own direction.
@@ -59,11 +59,31 @@ pub fn plan(state: State, color_id: Str) -> Plan {
     }
   }
 
+  // Every direction is listed, and counts each batch that waits in it.
+  claim if succeeds {
+    every direction: Direction {
+      any each in result.directions { each.direction == direction }
+    }
+  }
+
+  claim if succeeds {
+    every each in result.directions {
+      each.waiting == state.referred_ids(color_id)
+        .count(id => is_counted(state, latest_limits(state, color_id), id, each.direction))
+    }
+  }
+
   standard = error.found(state.colors.get(color_id)).standard
   number = state.latest_version(color_id)
   limits = state.versions.get((color_id, number))?.tolerance else Tolerance {}
 
-  referrals = state.referred_ids(color_id).filter_map(id => still_referred(state, limits, id))
+  ids = state.referred_ids(color_id)
+  referrals = ids.filter_map(id => still_referred(state, limits, id))
+  prove every direction: Direction {
+    referrals.count(each => each.waits_in.has(direction))
+      == ids.count(id => is_counted(state, limits, id, direction))
+  }
+
   findings = state.findings(color_id)
   directions =
     Direction.all.map(each => plan_for(standard, each, limits.limit(each), findings, referrals))
@@ -100,6 +120,12 @@ spec fn latest_limits(state: State, color_id: Str) -> Tolerance {
   state.versions.row((color_id, state.latest_version(color_id)))?.tolerance else Tolerance {}
 }
 
+spec fn is_counted(state: State, limits: Tolerance, id: Str, direction: Direction) -> Bool {
+  state.batches.row(id) is some(batch)
+    and limits.judge(batch.difference).outcome is :referred
+    and waits_in(limits, batch.difference).has(direction)
+}
+
 spec fn is_worth_asking(state: State, color_id: Str, direction: Direction, amount: Amount) -> Bool {
   passing = latest_limits(state, color_id).limit(direction).pass_up_to
   amount > passing and not is_disputed(state.findings(color_id), direction, passing, amount)
@@ -131,7 +157,20 @@ fn still_referred(state: State, limits: Tolerance, id: Str) -> Referral? {
 
   // Only a panel refers a batch a second time, so one that has split a panel still says so.
   can_be_shown = batch.verdict.reason is not :panel_split and not state.is_in_open_study(id)
-  Referral { id, difference: batch.difference, can_be_shown }
+  Referral {
+    id,
+    difference: batch.difference,
+    waits_in: waits_in(limits, batch.difference),
+    can_be_shown,
+  }
+}
+
+// The directions that hold up a referred batch.
+fn waits_in(limits: Tolerance, off: Difference) -> List<Direction> {
+  // No referred batch is left out of the plan.
+  claim if limits.judge(off).outcome is :referred { not result.is_empty() }
+
+  Direction.all.filter(each => off.amount(each) > limits.limit(each).pass_up_to)
 }
 
 fn plan_for(
@@ -142,6 +181,7 @@ fn plan_for(
   referrals: [Referral],
 ) -> DirectionPlan {
   claim result.direction == direction and has_sound_targets(result, standard)
+  claim result.waiting == referrals.count(each => each.waits_in.has(direction))
   claim every trial in result.trials {
     trial.amount > limit.pass_up_to
       and not is_disputed(findings, direction, limit.pass_up_to, trial.amount)
@@ -164,9 +204,12 @@ fn plan_for(
     }
   }
 
-  waiting = referrals.filter(each => each.difference.amount(direction) > limit.pass_up_to)
+  waiting = referrals.filter(each => each.waits_in.has(direction))
   disputed = disputed_range(findings, direction, limit.pass_up_to)
-  worth_showing = waiting.filter(each => not is_in(disputed, each.difference.amount(direction)))
+  worth_showing = waiting.filter(each => {
+    amount = each.difference.amount(direction)
+    amount > limit.pass_up_to and not is_in(disputed, amount)
+  })
 
   var trials = List<PlannedTrial>()
   for amount in amounts_to_try(limit, disputed) {
