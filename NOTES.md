@@ -25,6 +25,7 @@ None.
 14. At closing, an added judge is screened and counted exactly as if they'd been on the panel from
     the start.
 15. A plan never asks for an amount in a disputed range, or names a batch that's in one.
+16. A plan counts every batch that would still be referred as waiting somewhere.
 
 ## Other rules
 - One server is one paint maker. Everyone in the lab sees every color, and accounts aren't deleted.

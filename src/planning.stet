@@ -170,7 +170,42 @@ fn waits_in(limits: Tolerance, off: Difference) -> List<Direction> {
   // No referred batch is left out of the plan.
   claim if limits.judge(off).outcome is :referred { not result.is_empty() }
 
-  Direction.all.filter(each => off.amount(each) > limits.limit(each).pass_up_to)
+  claim if any each: Direction { is_over(limits, off, each) } {
+    every each: Direction { result.has(each) == is_over(limits, off, each) }
+  } else {
+    result.size <= 1 and every each in result { is_fullest(limits, off, each) }
+  }
+
+  over = Direction.all.filter(each => is_over(limits, off, each))
+  if not over.is_empty() { return over }
+
+  var fullest: Direction? = none
+  for each in Direction.all {
+    if off.amount(each) == 0 { continue }
+    if fullest is not some(so_far) or is_fuller(limits, off, each, so_far) { fullest = each }
+  }
+
+  [fullest else return []]
+}
+
+fn is_over(limits: Tolerance, off: Difference, direction: Direction) -> Bool {
+  off.amount(direction) > limits.limit(direction).pass_up_to
+}
+
+// Whether one error is a larger fraction of its `pass_up_to` than another, with nothing rounded.
+fn is_fuller(limits: Tolerance, off: Difference, one: Direction, other: Direction) -> Bool {
+  off.amount(one).units * limits.limit(other).pass_up_to.units
+    > off.amount(other).units * limits.limit(one).pass_up_to.units
+}
+
+// No error is a larger fraction of its limit, and none in an earlier direction is as large a one.
+spec fn is_fullest(limits: Tolerance, off: Difference, direction: Direction) -> Bool {
+  off.amount(direction) > 0 and every other: Direction {
+    not is_fuller(limits, off, other, direction)
+      and if Int(other) < Int(direction) and off.amount(other) > 0 {
+        is_fuller(limits, off, direction, other)
+      }
+  }
 }
 
 fn plan_for(

@@ -401,6 +401,20 @@ fn state_of(limits: Tolerance, findings: [Finding], lots: [Lot]) -> State {
   state
 }
 
+fn model_waits(direction: Direction, spans: [Span; 6], lot: Lot) -> Bool {
+  (errors, limits) = (lot.errors(), spans.map(span => 5 * span.passing))
+  if [0, 1, 2, 3, 4, 5].any(at => errors[at] > limits[at]) {
+    return errors[Int(direction)] > limits[Int(direction)]
+  }
+
+  // Every limit divides this, so the fractions are whole numbers of one unit.
+  whole = 5 * 232_792_560
+  fractions =
+    List.filled_by(6, at => if errors[at] == 0 { 0 } else { errors[at] * whole / limits[at] })
+  fractions.find_where(fraction => fractions.all(other => other <= fraction))
+    == some(Int(direction))
+}
+
 // Every amount in the disputed range, in order.
 fn model_of_range(direction: Direction, passing: Int, findings: [Finding]) -> List<Int> {
   var start = 1_000, end = 0
@@ -441,7 +455,7 @@ fn model_of(
   for at, lot in lots {
     if lot.history is :passed | :of_another_color { continue }
     is_referred = limits_of(spans).judge(lot.difference()).outcome is :referred
-    if is_referred and lot.errors()[Int(direction)] > passing { waiting.push(at) }
+    if is_referred and model_waits(direction, spans, lot) { waiting.push(at) }
   }
 
   range = model_of_range(direction, passing, findings)
@@ -455,6 +469,7 @@ fn model_of(
         if batch is none
             and lots[at].history is :referred | :in_canceled_study
             and lots[at].tested() == [direction]
+            and lots[at].errors()[Int(direction)] > passing
             and not range.has(lots[at].errors()[Int(direction)])
             and (lots[at].errors()[Int(direction)] - amount).abs() == distance
             and named.add(at) {
