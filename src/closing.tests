@@ -1,0 +1,64 @@
+// Scenes in which a study is closed before all of its judges have finished.
+import server/scenarios { Reply }
+import ./main { with_server }
+import ./scenes { Scene, fill_in, set_up, study_path }
+
+fn standings(study: Reply) -> Text {
+  List.filled_by(study.int_at("panel.size"), at => study.text_at("panel.{at}.standing")).join(", ")
+}
+
+// Every early closing gets this same reply, and leaves the study as it was.
+fn Scene.expect_refusal(self, study: Reply) {
+  before = @lab.get(study_path(study))
+  refusal = @close(study)
+  expect refusal.status() == 409
+  expect refusal.body == `{"error":"too_few_finished","message":"more judges have to finish first"}`
+  expect @lab.get(study_path(study)).body == before.body
+}
+
+test "closing waits for the judges who could make up for an erratic one" with scenarios {
+  with_server(() => {
+    scene = set_up(["ann", "bob", "cyd", "dee", "eve"]).with_gray()
+    study = scene.open(["50.5 0 0"])
+    for at, identical in ["yyyy", "yyyy", "nnnn", "yyy", "yyy"] {
+      fill_in(scene.judges[at], study, "y", identical: identical)
+    }
+
+    scene.expect_refusal(study)
+
+    fill_in(scene.judges[3], study, "y")
+    closed = scene.close(study)
+    expect standings(closed) == "kept, kept, rejected_identical, kept, unfinished"
+    expect closed.json_at("trials.0.votes") == `{"accepts":3,"rejects":0}`
+    expect closed.text_at("trials.0.consensus") == "accepted"
+  })
+}
+
+// Has a string for each of four judges, of their answers to the identical pairs. One with an empty
+// string answers nothing.
+fn Scene.open_and_answer(self, identical: [Str]) -> Reply {
+  study = @open(["50.5 0 0"])
+  for at, judge in @judges {
+    if not identical[at].is_empty() { fill_in(judge, study, "y", identical: identical[at]) }
+  }
+
+  study
+}
+
+test "closing waits for any unfinished judge, but only if that could save the study"
+    with scenarios {
+  with_server(() => {
+    scene = set_up(["ann", "bob", "cyd", "dee"]).with_gray()
+    lost = scene.open_and_answer(["yyyy", "nnnn", "nnnn", "yyy"])
+    expect scene.close(lost).text_at("status") == "inconclusive"
+
+    doomed = scene.open_and_answer(["yyyy", "yyyy", "nnnn", "nnn"])
+    scene.expect_refusal(doomed)
+    fill_in(scene.judges[3], doomed, "y", identical: "nnnn")
+    expect scene.close(doomed).text_at("status") == "inconclusive"
+
+    abandoned = scene.open_and_answer(["yyyy", "yyyy", "nnnn", ""])
+    scene.expect_refusal(abandoned)
+    expect scene.lab.post("{study_path(abandoned)}/cancel", "").text_at("status") == "canceled"
+  })
+}
