@@ -62,3 +62,41 @@ test "closing waits for any unfinished judge, but only if that could save the st
     expect scene.lab.post("{study_path(abandoned)}/cancel", "").text_at("status") == "canceled"
   })
 }
+
+// How a judge answers, apart from their vote.
+table Conduct | wavers: Bool | identical: Str | is_kept: Bool | has_finished: Bool {
+  sound       | false        | "yyyn"         | true          | true
+  wavering    | true         | "yyyy"         | false         | true
+  jumpy       | false        | "yynn"         | false         | true
+  slow        | false        | "yyy"          | false         | false
+  hopeless    | true         | "nnn"          | false         | false
+}
+
+data Juror { conduct: Conduct, accepts: Bool }
+type Jury = List<Juror> where 3 <= it.size <= 6
+
+// The votes are drawn too, and have no part in what's expected.
+test "whatever the votes, a study is only given up once nobody on its panel could save it" (
+  jury: Jury,
+) with scenarios {
+  set_time_limit(5m)
+  with_server(() => {
+    scene = set_up(["ann", "bob", "cyd", "dee", "eve", "flo"][..jury.size]).with_gray()
+    study = scene.open(["50.5 0 0"])
+    for at, juror in jury {
+      vote = if juror.accepts { "y" } else { "n" }
+      repeat = if juror.accepts != juror.conduct.wavers { "y" } else { "n" }
+      fill_in(scene.judges[at], study, vote, repeat, juror.conduct.identical)
+    }
+
+    kept = jury.count(juror => juror.conduct.is_kept)
+    finished = jury.count(juror => juror.conduct.has_finished)
+    if kept >= 3 {
+      expect scene.close(study).text_at("status") == "closed"
+    } else if finished >= 3 and kept + (jury.size - finished) < 3 {
+      expect scene.close(study).text_at("status") == "inconclusive"
+    } else {
+      scene.expect_refusal(study)
+    }
+  })
+}

@@ -21,7 +21,8 @@ pub spec fn State.has_added_fairly(self, before: State) -> Bool {
 }
 
 // A study ends with the count of its saved answers, once three judges have finished. It has tallies
-// exactly when three are kept, since those of one or two would give away their answers.
+// exactly when three are kept, since those of one or two would give away their answers. It's only
+// given up when the judges who haven't finished couldn't make up the three.
 pub spec fn State.has_counted_fairly(self, before: State) -> Bool {
   every id: Text {
     if @studies.row(id) is some(ended)
@@ -31,7 +32,7 @@ pub spec fn State.has_counted_fairly(self, before: State) -> Bool {
         :open | :canceled => true
         :inconclusive(standings) => has_standings(standings, before, id, study)
           and standings.count(standing => standing is not :unfinished) >= 3
-          and standings.count(standing => standing is :kept) < 3
+          and standings.count(standing => standing is :kept | :unfinished) < 3
         :closed(report, _) => has_standings(report.standings, before, id, study)
           and report.standings.count(standing => standing is :kept) >= 3
           and has_tallies(report.tallies, before, id, study)
