@@ -26,6 +26,8 @@ None.
     the start.
 15. A plan never asks for an amount in a disputed range, or names a batch that's in one.
 16. A plan counts every batch that would still be referred as waiting somewhere.
+17. No study becomes inconclusive while its unfinished judges could save it.
+18. A refused closing changes nothing, and gives away no vote.
 
 ## Other rules
 - One server is one paint maker. Everyone in the lab sees every color, and accounts aren't deleted.
@@ -75,8 +77,9 @@ None.
   vote.
 - It takes two thirds of at least three kept judges to accept or reject a trial. Otherwise it's
   split.
-- Closing gets 409 until three judges have finished. If fewer than three are then kept, the study is
-  inconclusive: it shows no tallies, publishes no version, and leaves its batches referred.
+- Both reasons for refusing an early closing get the same code and message, which has no name or
+  count. Otherwise it would show whether the first one or two judges to finish were erratic.
+- An inconclusive study shows no tallies, publishes no version, and leaves its batches referred.
 - The lab sees each judge's standing and each trial's tally, but only after closing. A unanimous
   tally does show how each kept judge voted.
 - Each version is fitted to the trials of all of the color's closed studies.

@@ -5,7 +5,7 @@ import server/saved_state { Tx }
 import ./ballot_box
 import ./cielab { difference }
 import ./fit { Finding, fit }
-import ./panel { quorum, Tally }
+import ./panel { quorum, Standing, Tally }
 import ./state { is_all_evidence, State, Verdict, Version }
 import ./study { Study }
 import ./tolerance { after_viewing }
@@ -14,9 +14,9 @@ pub fn close(edit state: State, tx: Tx, study_id: Str) {
   var study = state.open_study(study_id)
   report = ballot_box.count(state, study_id, study)
 
-  // Refuse an early close, which would throw away the answers so far.
-  if report.standings.count(standing => standing is not :unfinished) < quorum {
-    fail error.conflict("at least {quorum} judges have to finish first", code: "too_few_finished")
+  // Both reasons get one reply. Two would show whether the first judge to finish was erratic.
+  if is_too_early(report.standings) {
+    fail error.conflict("more judges have to finish first", code: "too_few_finished")
   }
 
   if report.standings.count(standing => standing is :kept) < quorum {
@@ -30,6 +30,14 @@ pub fn close(edit state: State, tx: Tx, study_id: Str) {
   }
 
   state.studies.put(study_id, study)
+}
+
+// An early close would throw away the answers so far.
+fn is_too_early(standings: [Standing]) -> Bool {
+  finished = standings.count(standing => standing is not :unfinished)
+  kept = standings.count(standing => standing is :kept)
+  could_be_kept = standings.count(standing => standing is :kept | :unfinished)
+  finished < quorum or kept < quorum <= could_be_kept
 }
 
 fn findings_of(state: State, study: Study, tallies: [Tally]) -> List<Finding> {

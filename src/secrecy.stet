@@ -1,12 +1,15 @@
 // Proves that a panelist's replies and refusals don't depend on what's on the cards, and that
-// nobody's depend on which answer another judge gave. Nothing calls this code.
+// nobody's depend on which answer another judge gave, other than through a closing's screening and
+// tallies. Nothing calls this code.
 import error
 import server/http { SignedIn }
 import server/private_rows { Private }
 import server/saved_state { Tx }
+import ./ballot_box
+import ./closing
 import ./judging { SheetList, SheetView }
 import ./paging { Paging }
-import ./panel { Answer }
+import ./panel { Answer, Standing }
 import ./planning { Plan }
 import ./rejudging { Rejudged }
 import ./state { State }
@@ -150,6 +153,32 @@ pub fn an_answer_changes_no_study_view(
   state.answers.put(key, Private(key.1, other))
   after = outcome_for_lab(state, id)
   proof_only(identical(before, after))
+}
+
+// Closing an open study is only refused for who's kept and who's unfinished, and always in the same
+// words. `State.has_counted_fairly` says that a closing which goes through had neither reason.
+pub fn a_refused_closing_shows_no_vote(edit state: State, tx: Tx, id: Str) -> ProofOnly<Bool>
+    fails nothing {
+  claim result
+
+  before = copy state
+  too_early = error.conflict("more judges have to finish first", code: "too_few_finished")
+  closing.close(edit state, tx, id) catch e {
+    return proof_only(
+      identical(state, before)
+        and if before.studies.row(id) is some(study) and study.status is :open {
+          e == too_early and needs_more_judges(ballot_box.count(before, id, study).standings)
+        }
+    )
+  }
+
+  proof_only(true)
+}
+
+spec fn needs_more_judges(standings: [Standing]) -> Bool {
+  standings.count(standing => standing is not :unfinished) < 3
+    or (standings.count(standing => standing is :kept) < 3
+      and standings.count(standing => standing is :kept | :unfinished) >= 3)
 }
 
 fn outcome_of_planning(state: State, color_id: Str) -> Outcome {
