@@ -419,6 +419,36 @@ test "a new head replaces every one that an older server kept" with scenarios {
   })
 }
 
+// Each is a name and a role, such as "ann panelist".
+fn listed(page: Reply) -> List<Text> {
+  List.filled_by(page.int_at("members.size"), at => {
+    "{page.text_at("members.{at}.name")} {page.text_at("members.{at}.role")}"
+  })
+}
+
+test "a new head can find an account that the old one put in the lab" with scenarios {
+  with_server(() => {
+    (old_head, spare, ann) = (log_in("head"), sign_up("spare"), sign_up("Ann"))
+    _ = set_role(old_head, "spare", "lab")
+    start_with_head("pat")
+    pat = log_in("pat")
+    _ = invite(pat, "di")
+
+    expect listed(pat.get("/members")) == ["head panelist", "spare lab", "Ann panelist", "pat head"]
+    first = pat.get("/members?limit=3")
+    expect listed(first) == ["head panelist", "spare lab", "Ann panelist"]
+    expect pat.get("/members?limit=3&from={first.text_at("next")}").body
+      == `{"members":[{"name":"pat","role":"head"}]}`
+
+    for member in [spare, ann, old_head] { expect member.get("/members").status() == 403 }
+    expect anonymous().get("/members").status() == 401
+
+    expect set_role(pat, "spare", "panelist").status() == 204
+    expect listed(pat.get("/members"))[1] == "spare panelist"
+    expect spare.get("/colors").status() == 403
+  })
+}
+
 const staff_names: List<Str> = ["head", "pat", "sam", "lee"]
 type Person = Int where 0 <= it < 4
 type Turn = start_as_head(Person) | put_in_lab(Person) | invite(Person) | join(Person)
