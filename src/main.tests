@@ -426,6 +426,17 @@ fn listed(page: Reply) -> List<Text> {
   })
 }
 
+// Follows the list through its pages.
+fn all_members(head: TestClient) -> List<Text> {
+  var page = head.get("/members?limit=2"), found = listed(page)
+  while page.contains(`"next":`) {
+    page = head.get("/members?limit=2&from={page.text_at("next")}")
+    found.append(listed(page))
+  }
+
+  found
+}
+
 test "a new head can find an account that the old one put in the lab" with scenarios {
   with_server(() => {
     (old_head, spare, ann) = (log_in("head"), sign_up("spare"), sign_up("Ann"))
@@ -493,6 +504,20 @@ test "whatever happens, only the latest head and the lab that heads chose have a
           } else {
             [if lab.has(person) { 200 } else { 403 }, 403, 403]
           }
+      }
+
+      // The head can find everyone, under the role that their powers just showed.
+      var everyone = joined.keys().map(person => {
+        role = if person == head { "head" } else if lab.has(person) { "lab" } else { "panelist" }
+        "{staff_names[person]} {role}"
+      })
+
+      everyone.insert(1, "ann panelist")
+      expect all_members(log_in(staff_names[head])) == everyone
+      for person in joined {
+        if person != head {
+          expect log_in(staff_names[person]).get("/members").status() == 403
+        }
       }
     }
   })
