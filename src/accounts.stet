@@ -8,11 +8,13 @@ import server/members { Member, Permission }
 import server/saved_state { Draft, Tx }
 import server/verbs { Verbs }
 import ./invitations
+import ./paging { Paging }
 import ./roles { Role }
 import ./state { database, State }
 
 pub fn add_routes(edit router: http.Router<Text>) {
   router.write("POST /logout", log_out)
+  router.read("GET /members", list)
   router.write("PUT /members/:name/role", set_role)
 
   // These hash a password, so they get a longer time limit.
@@ -68,6 +70,27 @@ fn is_own_name(request: Request, name: Str) -> Bool {
   // A password can't be read as text if it has a NUL, and no name has one.
   password = account.text_in(request, "new_password") catch _ { return false }
   unicode.fold_simple(unicode.nfc(password)) == unicode.fold_simple(unicode.nfc(name))
+}
+
+data MemberView is Json { name: Text, role: Role }
+data MemberList is Json { members: List<MemberView>, next: Text? }
+
+// Those who joined first come first.
+fn list(caller: Staff<Text>, query: http.Later<Paging>) -> MemberList {
+  claim if succeeds { caller.role >= Role.head.rank }
+
+  if caller.role < Role.head.rank {
+    fail error.forbidden("only the head of the lab lists members")
+  }
+
+  paging = query.read()
+  page = database.members().list(paging.from, paging.limit)
+  MemberList { members: page.items.map(member => view(member)), next: page.next }
+}
+
+fn view(member: Member) -> MemberView {
+  role = Role.all.first_where(each => each.rank == member.role) else panic("every rank is a role's")
+  MemberView { name: member.name, role }
 }
 
 data NewRole is Json { role: Role }

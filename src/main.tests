@@ -460,6 +460,38 @@ test "a new head can find an account that the old one put in the lab" with scena
   })
 }
 
+test "the members are paged like the colors, and only the head's paging is read" with scenarios {
+  with_server(() => {
+    (head, lee) = (log_in("head"), sign_up("lee"))
+    _ = set_role(head, "lee", "lab")
+    for _ in 0..2 { _ = head.post("/colors", yellow) }
+    other_cursor = head.get("/colors?limit=1").text_at("next")
+
+    whole = head.get("/members")
+    for query in ["limit=2", "from=", "from=zzz", "from=%00", "from={other_cursor}"] {
+      expect head.get("/members?{query}").body == whole.body
+    }
+
+    for query in ["limit=0", "limit=101", "limit=x"] {
+      expect head.get("/members?{query}").status() == 400
+      expect lee.get("/members?{query}").status() == 403
+    }
+  })
+}
+
+test "an older server's members are all listed, even one who can't be given a role" with scenarios {
+  with_old_server(() => {
+    expect all_members(log_in("pat")) == [
+      "head head",
+      "ann panelist",
+      "bo panelist",
+      "cy panelist",
+      "dee@example.com panelist",
+      "pat head",
+    ]
+  })
+}
+
 const staff_names: List<Str> = ["head", "pat", "sam", "lee"]
 type Person = Int where 0 <= it < 4
 type Turn = start_as_head(Person) | put_in_lab(Person) | invite(Person) | join(Person)
