@@ -38,6 +38,8 @@ None.
 - Someone who's invited is no member until they join: seating them gets 400, and a role gets 404.
 - A name may be an email address, on the head's word. Someone who joined under one without an
   invitation still can't be seated or given a role, and needs inviting under another name.
+- Older builds kept no record of joining. `GET /members` lists their members first, in order of what
+  the clock read as each joined.
 - A new head leaves the rest of the lab as it is. The earlier heads keep their passwords and tokens,
   as panelists.
 - If a server already had several heads, they all stay until a start adds another.

@@ -35,6 +35,7 @@ fn join(_: Anyone<NoLimit>, request: Request) -> Response {
   members.sign_up_and_log_in(request, login, database, (Draft { state, tx }, member) => {
     // The code may have been replaced while the password was hashed.
     invitations.use_up(edit state, tx, code, member.name)
+    state.joined.insert(member.id, tx.new_id())
 
     // Nobody can be looked up by an email address until it's confirmed, which the head has done.
     if member.unconfirmed {
@@ -75,8 +76,7 @@ fn is_own_name(request: Request, name: Str) -> Bool {
 data MemberView is Json { name: Text, role: Role }
 data MemberList is Json { members: List<MemberView>, next: Text? }
 
-// Those who joined first come first.
-fn list(caller: Staff<Text>, query: http.Later<Paging>) -> MemberList {
+fn list(caller: Staff<Text>, request: Request, query: http.Later<Paging>) -> MemberList {
   claim if succeeds { caller.role >= Role.head.rank }
 
   if caller.role < Role.head.rank {
@@ -84,8 +84,18 @@ fn list(caller: Staff<Text>, query: http.Later<Paging>) -> MemberList {
   }
 
   paging = query.read()
-  page = database.members().list(paging.from, paging.limit)
-  MemberList { members: page.items.map(member => view(member)), next: page.next }
+
+  // The library's order goes by the clock, so it's only kept for those with no record of joining.
+  by_clock = database.members().list().items
+  everyone =
+    database.read(request, state => by_clock.sorted_by(each => state.joined.get(each.id) else ""))
+
+  // As in the other lists, a cursor that isn't this list's gets the first page.
+  rest = everyone[(everyone.find_where(each => each.id == paging.from) else 0)..]
+  MemberList {
+    members: rest.first_items(paging.limit).map(member => view(member)),
+    next: rest.get(paging.limit)?.id,
+  }
 }
 
 fn view(member: Member) -> MemberView {
@@ -134,7 +144,10 @@ pub fn add_head() {
     "HEAD_PASSWORD",
     database,
     role: Role.head.rank,
-    (Draft { state, tx }, head) => hand_over(edit state, edit tx, head.id),
+    (Draft { state, tx }, head) => {
+      state.joined.insert(head.id, tx.new_id())
+      hand_over(edit state, edit tx, head.id)
+    },
   )
 }
 

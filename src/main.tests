@@ -492,6 +492,21 @@ test "an older server's members are all listed, even one who can't be given a ro
   })
 }
 
+test "members are listed as they joined, even if the clock is set back" with scenarios {
+  with_old_server(() => {
+    earlier = all_members(log_in("pat"))
+    (eve, flo) = (invite(log_in("pat"), "eve"), invite(log_in("pat"), "flo"))
+    _ = join(flo, "flo password")
+    move_clock(-2h)
+    _ = join(eve, "eve password")
+    move_clock(-2h)
+    start_with_head("sam")
+    expect all_members(log_in("sam"))
+      == earlier.map(each => each.replace(" head", " panelist"))
+        + ["flo panelist", "eve panelist", "sam head"]
+  })
+}
+
 const staff_names: List<Str> = ["head", "pat", "sam", "lee"]
 type Person = Int where 0 <= it < 4
 type Turn = start_as_head(Person) | put_in_lab(Person) | invite(Person) | join(Person)

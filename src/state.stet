@@ -86,6 +86,9 @@ pub type State {
   // When each member last left the lab, as a `tx.new_id()`. It sorts among the studies' ids in the
   // order that things happened, even if the clock is set back.
   pub left_lab: store.Table<Text, Text> = store.Table(),
+
+  // When each member joined, in the same form. Those who joined under an older build have no row.
+  pub joined: store.Table<Text, Text> = store.Table(),
 }
 
 pub State is store.Tables
@@ -220,7 +223,8 @@ pub State is saved_state.Stored {
 
   fn rules(before: State, after: State, edit tx: Tx) {
     // A new table won't compile until it's listed here.
-    State { colors, studies, sheets, answers, versions, batches, invitations, left_lab } = after
+    State { colors, studies, sheets, answers, versions, batches, invitations, left_lab, joined } =
+      after
     by_lab = tx.role >= Role.lab.rank
 
     head_invites = invitations.all_changes(before.invitations, (_, _, now) => {
@@ -286,6 +290,9 @@ pub State is saved_state.Stored {
     })
 
     tx.guard_rule("leaving the lab is never forgotten, or moved earlier", leavings_are_kept)
+
+    joinings_are_fixed = joined.all_changes(before.joined, (_, was, _) => was is none)
+    tx.guard_rule("when a member joined never changes", joinings_are_fixed)
 
     answers_are_own = answers.all_changes(
       before.answers,

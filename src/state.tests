@@ -187,6 +187,14 @@ test "leaving the lab is never forgotten, or moved earlier" {
   expect not is_allowed_from(before, "head", :head, state => state.left_lab.remove("lee"))
 }
 
+test "when a member joined never changes" {
+  var before = sample_state()
+  before.joined.insert("ann", "id 1")
+  expect is_allowed_from(before, "bo", :panelist, state => state.joined.put("bo", "id 2"))
+  expect not is_allowed_from(before, "head", :head, state => state.joined.put("ann", "id 2"))
+  expect not is_allowed_from(before, "head", :head, state => state.joined.remove("ann"))
+}
+
 fn may_answer(user_id: Str, key: (Text, Text, Text), owner: Str) -> Bool {
   is_allowed(user_id, :panelist, state => state.answers.put(key, Private(owner, Answer.reject)))
 }
