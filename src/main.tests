@@ -327,6 +327,32 @@ test "a password that couldn't join can't be changed to either" with scenarios {
   })
 }
 
+test "a member can't change their password to another spelling of their name" with scenarios {
+  (name, password) = each(
+    ("Ann Kowalski", "Ann Kowalski "),
+    ("Ann Kowalski", " Ann Kowalski"),
+    ("Ann Kowalski", "Ann Kowalski\n"),
+    ("Ida Strauß", "Ida Strauss"),
+    ("İpek Yılmaz", "İPEK YILMAZ"),
+  )
+  with_server(() => {
+    invited = invite(log_in("head"), name)
+    expect join(invited, password).status() == 400
+    member = as_user("member").with_login(join(invited, "a good password"))
+    expect change_password(member, "a good password", password).status() == 400
+    expect member.get("/sheets").status() == 200
+    expect try_log_in(name, "a good password").status() == 200
+  })
+}
+
+test "a password may have the member's name in it" with scenarios {
+  password = "Ann Kowalski 7 times"
+  with_server(() => {
+    ann = as_user("ann").with_login(join(invite(log_in("head"), "Ann Kowalski"), password))
+    expect change_password(ann, password, password).status() == 200
+  })
+}
+
 test "a restart doesn't bring back the head's old password" with scenarios {
   with_server(() => {
     head =
