@@ -353,6 +353,66 @@ test "a password may have the member's name in it" with scenarios {
   })
 }
 
+// Spellings that some way of comparing names takes to be the same, and another doesn't.
+const look_alikes: List<Str> = [
+  "i I ı İ i\u{307} I\u{307}",
+  "ss SS ß ẞ ſs s",
+  "é É e\u{301} e ǰ J\u{30c}",
+  "fi FI ﬁ ｆi σ ς",
+  "k K \u{212a} ä ae a",
+  "ᾳ ᾼ αι ΑΙ ŉ ʼn",
+]
+
+const paddings: List<Str> = ["", "", " ", "\r\n", "\u{a0}", "\u{3000}", "\u{200b}", "\u{0}"]
+
+type OfSix = Int where 0 <= it < 6
+type Padding = Int where 0 <= it < 8
+data Respelled { group: OfSix, in_name: OfSix, in_password: OfSix }
+type Letters = List<Respelled> where it.size <= 2
+
+// Invites the name, and tries the password on both routes.
+fn expect_one_rule(head: TestClient, name: Str, password: Str) {
+  invited = invite(head, name)
+  tried = join(invited, password)
+  current: Str = if tried.status() == 200 { password } else { "a good password" }
+  joined = if tried.status() == 200 { copy tried } else { join(invited, current) }
+  changed = change_password(as_user("member").with_login(joined), current, password)
+  expect (name, password, changed.status()) == (name, password, tried.status())
+}
+
+test "joining and changing a password refuse the same passwords for a name" (
+  before: Padding,
+  letters: Letters,
+  after: Padding,
+) with scenarios {
+  set_time_limit(5m)
+  var name = "Ann Kowal", password = "{paddings[before]}ANN Kowal"
+  for letter in letters {
+    ways = look_alikes[letter.group].split(' ').list()
+    name.add(ways[letter.in_name])
+    password.add(ways[letter.in_password])
+  }
+
+  with_server(() => expect_one_rule(log_in("head"), name, password + paddings[after]))
+}
+
+test "both routes agree on every pair of look-alikes, and on every padding" with scenarios {
+  set_time_limit(5m)
+  with_server(() => {
+    var pairs = paddings.map(pad => (Text(), "{pad}"))
+    for group in look_alikes {
+      for one in group.split(' ') {
+        for other in group.split(' ') { pairs.push((one, other)) }
+      }
+    }
+
+    head = log_in("head")
+    for at, (one, other) in pairs {
+      expect_one_rule(head, "Person {at}{one}", "Person {at}{other}")
+    }
+  })
+}
+
 test "a restart doesn't bring back the head's old password" with scenarios {
   with_server(() => {
     head =
