@@ -28,6 +28,7 @@ None.
 16. A plan counts every batch that would still be referred as waiting somewhere.
 17. No study becomes inconclusive while its unfinished judges could save it.
 18. A refused closing changes nothing, and gives away no vote.
+19. Joining and changing a password refuse exactly the same passwords for a name.
 
 ## Other rules
 - One server is one paint maker. Everyone in the lab sees every color, and accounts aren't deleted.
@@ -47,6 +48,8 @@ None.
   nobody, and the server goes on with the head that it had.
 - A password has at least 8 characters and at most 4,096 bytes, and isn't a well-known one or the
   member's name. Any other gets 400, on joining and on changing it.
+- A password counts as the name if they only differ in case, in whitespace at either end, in how an
+  accent is encoded, in ß for ss, or in ı or İ for i.
 - Nobody in the lab sits on a panel, and a judge can't join the lab while their study is open.
 - Someone who has been in the lab at any time since a study opened could have seen its key, so adding
   them to it gets 400, even if they never looked. That includes a head who was replaced. They can

@@ -66,11 +66,18 @@ fn change_password(caller: SignedIn<Text>, request: Request) -> Response {
   })
 }
 
-// server/members only applies this rule of its own to joining.
+// server/members only applies this rule of its own to joining, and doesn't export it. main.tests
+// compares the two.
 fn is_own_name(request: Request, name: Str) -> Bool {
   // A password can't be read as text if it has a NUL, and no name has one.
   password = account.text_in(request, "new_password") catch _ { return false }
-  unicode.fold_simple(unicode.nfc(password)) == unicode.fold_simple(unicode.nfc(name))
+  plain_spelling(password) == plain_spelling(name)
+}
+
+// This is looser than the rule for which names are the same. `fold_full` would be looser still.
+fn plain_spelling(text: Str) -> Text {
+  folded = unicode.fold_simple(unicode.nfc(unicode.trim(text)))
+  folded.replace("ß", "ss").replace("ı", "i").replace("İ", "i")
 }
 
 data MemberView is Json { name: Text, role: Role }
