@@ -129,6 +129,12 @@ fn main() {
   }
 
   Console.print(lab.get("/colors/{color}/tolerances/100").body.utf8_lossy())
+  asked = Clock.monotonic()
+  Console.print(lab.get("/colors/{color}/plan").body.utf8_lossy())
+  planning = Clock.monotonic() - asked
+  Console.print("Planning from 10,000 trials took {planning}.")
+  if planning > 1s { panic("planning took over a second") }
+
   darker = Sample { label: "darker", measured: Reading { ..yellow, l: 79.2 } }
   greener = Sample { label: "greener", measured: Reading { ..yellow, a: -0.8 } }
   batches = [darker, greener].map(
