@@ -131,8 +131,8 @@ spec fn is_worth_asking(state: State, color_id: Str, direction: Direction, amoun
   amount > passing and not is_disputed(state.findings(color_id), direction, passing, amount)
 }
 
-// Showing this direction alone, at no more than this, didn't get it passed. Yet a panel didn't
-// reject as much or more.
+// A trial of just this direction was no further off, and is still past the limit. And a trial that
+// wasn't rejected was at least as far off.
 spec fn is_disputed(
   findings: [Finding],
   direction: Direction,
@@ -176,7 +176,7 @@ fn waits_in(limits: Tolerance, off: Difference) -> List<Direction> {
     result.size <= 1 and every each in result { is_fullest(limits, off, each) }
   }
 
-  over = Direction.all.filter(each => is_over(limits, off, each))
+  over = Direction.all.filter(each => off.amount(each) > limits.limit(each).pass_up_to)
   if not over.is_empty() { return over }
 
   var fullest: Direction? = none
@@ -188,23 +188,22 @@ fn waits_in(limits: Tolerance, off: Difference) -> List<Direction> {
   [fullest else return []]
 }
 
-fn is_over(limits: Tolerance, off: Difference, direction: Direction) -> Bool {
-  off.amount(direction) > limits.limit(direction).pass_up_to
-}
-
 // Whether one error is a larger fraction of its `pass_up_to` than another, with nothing rounded.
 fn is_fuller(limits: Tolerance, off: Difference, one: Direction, other: Direction) -> Bool {
   off.amount(one).units * limits.limit(other).pass_up_to.units
     > off.amount(other).units * limits.limit(one).pass_up_to.units
 }
 
+spec fn is_over(limits: Tolerance, off: Difference, direction: Direction) -> Bool {
+  off.amount(direction) > limits.limit(direction).pass_up_to
+}
+
 // No error is a larger fraction of its limit, and none in an earlier direction is as large a one.
 spec fn is_fullest(limits: Tolerance, off: Difference, direction: Direction) -> Bool {
   off.amount(direction) > 0 and every other: Direction {
-    not is_fuller(limits, off, other, direction)
-      and if Int(other) < Int(direction) and off.amount(other) > 0 {
-        is_fuller(limits, off, direction, other)
-      }
+    own = off.amount(direction).units * limits.limit(other).pass_up_to.units
+    rival = off.amount(other).units * limits.limit(direction).pass_up_to.units
+    off.amount(other) == 0 or rival < own or (rival == own and Int(direction) <= Int(other))
   }
 }
 
