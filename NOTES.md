@@ -54,9 +54,9 @@ None.
 - Someone who has been in the lab at any time since a study opened could have seen its key, so adding
   them to it gets 400, even if they never looked. That includes a head who was replaced. They can
   judge any study that opens after they left.
-- Builds from before judges could be added kept no record of who left the lab. Someone who left under
-  one can still be added to a study that's open from then. The head can bar them by making them `lab`
-  and then `panelist` again, but only while they're on no open panel.
+- Builds from before judges could be added kept no record of who left the lab. Someone who left
+  under one can still be added to a study that's open from then. The head can bar them by making
+  them `lab` and then `panelist` again, but only while they're on no open panel.
 - An added judge comes last on the panel, and nobody is ever taken off one. A judge who never
   finishes still takes one of its 100 seats.
 - Adding a judge to a study that has ended gets 409, whoever is named. If it's only full, a name that
