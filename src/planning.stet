@@ -324,6 +324,12 @@ fn stand_in(
   amount: Amount,
   earlier: [PlannedTrial],
 ) -> Text? {
+  claim if result is some(id) {
+    any each in batches {
+      each.id == id and each.can_be_shown and is_close(each.difference, direction, amount)
+    }
+  }
+
   fitting = batches.filter(each => {
     each.can_be_shown
       and each.difference.tests_only(direction)
