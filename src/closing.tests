@@ -1,7 +1,7 @@
 // Scenes in which a study is closed before all of its judges have finished.
 import server/scenarios { Reply }
-import ./main { with_server }
-import ./scenes { Scene, fill_in, set_up, study_path }
+import ./scenes/server { with_server }
+import ./scenes/steps { Scene, fill_in, set_up, study_path }
 
 fn standings(study: Reply) -> Text {
   List.filled_by(study.int_at("panel.size"), at => study.text_at("panel.{at}.standing")).join(", ")
@@ -59,7 +59,7 @@ test "closing waits for any unfinished judge, but only if that could save the st
 
     abandoned = scene.open_and_answer(["yyyy", "yyyy", "nnnn", ""])
     scene.expect_refusal(abandoned)
-    expect scene.lab.post("{study_path(abandoned)}/cancel", "").text_at("status") == "canceled"
+    expect scene.cancel(abandoned).text_at("status") == "canceled"
   })
 }
 

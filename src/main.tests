@@ -1,5 +1,4 @@
 // These tests run the real server on a simulated network, disk and clock.
-import json
 import tasks
 import server/access_test { Customer }
 import server/request_search
@@ -8,13 +7,11 @@ import server/scenarios {
   power_loss, start, stored_rows, write_file,
 }
 import server/two_worlds
-import ./scenes {
-  Scene, admit, answer, batch_path, verdict, fill_in, invite, join, try_log_in, ladder,
-  ladder_votes, log_in, set_role, set_up, sheet_path, sign_up, study_body, study_path, yellow,
-}
-
-pub fn with_server(scene: fn()) {
-  scenarios.run(main, settings: ["HEAD_NAME=head", "HEAD_PASSWORD=head password"], scene)
+import ./scenes/server { start_with_head, with_old_server, with_server }
+import ./scenes/steps {
+  Scene, change_password, old_gray, sample, admit, answer, batch_path, verdict, fill_in, invite,
+  join, try_log_in, ladder, ladder_votes, log_in, set_role, set_up, sheet_path, sign_up, study_body,
+  study_path, yellow,
 }
 
 test "only the lab enters a color, and its reading has to be in range" with scenarios {
@@ -46,14 +43,14 @@ test "the lab lists its colors a page at a time" with scenarios {
 test "only the head says who is in the lab" with scenarios {
   with_server(() => {
     (head, lee, _) = (log_in("head"), sign_up("lee"), sign_up("ann"))
-    expect lee.put("/members/lee/role", `{"role":"lab"}`).status() == 403
-    expect head.put("/members/lee/role", `{"role":"lab"}`).status() == 204
+    expect set_role(lee, "lee", "lab").status() == 403
+    expect set_role(head, "lee", "lab").status() == 204
     expect lee.post("/colors", yellow).status() == 201
-    expect lee.put("/members/ann/role", `{"role":"lab"}`).status() == 403
+    expect set_role(lee, "ann", "lab").status() == 403
 
-    expect head.put("/members/lee/role", `{"role":"head"}`).status() == 400
-    expect head.put("/members/head/role", `{"role":"lab"}`).status() == 403
-    expect head.put("/members/lee/role", `{"role":"panelist"}`).status() == 204
+    expect set_role(head, "lee", "head").status() == 400
+    expect set_role(head, "head", "lab").status() == 403
+    expect set_role(head, "lee", "panelist").status() == 204
     expect lee.get("/colors").status() == 403
   })
 }
@@ -74,7 +71,7 @@ test "a record is kept of each member who leaves the lab, and of nobody else" wi
 test "only the head invites, and only a name that could join" with scenarios {
   with_server(() => {
     (head, lee, ann) = (log_in("head"), sign_up("lee"), sign_up("ann"))
-    _ = head.put("/members/lee/role", `{"role":"lab"}`)
+    _ = set_role(head, "lee", "lab")
     for member in [lee, ann] { expect invite(member, "cy").status() == 403 }
     expect invite(anonymous(), "cy").status() == 401
     for name in ["ann", "ANN", "head"] { expect invite(head, name).status() == 409 }
@@ -105,12 +102,12 @@ test "someone who's invited can't be seated or given a role until they join" wit
     (first, second) = (invite(scene.lab, "bo"), invite(scene.lab, "bo"))
     study = study_body(["79 0 80"], ["ann", "bo", "cy"])
     expect scene.lab.post("{scene.color}/studies", study).status() == 400
-    expect scene.lab.put("/members/bo/role", `{"role":"lab"}`).status() == 404
+    expect set_role(scene.lab, "bo", "lab").status() == 404
 
     start([])
     expect join(first, "bo password").status() == 403
     bo = as_user("bo").with_login(join(second, "bo password"))
-    expect scene.lab.put("/members/bo/role", `{"role":"lab"}`).status() == 204
+    expect set_role(scene.lab, "bo", "lab").status() == 204
     expect bo.get("/colors").status() == 200 and invite(bo, "dee").status() == 403
   })
 }
@@ -138,7 +135,7 @@ test "someone who's invited by their email address can be seated and given a rol
   with_server(() => {
     scene = set_up(["ann@example.com", "bo", "cy"])
     expect invite(scene.lab, "ann@example.com").status() == 409
-    expect scene.lab.put("/members/ann@example.com/role", `{"role":"panelist"}`).status() == 204
+    expect set_role(scene.lab, "ann@example.com", "panelist").status() == 204
     expect scene.open(["79 0 80"]).status() == 201
   })
 }
@@ -211,7 +208,7 @@ test "whatever fails, a join either makes the account or leaves the code" with s
 test "someone in the lab can't add an account to judge from" with scenarios {
   with_server(() => {
     (head, lee) = (log_in("head"), sign_up("lee"))
-    _ = head.put("/members/lee/role", `{"role":"lab"}`)
+    _ = set_role(head, "lee", "lab")
 
     second = `{"name":"lee2","password":"a long password"}`
     expect anonymous().post("/join", second).status() == 400
@@ -281,10 +278,6 @@ test "whatever happens, an account only comes from its name's latest invitation,
       expect try_log_in(spellings[spelling], password).status() == 200
     }
   })
-}
-
-fn change_password(member: TestClient, from: Str, to: Str) -> Reply {
-  member.post("/password", json.object().put("old_password", from).put("new_password", to).finish())
 }
 
 test "a new password ends every earlier token, and keeps the member's answers" with scenarios {
@@ -438,21 +431,19 @@ test "when two tokens change a password at once, only one change stands" with sc
   })
 }
 
-fn start_with_head(name: Str) { start(["HEAD_NAME={name}", "HEAD_PASSWORD={name} password"]) }
-
 // The statuses that someone gets for reading the colors, for inviting, and for setting ann's role.
 fn powers(member: TestClient) -> List<Int> {
   [
     member.get("/colors").status(),
     invite(member, "newcomer").status(),
-    member.put("/members/ann/role", `{"role":"panelist"}`).status(),
+    set_role(member, "ann", "panelist").status(),
   ]
 }
 
 test "a new head makes the old one a panelist, and ends their invitations" with scenarios {
   with_server(() => {
     (old_head, ann) = (log_in("head"), sign_up("ann"))
-    _ = old_head.put("/members/ann/role", `{"role":"lab"}`)
+    _ = set_role(old_head, "ann", "lab")
     invited = invite(old_head, "di")
 
     start_with_head("pat")
@@ -462,7 +453,7 @@ test "a new head makes the old one a panelist, and ends their invitations" with 
     expect powers(ann) == [200, 403, 403]
     expect powers(pat) == [200, 201, 204]
 
-    expect pat.put("/members/head/role", `{"role":"lab"}`).status() == 204
+    expect set_role(pat, "head", "lab").status() == 204
     expect powers(old_head) == [200, 403, 403]
 
     start_with_head("head")
@@ -616,7 +607,7 @@ test "whatever happens, only the latest head and the lab that heads chose have a
           }
         }
         :put_in_lab(person) => if joined.has(person) and person != head {
-          _ = log_in(staff_names[head]).put("/members/{staff_names[person]}/role", `{"role":"lab"}`)
+          _ = set_role(log_in(staff_names[head]), staff_names[person], "lab")
           lab.add(person)
         }
         :invite(person) => if not joined.has(person) {
@@ -666,8 +657,8 @@ test "a color has one open study at a time, and only the lab sees its key" with 
     expect scene.judges[0].get(study_path(study)).status() == 403
     expect scene.open(["78 0 80"]).status() == 409
 
-    expect scene.lab.post("{study_path(study)}/cancel", "").text_at("status") == "canceled"
-    expect scene.lab.post("{study_path(study)}/cancel", "").status() == 409
+    expect scene.cancel(study).text_at("status") == "canceled"
+    expect scene.cancel(study).status() == 409
     expect scene.open(["78 0 80"]).status() == 201
     expect scene.lab.get("{scene.color}/studies").text_at("studies.1.status") == "open"
   })
@@ -690,9 +681,9 @@ test "a judge can't join the lab until their study has ended" with scenarios {
   with_server(() => {
     scene = set_up(["ann", "bo", "cy"])
     study = scene.open(["79 0 80"])
-    expect scene.lab.put("/members/ann/role", `{"role":"lab"}`).status() == 409
-    _ = scene.lab.post("{study_path(study)}/cancel", "")
-    expect scene.lab.put("/members/ann/role", `{"role":"lab"}`).status() == 204
+    expect set_role(scene.lab, "ann", "lab").status() == 409
+    _ = scene.cancel(study)
+    expect set_role(scene.lab, "ann", "lab").status() == 204
   })
 }
 
@@ -717,7 +708,7 @@ test "a card can be anywhere on a judge's sheet, wherever it is on another's" wi
         }
       }
 
-      _ = scene.lab.post("{study_path(study)}/cancel", "")
+      _ = scene.cancel(study)
     }
 
     expect places.size == 3 * 6 * 6 and gaps.size == 3 * 6
@@ -742,7 +733,7 @@ test "a judge answers each of their cards once, and only they see the answer" wi
     expect not bo.get(sheet_path(study)).contains("reject")
     expect scene.lab.get(study_path(study)).json_at("panel.0") == `{"name":"ann","answered":1}`
 
-    _ = scene.lab.post("{study_path(study)}/cancel", "")
+    _ = scene.cancel(study)
     expect answer(bo, study, code, "accept").status() == 409
   })
 }
@@ -954,26 +945,12 @@ test "a rejected trial that's exactly on the edge lowers a limit" with scenarios
   })
 }
 
-// A scene saved this, on the server that rounded shares up, let anyone join, and kept every head.
-// It has the heads head and pat, and the panelists ann, bo, cy and dee@example.com. Its second
-// color has the study of the test above, and a referred batch that reads `on_the_edge`.
-const old_data = embed "../test/old_data/"
-
-pub fn with_old_server(scene: fn()) {
-  scenarios.run(main, autostart: false, () => {
-    for (name, contents) in old_data { write_file("data/{name}", contents) }
-    start(["HEAD_NAME=pat", "HEAD_PASSWORD=pat password"])
-    scene()
-  })
-}
-
 test "a version that rounded its shares up still refers the rejected trial on its edge"
     with scenarios {
   with_old_server(() => {
-    lab = log_in("head")
-    color = "/colors/{lab.get("/colors").text_at("colors.1.id")}"
-    scene = Scene { lab, color, judges: ["ann", "bo", "cy"].map(name => log_in(name)) }
-    (first, batch) = (lab.get("{color}/tolerances/1"), lab.get("{color}/batches"))
+    scene = old_gray()
+    (first, batch) =
+      (scene.lab.get("{scene.color}/tolerances/1"), scene.lab.get("{scene.color}/batches"))
     expect gray_limits_in(scene, 1) == ["0.70 / null", "0.70 / null", "0.70 / null"]
     expect batch.text_at("batches.0.verdict.outcome") == "referred"
     expect verdict(scene.submit(on_the_edge)) == "referred between_limits v1"
@@ -983,8 +960,8 @@ test "a version that rounded its shares up still refers the rejected trial on it
     _ = scene.agree(scene.open(["49 0 0"]), "y")
     expect gray_limits_in(scene, 2) == ["0.00 / null", "0.70 / null", "0.70 / null"]
     expect verdict(scene.submit(on_the_edge)) == "referred between_limits v2"
-    expect lab.get("{color}/tolerances/1").body == first.body
-    expect lab.get("{color}/batches").json_at("batches.0") == batch.json_at("batches.0")
+    expect scene.lab.get("{scene.color}/tolerances/1").body == first.body
+    expect scene.lab.get("{scene.color}/batches").json_at("batches.0") == batch.json_at("batches.0")
   })
 }
 
@@ -1087,7 +1064,7 @@ test "a judge can't tell what's on the cards" with scenarios {
       fill_in(judge, study, "yn")
       _ = judge.post("{study_path(study)}/panel", `{"name":"dee"}`)
       _ = judge.post("{study_path(study)}/close", "")
-      _ = judge.post("{scene.color}/batches", scenes.sample("79 0 80"))
+      _ = judge.post("{scene.color}/batches", sample("79 0 80"))
       _ = judge.post("{scene.color}/rejudge", "")
       _ = change_password(judge, "{judge.name} password", "a new password")
     }
@@ -1113,15 +1090,15 @@ test "nobody else can tell which answer a judge gave" with scenarios {
     _ = scene.close(study)
     _ = scene.submit("79 0 80")
     _ = scene.rejudge()
-    _ = scene.lab.put("/members/ann/role", `{"role":"lab"}`)
+    _ = set_role(scene.lab, "ann", "lab")
 
     // The other outsiders try the lab's writes too.
     for outsider in [scene.judges[1], dee, anonymous()] {
       _ = outsider.post("{study_path(study)}/panel", `{"name":"dee"}`)
       _ = outsider.post("{study_path(study)}/close", "")
-      _ = outsider.post("{scene.color}/batches", scenes.sample("79 0 80"))
+      _ = outsider.post("{scene.color}/batches", sample("79 0 80"))
       _ = outsider.post("{scene.color}/rejudge", "")
-      _ = outsider.put("/members/ann/role", `{"role":"lab"}`)
+      _ = set_role(outsider, "ann", "lab")
     }
 
     for outsider in [scene.lab, scene.judges[1], dee, anonymous()] {
@@ -1137,8 +1114,8 @@ fn set_up_panelist(name: Str) -> Customer {
   var scene = set_up([name, "{name}-second", "{name}-third", "{name}-fourth"])
   changed = change_password(scene.judges[0], "{name} password", "{name} password")
   scene.judges[0] = as_user(name).with_login(changed)
-  _ = scene.lab.put("/members/{name}/role", `{"role":"panelist"}`)
-  _ = scene.lab.post("{study_path(scene.open(["79 0 80"]))}/cancel", "")
+  _ = set_role(scene.lab, name, "panelist")
+  _ = scene.cancel(scene.open(["79 0 80"]))
   _ = scene.agree(scene.open(["79 0 80"]), "y")
   referred = ["81 0 80", "80 1 80", "80.5 0 80"].map(reading => scene.submit(reading))
   _ = scene.rejudge()
@@ -1150,7 +1127,7 @@ fn set_up_panelist(name: Str) -> Customer {
   for judge in scene.judges[1..] { fill_in(judge, study, "yn") }
 
   _ = admit(scene.lab, "{name}-clerk")
-  _ = scene.lab.put("/members/{name}-clerk/role", `{"role":"lab"}`)
+  _ = set_role(scene.lab, "{name}-clerk", "lab")
   _ = invite(scene.lab, "{name}-invited")
   spare = log_in(name)
   Customer {

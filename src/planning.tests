@@ -1,9 +1,11 @@
 import server/saved_state
 import server/scenarios { Reply, anonymous }
 import ./fit { fit }
-import ./main { with_old_server, with_server }
+import ./scenes/server { with_old_server, with_server }
 import ./panel { Consensus }
-import ./scenes { Scene, fill_in, gray_after_first_study, log_in, set_up, study_path, verdict }
+import ./scenes/steps {
+  Scene, fill_in, gray_after_first_study, old_gray, set_up, study_path, verdict,
+}
 import ./state { Batch, Color, Verdict, Version }
 import ./study { Sample, Study, Trial }
 import ./tolerance { Reason }
@@ -162,7 +164,7 @@ test "a plan names a waiting batch that's near a trial, unless it's in a study o
     without_f = before.body.replace(f.json_at("id"), "null")
     canceled = scene.review([f])
     expect scene.plan().body == without_f
-    _ = scene.lab.post("{study_path(canceled)}/cancel", "")
+    _ = scene.cancel(canceled)
     expect scene.plan().body == before.body
 
     study = scene.open_second_study(f)
@@ -190,8 +192,7 @@ test "the nearest batch wins, then the oldest, and the smaller amount picks firs
 
 test "an older server's color has a plan" with scenarios {
   with_old_server(() => {
-    lab = log_in("head")
-    plan = lab.get("/colors/{lab.get("/colors").text_at("colors.1.id")}/plan")
+    plan = old_gray().plan()
     expect plan.int_at("tolerance_version") == 1 and plan.int_at("decidable") == 0
 
     // Its one batch is referred for the sum of its errors, of which lighter is the largest.

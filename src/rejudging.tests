@@ -1,8 +1,8 @@
 import tasks
 import server/scenarios { Reply, anonymous, power_loss, start }
-import ./main { with_old_server, with_server }
-import ./scenes {
-  Scene, batch_path, fill_in, gray_after_first_study, log_in, set_up, study_path, verdict,
+import ./scenes/server { with_old_server, with_server }
+import ./scenes/steps {
+  Scene, batch_path, fill_in, gray_after_first_study, old_gray, set_up, study_path, verdict,
 }
 
 fn labels(reply: Reply, list: Str) -> Text {
@@ -44,7 +44,7 @@ test "judging again decides what a new batch would be, outside an open study" wi
     expect verdict(before["A"]) == "referred between_limits v1"
 
     third = scene.review([before["B"]])
-    keyed = Scene { ..scene, lab: scene.lab.with_header("Idempotency-Key", "first") }
+    keyed = scene.with_key("first")
     reply = keyed.rejudge()
     expect summary(reply) == "v2 passed [A D E] failed [C] left 4"
     expect reply.json_at("failed") == "[\{\"id\":{before["C"].json_at("id")},\"label\":\"C\"}]"
@@ -60,10 +60,10 @@ test "judging again decides what a new batch would be, outside an open study" wi
     for label in ["B", "F", "G", "H", "I"] { expect after[label].body == before[label].body }
 
     expect keyed.rejudge().body == reply.body
-    again = Scene { ..scene, lab: scene.lab.with_header("Idempotency-Key", "second") }.rejudge()
+    again = scene.with_key("second").rejudge()
     expect summary(again) == "v2 passed [] failed [] left 4"
 
-    _ = scene.lab.post("{study_path(third)}/cancel", "")
+    _ = scene.cancel(third)
     expect summary(scene.rejudge()) == "v2 passed [B] failed [] left 3"
 
     last = scene.reread(before)
@@ -111,7 +111,7 @@ test "judging one color again leaves another's batches" with scenarios {
 test "whatever fails, judging again is saved whole or not at all, and once" with scenarios {
   set_time_limit(5m)
   with_two_to_decide((scene, batches) => {
-    keyed = Scene { ..scene, lab: scene.lab.with_header("Idempotency-Key", "only") }
+    keyed = scene.with_key("only")
     reply = simulate(() => keyed.rejudge())
     if verdicts(scene, batches) != decided {
       expect verdicts(scene, batches) == undecided and reply.end is not :status(200)
@@ -157,9 +157,7 @@ test "a batch that's judged again as its study closes gets the panel's verdict" 
 
 test "an older server's batches are judged again, and its versions still round" with scenarios {
   with_old_server(() => {
-    lab = log_in("head")
-    color = "/colors/{lab.get("/colors").text_at("colors.1.id")}"
-    scene = Scene { lab, color, judges: ["ann", "bo", "cy"].map(name => log_in(name)) }
+    scene = old_gray()
 
     // An exact sum would pass the saved batch, which reads the same as a rejected trial.
     expect summary(scene.rejudge()) == "v1 passed [] failed [] left 1"

@@ -1,10 +1,10 @@
 // Scenes in which a judge is added to a study that's already open.
 import tasks
 import server/scenarios { TestClient, anonymous, move_clock, power_loss, start }
-import ./main { with_old_server, with_server }
-import ./scenes {
-  Scene, answer, fill_in, invite, log_in, set_role, set_up, sheet_path, sign_up, study_body,
-  study_path,
+import ./scenes/server { start_with_head, with_old_server, with_server }
+import ./scenes/steps {
+  Scene, answer, fill_in, invite, log_in, old_gray, set_role, set_up, sheet_path, sign_up,
+  study_body, study_path,
 }
 
 fn gray_panel() -> Scene { set_up(["ann", "bob", "cyd"]).with_gray() }
@@ -106,8 +106,7 @@ test "a study that has ended takes no judge" with scenarios {
       fill_in(judge, study, "y", repeats: if status == "closed" { "y" } else { "n" })
     }
 
-    ending = if status == "canceled" { "cancel" } else { "close" }
-    ended = scene.lab.post("{study_path(study)}/{ending}", "")
+    ended = if status == "canceled" { scene.cancel(study) } else { scene.close(study) }
     expect ended.text_at("status") == status
     for name in ["dee", "nobody"] { expect scene.add_judge(study, name).status() == 409 }
     expect scene.lab.get(study_path(study)).body == ended.body
@@ -119,10 +118,7 @@ test "adding a judge can be retried, and outlasts a restart" with scenarios {
   with_server(() => {
     (scene, dee) = (gray_panel(), sign_up("dee"))
     study = scene.open(["50.5 0 0"])
-    replies = ["first", "first", "second"].map(key => {
-      Scene { ..scene, lab: scene.lab.with_header("Idempotency-Key", key) }.add_judge(study, "dee")
-    })
-
+    replies = ["first", "first", "second"].map(key => scene.with_key(key).add_judge(study, "dee"))
     expect replies.map(reply => reply.status()) == [200, 200, 409]
     expect replies[1].body == replies[0].body
 
@@ -194,7 +190,7 @@ test "a head who was replaced during a study can't be added to it" with scenario
   with_server(() => {
     var scene = gray_panel()
     study = scene.open(["50.5 0 0"])
-    start(["HEAD_NAME=pat", "HEAD_PASSWORD=pat password"])
+    start_with_head("pat")
     scene.lab = log_in("pat")
     expect has_seen_key(scene.add_judge(study, "head"))
     expect scene.add_judge(scene.with_gray().open(["50.5 0 0"]), "head").status() == 200
@@ -203,10 +199,9 @@ test "a head who was replaced during a study can't be added to it" with scenario
 
 test "an older server's heads are kept out too, if they're replaced during a study" with scenarios {
   with_old_server(() => {
-    judges = ["ann", "bo", "cy"].map(name => log_in(name))
-    var scene = Scene { lab: log_in("head"), color: "", judges }.with_gray()
+    var scene = old_gray().with_gray()
     study = scene.open(["50.5 0 0"])
-    start(["HEAD_NAME=sam", "HEAD_PASSWORD=sam password"])
+    start_with_head("sam")
     scene.lab = log_in("sam")
     for name in ["head", "pat"] { expect has_seen_key(scene.add_judge(study, name)) }
     expect scene.add_judge(study, "dee@example.com").status() == 400
@@ -236,7 +231,7 @@ test "whatever happens, a judge is added exactly if they could never read the st
         :open => watched.push(Watched { study: scene.with_gray().open(["50.5 0 0"]) })
         :cancel(at) => {
           edit chosen = watched[at % watched.size]
-          _ = scene.lab.post("{study_path(chosen.study)}/cancel", "")
+          _ = scene.cancel(chosen.study)
           chosen.is_open = false
         }
         :join_lab => expect set_role(scene.lab, "lee", "lab").status()

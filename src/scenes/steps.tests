@@ -26,6 +26,10 @@ pub fn log_in(name: Str) -> TestClient {
     .with_login(anonymous().post("/login", "name={name}&password={name}+password", :form))
 }
 
+pub fn change_password(member: TestClient, from: Str, to: Str) -> Reply {
+  member.post("/password", json.object().put("old_password", from).put("new_password", to).finish())
+}
+
 pub fn set_role(head: TestClient, name: Str, role: Str) -> Reply {
   head.put("/members/{name}/role", json.object().put("role", role).finish())
 }
@@ -45,6 +49,18 @@ pub fn set_up(names: [Str]) -> Scene {
   lab = log_in("head")
   color = "/colors/{lab.post("/colors", yellow).text_at("id")}"
   Scene { lab, color, judges: names.map(name => admit(lab, name)) }
+}
+
+// The gray that `with_old_server` starts with, and its three judges.
+pub fn old_gray() -> Scene {
+  lab = log_in("head")
+  color = "/colors/{lab.get("/colors").text_at("colors.1.id")}"
+  Scene { lab, color, judges: ["ann", "bo", "cy"].map(name => log_in(name)) }
+}
+
+// The same scene, in which the lab sends this `Idempotency-Key`.
+pub fn Scene.with_key(self, key: Str) -> Scene {
+  Scene { ..self, lab: @lab.with_header("Idempotency-Key", key) }
 }
 
 pub fn study_body(readings: [Str], names: [Text]) -> Text {
@@ -89,6 +105,8 @@ pub fn Scene.add_judge(self, study: Reply, name: Str) -> Reply {
 }
 
 pub fn Scene.close(self, study: Reply) -> Reply { @lab.post("{study_path(study)}/close", "") }
+
+pub fn Scene.cancel(self, study: Reply) -> Reply { @lab.post("{study_path(study)}/cancel", "") }
 
 // Has every judge vote the same way, and closes the study.
 pub fn Scene.agree(self, study: Reply, votes: Str) -> Reply {
