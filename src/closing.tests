@@ -1,11 +1,7 @@
 // Scenes in which a study is closed before all of its judges have finished.
 import server/scenarios { Reply }
 import ./scenes/server { with_server }
-import ./scenes/steps { Scene, fill_in, set_up, study_path }
-
-fn standings(study: Reply) -> Text {
-  List.filled_by(study.int_at("panel.size"), at => study.text_at("panel.{at}.standing")).join(", ")
-}
+import ./scenes/steps { Scene, fill_in, listed, set_up, study_path }
 
 // Every early closing gets this same reply, and leaves the study as it was.
 fn Scene.expect_refusal(self, study: Reply) {
@@ -28,7 +24,8 @@ test "closing waits for the judges who could make up for an erratic one" with sc
 
     fill_in(scene.judges[3], study, "y")
     closed = scene.close(study)
-    expect standings(closed) == "kept, kept, rejected_identical, kept, unfinished"
+    expect listed(closed, "panel", "standing")
+      == ["kept", "kept", "rejected_identical", "kept", "unfinished"]
     expect closed.json_at("trials.0.votes") == `{"accepts":3,"rejects":0}`
     expect closed.text_at("trials.0.consensus") == "accepted"
   })

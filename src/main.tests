@@ -9,9 +9,9 @@ import server/scenarios {
 import server/two_worlds
 import ./scenes/server { start_with_head, with_old_server, with_server }
 import ./scenes/steps {
-  Scene, change_password, old_gray, sample, admit, answer, batch_path, verdict, fill_in, invite,
-  join, try_log_in, ladder, ladder_votes, log_in, set_role, set_up, sheet_path, sign_up, study_body,
-  study_path, yellow,
+  Scene, codes_of, listed, change_password, old_gray, sample, admit, answer, batch_path, verdict,
+  fill_in, invite, join, try_log_in, ladder, ladder_votes, log_in, set_role, set_up, sheet_path,
+  sign_up, study_body, study_path, yellow,
 }
 
 test "only the lab enters a color, and its reading has to be in range" with scenarios {
@@ -496,19 +496,14 @@ test "a new head replaces every one that an older server kept" with scenarios {
   })
 }
 
-// Each is a name and a role, such as "ann panelist".
-fn listed(page: Reply) -> List<Text> {
-  List.filled_by(page.int_at("members.size"), at => {
-    "{page.text_at("members.{at}.name")} {page.text_at("members.{at}.role")}"
-  })
-}
+fn members_on(page: Reply) -> List<Text> { listed(page, "members", "name role") }
 
 // Follows the list through its pages.
 fn all_members(head: TestClient) -> List<Text> {
-  var page = head.get("/members?limit=2"), found = listed(page)
+  var page = head.get("/members?limit=2"), found = members_on(page)
   while page.contains(`"next":`) {
     page = head.get("/members?limit=2&from={page.text_at("next")}")
-    found.append(listed(page))
+    found.append(members_on(page))
   }
 
   found
@@ -522,9 +517,10 @@ test "a new head can find an account that the old one put in the lab" with scena
     pat = log_in("pat")
     _ = invite(pat, "di")
 
-    expect listed(pat.get("/members")) == ["head panelist", "spare lab", "Ann panelist", "pat head"]
+    expect members_on(pat.get("/members"))
+      == ["head panelist", "spare lab", "Ann panelist", "pat head"]
     first = pat.get("/members?limit=3")
-    expect listed(first) == ["head panelist", "spare lab", "Ann panelist"]
+    expect members_on(first) == ["head panelist", "spare lab", "Ann panelist"]
     expect pat.get("/members?limit=3&from={first.text_at("next")}").body
       == `{"members":[{"name":"pat","role":"head"}]}`
 
@@ -532,7 +528,7 @@ test "a new head can find an account that the old one put in the lab" with scena
     expect anonymous().get("/members").status() == 401
 
     expect set_role(pat, "spare", "panelist").status() == 204
-    expect listed(pat.get("/members"))[1] == "spare panelist"
+    expect members_on(pat.get("/members"))[1] == "spare panelist"
     expect spare.get("/colors").status() == 403
   })
 }
@@ -695,10 +691,7 @@ test "a card can be anywhere on a judge's sheet, wherever it is on another's" wi
       study = scene.open(["79 0 80"])
       cards = [study.text_at("trials.0.code"), study.text_at("trials.0.repeat_code")]
         + List.filled_by(4, at => study.text_at("identical_codes.{at}"))
-      sheets = scene.judges.map(judge => {
-        sheet = judge.get(sheet_path(study))
-        List.filled_by(sheet.int_at("pairs.size"), at => sheet.text_at("pairs.{at}.code"))
-      })
+      sheets = scene.judges.map(judge => codes_of(judge, study))
 
       for card, code in cards {
         found = sheets.map(sheet => sheet.find(code) else panic("it's on every sheet"))
@@ -765,7 +758,7 @@ test "closing screens out erratic judges, and fits limits to the rest" with scen
     expect not scene.lab.get(study_path(study)).contains("accepts")
 
     closed = scene.close(study)
-    expect List.filled_by(6, at => closed.text_at("panel.{at}.standing"))
+    expect listed(closed, "panel", "standing")
       == ["kept", "kept", "kept", "contradicted_self", "rejected_identical", "unfinished"]
     expect closed.json_at("trials.0.votes") == `{"accepts":3,"rejects":0}`
     expect closed.json_at("trials.1.votes") == `{"accepts":1,"rejects":2}`
@@ -803,11 +796,11 @@ test "a later study adds to the earlier ones, in a new version" with scenarios {
     first = scene.lab.get("{scene.color}/tolerances/1")
     _ = scene.agree(scene.open(["81 0 80"]), "y")
 
-    listed = scene.lab.get("{scene.color}/tolerances")
-    expect listed.int_at("tolerances.0.version") == 2
-    expect listed.json_at("tolerances.0.limits.lighter.pass_up_to") == "1.00"
-    expect listed.json_at("tolerances.0.limits.darker") == first.json_at("limits.darker")
-    expect listed.json_at("tolerances.1") == first.body
+    versions = scene.lab.get("{scene.color}/tolerances")
+    expect versions.int_at("tolerances.0.version") == 2
+    expect versions.json_at("tolerances.0.limits.lighter.pass_up_to") == "1.00"
+    expect versions.json_at("tolerances.0.limits.darker") == first.json_at("limits.darker")
+    expect versions.json_at("tolerances.1") == first.body
     expect scene.lab.get("{scene.color}/tolerances/3").status() == 404
   })
 }

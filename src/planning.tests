@@ -4,22 +4,17 @@ import ./fit { fit }
 import ./scenes/server { with_old_server, with_server }
 import ./panel { Consensus }
 import ./scenes/steps {
-  Scene, fill_in, gray_after_first_study, old_gray, set_up, study_path, verdict,
+  Scene, fill_in, gray_after_first_study, listed, old_gray, set_up, study_path, verdict,
 }
 import ./state { Batch, Color, Verdict, Version }
 import ./study { Sample, Study, Trial }
 import ./tolerance { Reason }
 
-// The path of each item of a list in a reply.
-fn items(reply: Reply, list: Str) -> List<Text> {
-  List.filled_by(reply.int_at("{list}.size"), at => "{list}.{at}")
-}
-
 // A line for each direction, such as "lighter 3: 0.83 1.16", where 3 are waiting.
 fn outline(plan: Reply) -> List<Text> {
-  items(plan, "directions").map(path => {
-    trials = items(plan, "{path}.trials").map(trial => " {plan.json_at("{trial}.amount")}")
-    "{plan.text_at("{path}.direction")} {plan.int_at("{path}.waiting")}:{trials.join("")}"
+  headings = listed(plan, "directions", "direction waiting")
+  List.filled_by(headings.size, at => {
+    (["{headings[at]}:"] + listed(plan, "directions.{at}.trials", "amount")).join(" ")
   })
 }
 
@@ -29,23 +24,22 @@ fn waiting_in(plan: Reply) -> Text {
 }
 
 fn path_to(plan: Reply, direction: Direction) -> Text {
-  items(plan, "directions").first_where(path => plan.text_at("{path}.direction") == direction.name)
+  at = listed(plan, "directions", "direction").find(direction.name)
     else panic("a plan has every direction")
+
+  "directions.{at}"
 }
 
 // Each is "L a b".
 fn targets(plan: Reply, direction: Direction) -> List<Text> {
-  items(plan, "{path_to(plan, direction)}.trials").map(trial => {
-    ["l", "a", "b"].map(axis => plan.json_at("{trial}.target.{axis}")).join(" ")
-  })
+  listed(plan, "{path_to(plan, direction)}.trials", "target.l target.a target.b")
 }
 
 // The label of each trial's batch, or "-" if it has none.
 fn Scene.stand_ins(self, direction: Direction) -> Text {
   plan = @plan()
-  labels = items(plan, "{path_to(plan, direction)}.trials").map(trial => {
-    if plan.json_at("{trial}.batch") == "null" { return "-" }
-    @lab.get("/batches/{plan.text_at("{trial}.batch")}").text_at("label")
+  labels = listed(plan, "{path_to(plan, direction)}.trials", "batch").map(id => {
+    if id == "null" { "-" } else { @lab.get("/batches/{id}").text_at("label") }
   })
 
   labels.join(", ")
@@ -67,6 +61,9 @@ test "a new color's plan is a study that tests each direction twice" with scenar
     expect plan.json_at("tolerance_version") == "null" and plan.int_at("decidable") == 0
     order = ["lighter", "darker", "stronger", "duller", "hue_plus", "hue_minus"]
     expect outline(plan) == order.map(name => "{name} 0: 0.40 1.00")
+    expect plan.json_at("directions.0.waiting") == "0"
+    expect plan.json_at("directions.0.trials.0")
+      == `{"amount":0.40,"target":{"l":80.40,"a":0.00,"b":80.00},"batch":null}`
     expect Direction.all.map(each => targets(plan, each)[1]) == [
       "81.00 0.00 80.00",
       "79.00 0.00 80.00",

@@ -2,16 +2,13 @@ import tasks
 import server/scenarios { Reply, anonymous, power_loss, start }
 import ./scenes/server { with_old_server, with_server }
 import ./scenes/steps {
-  Scene, batch_path, fill_in, gray_after_first_study, old_gray, set_up, study_path, verdict,
-}
-
-fn labels(reply: Reply, list: Str) -> Text {
-  List.filled_by(reply.int_at("{list}.size"), at => reply.text_at("{list}.{at}.label")).join(" ")
+  Scene, batch_path, fill_in, gray_after_first_study, listed, old_gray, set_up, study_path, verdict,
 }
 
 fn summary(reply: Reply) -> Text {
   (version, referred) = (reply.int_at("tolerance_version"), reply.int_at("referred"))
-  "v{version} passed [{labels(reply, "passed")}] failed [{labels(reply, "failed")}] left {referred}"
+  (passed, failed) = (listed(reply, "passed", "label"), listed(reply, "failed", "label"))
+  "v{version} passed [{passed.join(" ")}] failed [{failed.join(" ")}] left {referred}"
 }
 
 fn bodies(batches: Map<Text, Reply>) -> List<Text> { batches.map((_, batch) => copy batch.body) }
@@ -70,7 +67,8 @@ test "judging again decides what a new batch would be, outside an open study" wi
     power_loss()
     start([])
     expect bodies(scene.reread(before)) == bodies(last)
-    expect labels(scene.lab.get("{scene.color}/batches?outcome=referred"), "batches") == "F G H"
+    expect listed(scene.lab.get("{scene.color}/batches?outcome=referred"), "batches", "label")
+      == ["F", "G", "H"]
     expect scene.review([before["A"]]).status() == 409
 
     // I stayed passed, though the second study lowered its limit.

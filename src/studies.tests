@@ -3,25 +3,11 @@ import tasks
 import server/scenarios { TestClient, anonymous, move_clock, power_loss, start }
 import ./scenes/server { start_with_head, with_old_server, with_server }
 import ./scenes/steps {
-  Scene, answer, fill_in, invite, log_in, old_gray, set_role, set_up, sheet_path, sign_up,
-  study_body, study_path,
+  Scene, codes_of, listed, answer, fill_in, invite, log_in, old_gray, set_role, set_up, sheet_path,
+  sign_up, study_body, study_path,
 }
 
 fn gray_panel() -> Scene { set_up(["ann", "bob", "cyd"]).with_gray() }
-
-// One field of each judge, such as "ann 8, bob 0".
-fn panel_by(study: scenarios.Reply, field: Str) -> Text {
-  List
-    .filled_by(study.int_at("panel.size"), at => {
-      "{study.text_at("panel.{at}.name")} {study.json_at("panel.{at}.{field}").trim_chars("\"")}"
-    })
-    .join(", ")
-}
-
-fn codes_of(judge: TestClient, study: scenarios.Reply) -> List<Text> {
-  sheet = judge.get(sheet_path(study))
-  List.filled_by(sheet.int_at("pairs.size"), at => sheet.text_at("pairs.{at}.code"))
-}
 
 test "an added judge gets the same cards, and lets a stuck study close" with scenarios {
   with_server(() => {
@@ -35,7 +21,7 @@ test "an added judge gets the same cards, and lets a stuck study close" with sce
 
     added = scene.add_judge(study, "DEE")
     expect added.status() == 200 and added.body == scene.lab.get(study_path(study)).body
-    expect panel_by(added, "answered") == "ann 8, bob 8, cyd 1, dee 0"
+    expect listed(added, "panel", "name answered") == ["ann 8", "bob 8", "cyd 1", "dee 0"]
     for field in ["trials", "identical_codes"] {
       expect added.json_at(field) == study.json_at(field)
     }
@@ -47,7 +33,8 @@ test "an added judge gets the same cards, and lets a stuck study close" with sce
 
     fill_in(dee, study, "yn")
     closed = scene.close(study)
-    expect panel_by(closed, "standing") == "ann kept, bob kept, cyd unfinished, dee kept"
+    expect listed(closed, "panel", "name standing")
+      == ["ann kept", "bob kept", "cyd unfinished", "dee kept"]
     expect closed.json_at("trials.0.votes") == `{"accepts":3,"rejects":0}`
     expect closed.json_at("trials.1.votes") == `{"accepts":0,"rejects":3}`
     expect closed.text_at("trials.0.consensus") == "accepted"
@@ -67,8 +54,8 @@ test "added judges are screened too, and one who comes back can still finish" wi
     fill_in(scene.judges[2], study, "n")
 
     closed = scene.close(study)
-    expect panel_by(closed, "standing")
-      == "ann kept, bob kept, cyd kept, dee kept, eve rejected_identical"
+    expect listed(closed, "panel", "name standing")
+      == ["ann kept", "bob kept", "cyd kept", "dee kept", "eve rejected_identical"]
     expect closed.json_at("trials.0.votes") == `{"accepts":2,"rejects":2}`
     expect closed.text_at("trials.0.consensus") == "split"
   })
@@ -126,7 +113,8 @@ test "adding a judge can be retried, and outlasts a restart" with scenarios {
     sheet = dee.get(sheet_path(study))
     power_loss()
     start([])
-    expect panel_by(scene.lab.get(study_path(study)), "answered") == "ann 0, bob 0, cyd 0, dee 2"
+    expect listed(scene.lab.get(study_path(study)), "panel", "name answered")
+      == ["ann 0", "bob 0", "cyd 0", "dee 2"]
     expect dee.get(sheet_path(study)).body == sheet.body
   })
 }
@@ -329,10 +317,9 @@ test "when judges are added at once, each is seated once" with scenarios {
     statuses =
       simulate(only: [], () => tasks.map_index(3, i => scene.add_judge(study, names[i]).status()))
     expect statuses[..2].sorted() == [200, 409] and statuses[2] == 200
-    expect panel_by(
-      scene.lab.get(study_path(study)),
-      "answered",
-    ) is "ann 0, bob 0, cyd 0, dee 0, eve 0" | "ann 0, bob 0, cyd 0, eve 0, dee 0"
+
+    panel = listed(scene.lab.get(study_path(study)), "panel", "name answered").join(", ")
+    expect panel is "ann 0, bob 0, cyd 0, dee 0, eve 0" | "ann 0, bob 0, cyd 0, eve 0, dee 0"
   })
 }
 
@@ -367,10 +354,9 @@ test "a judge who's added as the study closes is screened, or isn't seated" with
     })
 
     expect scene.lab.get(study_path(study)).body == replies[1].body
-    expect (replies[0].status(), panel_by(replies[1], "standing")) is (
-      200,
-      "ann kept, bob kept, cyd kept, dee unfinished",
-    ) | (409, "ann kept, bob kept, cyd kept")
+    panel = listed(replies[1], "panel", "name standing")
+    expect panel[..3] == ["ann kept", "bob kept", "cyd kept"]
+    expect (replies[0].status(), panel[3..].join(", ")) is (200, "dee unfinished") | (409, "")
   })
 }
 

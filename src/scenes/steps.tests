@@ -2,6 +2,14 @@
 import json
 import server/scenarios { Reply, TestClient, anonymous, as_user }
 
+// Reads some fields of each item of a list in a reply. For the list "panel" and the fields
+// "name standing", that's ["ann kept", "bob unfinished"].
+pub fn listed(reply: Reply, list: Str, fields: Str) -> List<Text> {
+  List.filled_by(reply.int_at("{list}.size"), at => {
+    fields.words().map(field => reply.text_at("{list}.{at}.{field}")).join(" ")
+  })
+}
+
 pub fn invite(head: TestClient, name: Str) -> Reply {
   head.post("/invitations", json.object().put("name", name).finish())
 }
@@ -74,6 +82,11 @@ pub fn Scene.open(self, readings: [Str]) -> Reply {
 pub fn study_path(study: Reply) -> Text { "/studies/{study.text_at("id")}" }
 
 pub fn sheet_path(study: Reply) -> Text { "/sheets/{study.text_at("id")}" }
+
+// The codes on a judge's sheet, in its order.
+pub fn codes_of(judge: TestClient, study: Reply) -> List<Text> {
+  listed(judge.get(sheet_path(study)), "pairs", "code")
+}
 
 pub fn answer(judge: TestClient, study: Reply, code: Str, word: Str) -> Reply {
   judge.put("{sheet_path(study)}/pairs/{code}", json.object().put("answer", word).finish())
