@@ -1,7 +1,8 @@
 // Scenes in which a study is closed before all of its judges have finished.
 import server/scenarios { Reply }
+import ./scenes/jurors { Juror }
 import ./scenes/server { with_server }
-import ./scenes/steps { Scene, fill_in, listed, set_up, study_path }
+import ./scenes/steps { Scene, gray_panel, fill_in, listed, set_up, study_path }
 
 // Every early closing gets this same reply, and leaves the study as it was.
 fn Scene.expect_refusal(self, study: Reply) {
@@ -14,7 +15,7 @@ fn Scene.expect_refusal(self, study: Reply) {
 
 test "closing waits for the judges who could make up for an erratic one" with scenarios {
   with_server(() => {
-    scene = set_up(["ann", "bob", "cyd", "dee", "eve"]).with_gray()
+    scene = gray_panel(5)
     study = scene.open(["50.5 0 0"])
     for at, identical in ["yyyy", "yyyy", "nnnn", "yyy", "yyy"] {
       fill_in(scene.judges[at], study, "y", identical: identical)
@@ -45,7 +46,7 @@ fn Scene.open_and_answer(self, identical: [Str]) -> Reply {
 test "closing waits for any unfinished judge, but only if that could save the study"
     with scenarios {
   with_server(() => {
-    scene = set_up(["ann", "bob", "cyd", "dee"]).with_gray()
+    scene = gray_panel(4)
     lost = scene.open_and_answer(["yyyy", "nnnn", "nnnn", "yyy"])
     expect scene.close(lost).text_at("status") == "inconclusive"
 
@@ -60,16 +61,6 @@ test "closing waits for any unfinished judge, but only if that could save the st
   })
 }
 
-// How a judge answers, apart from their vote.
-table Conduct | wavers: Bool | identical: Str | is_kept: Bool | has_finished: Bool {
-  sound       | false        | "yyyn"         | true          | true
-  wavering    | true         | "yyyy"         | false         | true
-  jumpy       | false        | "yynn"         | false         | true
-  slow        | false        | "yyy"          | false         | false
-  hopeless    | true         | "nnn"          | false         | false
-}
-
-data Juror { conduct: Conduct, accepts: Bool }
 type Jury = List<Juror> where 3 <= it.size <= 6
 
 // The votes are drawn too, and have no part in what's expected.
@@ -78,13 +69,9 @@ test "whatever the votes, a study is only given up once nobody on its panel coul
 ) with scenarios {
   set_time_limit(5m)
   with_server(() => {
-    scene = set_up(["ann", "bob", "cyd", "dee", "eve", "flo"][..jury.size]).with_gray()
+    scene = gray_panel(jury.size)
     study = scene.open(["50.5 0 0"])
-    for at, juror in jury {
-      vote = if juror.accepts { "y" } else { "n" }
-      repeat = if juror.accepts != juror.conduct.wavers { "y" } else { "n" }
-      fill_in(scene.judges[at], study, vote, repeat, juror.conduct.identical)
-    }
+    for at, juror in jury { juror.answer_as(scene.judges[at], study) }
 
     kept = jury.count(juror => juror.conduct.is_kept)
     finished = jury.count(juror => juror.conduct.has_finished)

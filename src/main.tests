@@ -9,9 +9,9 @@ import server/scenarios {
 import server/two_worlds
 import ./scenes/server { start_with_head, with_old_server, with_server }
 import ./scenes/steps {
-  Scene, codes_of, listed, change_password, old_gray, sample, admit, answer, batch_path, verdict,
-  fill_in, invite, join, try_log_in, ladder, ladder_votes, log_in, set_role, set_up, sheet_path,
-  sign_up, study_body, study_path, yellow,
+  Scene, gray_panel, codes_of, listed, change_password, old_gray, sample, admit, answer, batch_path,
+  verdict, fill_in, invite, join, try_log_in, ladder, ladder_votes, log_in, set_role, set_up,
+  sheet_path, sign_up, study_body, study_path, yellow,
 }
 
 test "only the lab enters a color, and its reading has to be in range" with scenarios {
@@ -918,7 +918,7 @@ fn gray_limits_in(scene: Scene, version: Int) -> List<Text> {
 
 test "a batch that's exactly on the edge passes, and one just past it is referred" with scenarios {
   with_server(() => {
-    scene = set_up(["ann", "bo", "cy"]).with_gray()
+    scene = gray_panel(3)
     _ = scene.agree(scene.open(gray_limits), "yyy")
     expect verdict(scene.submit(on_the_edge)) == "passed within_limits v1"
     expect verdict(scene.submit("50.6 -0.21 0.3")) == "referred between_limits v1"
@@ -931,7 +931,7 @@ test "a batch that's exactly on the edge passes, and one just past it is referre
 
 test "a rejected trial that's exactly on the edge lowers a limit" with scenarios {
   with_server(() => {
-    scene = set_up(["ann", "bo", "cy"]).with_gray()
+    scene = gray_panel(3)
     _ = scene.agree(scene.open(gray_limits + [on_the_edge]), "yyyn")
     expect gray_limits_in(scene, 1) == ["0.00 / null", "0.70 / null", "0.70 / null"]
     expect verdict(scene.submit(on_the_edge)) == "referred between_limits v1"

@@ -4,7 +4,7 @@ import ./fit { fit }
 import ./scenes/server { with_old_server, with_server }
 import ./panel { Consensus }
 import ./scenes/steps {
-  Scene, fill_in, gray_after_first_study, listed, old_gray, set_up, study_path, verdict,
+  Scene, gray_panel, fill_in, gray_after_first_study, listed, old_gray, set_up, study_path, verdict,
 }
 import ./state { Batch, Color, Verdict, Version }
 import ./study { Sample, Study, Trial }
@@ -197,8 +197,6 @@ test "an older server's color has a plan" with scenarios {
   })
 }
 
-fn gray_with_four_judges() -> Scene { set_up(["ann", "bo", "cy", "dee"]).with_gray() }
-
 // Runs a study. `votes` has a y or an n for each trial, or an s to split two against two.
 fn Scene.find(self, readings: [Str], votes: Str) {
   study = @open(readings)
@@ -211,7 +209,7 @@ fn Scene.find(self, readings: [Str], votes: Str) {
 
 test "a plan works in from both sides of a disputed range, until its batch passes" with scenarios {
   with_server(() => {
-    scene = gray_with_four_judges()
+    scene = gray_panel(4)
     scene.find(["52 0 0", "50.3 0 0"], "yn")
     expect verdict(scene.submit("50.2 0 0")) == "referred between_limits v1"
     expect outline(scene.plan())[0] == "lighter 1: 0.15 2.40"
@@ -230,7 +228,7 @@ test "a plan works in from both sides of a disputed range, until its batch passe
 
 test "a plan names no batch in a disputed range, and stops 0.12 short of each side" with scenarios {
   with_server(() => {
-    scene = gray_with_four_judges()
+    scene = gray_panel(4)
     scene.find(["50.5 0 0", "50.62 0 0", "50.74 0 0"], "ysn")
     expect verdict(scene.submit("50.62 0 0")) == "referred between_limits v1"
     expect outline(scene.plan())[0] == "lighter 1: 0.56 0.68"
@@ -244,7 +242,7 @@ test "a plan names no batch in a disputed range, and stops 0.12 short of each si
 test "a trial that tests two directions can end a disputed range, but can't start one"
     with scenarios {
   with_server(() => {
-    scene = gray_with_four_judges()
+    scene = gray_panel(4)
     scene.find(["49 0 0", "49.2 0 0", "48.81 0 0"], "ynn")
     expect outline(scene.plan())[1] == "darker 0: 0.40 1.09"
     expect scene.stand_ins(:darker) == "-, -"
@@ -260,7 +258,7 @@ test "a trial that tests two directions can end a disputed range, but can't star
 
 test "a batch that's referred for its sum waits where it uses most of a limit" with scenarios {
   with_server(() => {
-    scene = gray_with_four_judges()
+    scene = gray_panel(4)
     scene.find(["52 0 0", "50 0 1"], "yy")
     var counts = List<Text>()
     for reading in ["51.6 0 0.8", "51.4 0 0.9", "51.2 0 0.95", "52.1 0 0.5", "51.9 0 1.1"] {
@@ -280,7 +278,7 @@ test "a batch that's referred for its sum waits where it uses most of a limit" w
 
 test "a batch that only waits for its sum is never shown instead of a trial" with scenarios {
   with_server(() => {
-    scene = gray_with_four_judges()
+    scene = gray_panel(4)
     scene.find(["51 0 0", "50 0 0.5", "51.2 0 0"], "yyn")
     expect verdict(scene.submit("50.99 0 0.2")) == "referred between_limits v1"
     expect outline(scene.plan())[0] == "lighter 1: 1.06 1.13"
@@ -290,7 +288,7 @@ test "a batch that only waits for its sum is never shown instead of a trial" wit
 
 test "fractions of a limit are compared with nothing rounded" with scenarios {
   with_server(() => {
-    scene = gray_with_four_judges()
+    scene = gray_panel(4)
     scene.find(["90 0 0", "50 0 40.01"], "yy")
 
     // Squared and rounded up to millionths, 39.99 / 40 and 40 / 40.01 are the same.

@@ -2,7 +2,8 @@ import tasks
 import server/scenarios { Reply, anonymous, power_loss, start }
 import ./scenes/server { with_old_server, with_server }
 import ./scenes/steps {
-  Scene, batch_path, fill_in, gray_after_first_study, listed, old_gray, set_up, study_path, verdict,
+  Scene, gray_panel, batch_path, fill_in, gray_after_first_study, listed, old_gray, set_up,
+  study_path, verdict,
 }
 
 fn summary(reply: Reply) -> Text {
@@ -79,7 +80,7 @@ test "judging again decides what a new batch would be, outside an open study" wi
 // A gray whose two referred batches its second version would pass and fail.
 fn with_two_to_decide(run: fn(Scene, [Reply])) {
   with_server(() => {
-    scene = set_up(["ann", "bo", "cy"]).with_gray()
+    scene = gray_panel(3)
     _ = scene.agree(scene.open(["50.5 0 0"]), "y")
     batches = ["50.8 0 0", "53 0 0"].map(reading => scene.submit(reading))
     _ = scene.agree(scene.open(["51 0 0", "52 0 0"]), "yn")

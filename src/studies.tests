@@ -1,17 +1,16 @@
 // Scenes in which a judge is added to a study that's already open.
 import tasks
 import server/scenarios { TestClient, anonymous, move_clock, power_loss, start }
+import ./scenes/jurors { Juror }
 import ./scenes/server { start_with_head, with_old_server, with_server }
 import ./scenes/steps {
-  Scene, codes_of, listed, answer, fill_in, invite, log_in, old_gray, set_role, set_up, sheet_path,
-  sign_up, study_body, study_path,
+  Scene, gray_panel, codes_of, listed, answer, fill_in, invite, log_in, old_gray, set_role, set_up,
+  sheet_path, sign_up, study_body, study_path,
 }
-
-fn gray_panel() -> Scene { set_up(["ann", "bob", "cyd"]).with_gray() }
 
 test "an added judge gets the same cards, and lets a stuck study close" with scenarios {
   with_server(() => {
-    (scene, dee) = (gray_panel(), sign_up("dee"))
+    (scene, dee) = (gray_panel(3), sign_up("dee"))
     study = scene.open(["50.5 0 0", "51.5 0 0"])
     for judge in scene.judges[..2] { fill_in(judge, study, "yn") }
     fill_in(scene.judges[2], study, "", identical: "y")
@@ -45,7 +44,7 @@ test "an added judge gets the same cards, and lets a stuck study close" with sce
 
 test "added judges are screened too, and one who comes back can still finish" with scenarios {
   with_server(() => {
-    (scene, dee, eve) = (gray_panel(), sign_up("dee"), sign_up("eve"))
+    (scene, dee, eve) = (gray_panel(3), sign_up("dee"), sign_up("eve"))
     study = scene.open(["50.8 0 0"])
     for judge in scene.judges[..2] { fill_in(judge, study, "y") }
     for name in ["dee", "eve"] { expect scene.add_judge(study, name).status() == 200 }
@@ -63,7 +62,7 @@ test "added judges are screened too, and one who comes back can still finish" wi
 
 test "only the lab adds a judge, and only a panelist who isn't on the panel yet" with scenarios {
   with_server(() => {
-    (scene, dee) = (gray_panel(), sign_up("dee"))
+    (scene, dee) = (gray_panel(3), sign_up("dee"))
     study = scene.open(["50.5 0 0"])
     (path, _) = ("{study_path(study)}/panel", invite(scene.lab, "flo"))
     expect scene.add_judge(study, "ANN").status() == 409
@@ -87,7 +86,7 @@ test "only the lab adds a judge, and only a panelist who isn't on the panel yet"
 test "a study that has ended takes no judge" with scenarios {
   status = each("closed", "canceled", "inconclusive")
   with_server(() => {
-    (scene, dee) = (gray_panel(), sign_up("dee"))
+    (scene, dee) = (gray_panel(3), sign_up("dee"))
     study = scene.open(["50.5 0 0"])
     for judge in scene.judges {
       fill_in(judge, study, "y", repeats: if status == "closed" { "y" } else { "n" })
@@ -103,7 +102,7 @@ test "a study that has ended takes no judge" with scenarios {
 
 test "adding a judge can be retried, and outlasts a restart" with scenarios {
   with_server(() => {
-    (scene, dee) = (gray_panel(), sign_up("dee"))
+    (scene, dee) = (gray_panel(3), sign_up("dee"))
     study = scene.open(["50.5 0 0"])
     replies = ["first", "first", "second"].map(key => scene.with_key(key).add_judge(study, "dee"))
     expect replies.map(reply => reply.status()) == [200, 200, 409]
@@ -144,7 +143,7 @@ test "someone who was in the lab during a study can't be added to it, but can to
     with scenarios {
   (joins_lab_first, clock_step) = (each(true, false), each(0s, -2h))
   with_server(() => {
-    (scene, lee) = (gray_panel(), sign_up("lee"))
+    (scene, lee) = (gray_panel(3), sign_up("lee"))
     if joins_lab_first { _ = set_role(scene.lab, "lee", "lab") }
     study = scene.open(["50.5 0 0"])
     _ = set_role(scene.lab, "lee", "lab")
@@ -166,7 +165,7 @@ test "someone who was in the lab during a study can't be added to it, but can to
 test "going back to the lab, however briefly, keeps someone out of the studies since they left"
     with scenarios {
   with_server(() => {
-    (scene, _) = (gray_panel(), sign_up("lee"))
+    (scene, _) = (gray_panel(3), sign_up("lee"))
     for role in ["lab", "panelist"] { _ = set_role(scene.lab, "lee", role) }
     study = scene.open(["50.5 0 0"])
     for role in ["lab", "panelist"] { _ = set_role(scene.lab, "lee", role) }
@@ -176,7 +175,7 @@ test "going back to the lab, however briefly, keeps someone out of the studies s
 
 test "a head who was replaced during a study can't be added to it" with scenarios {
   with_server(() => {
-    var scene = gray_panel()
+    var scene = gray_panel(3)
     study = scene.open(["50.5 0 0"])
     start_with_head("pat")
     scene.lab = log_in("pat")
@@ -212,7 +211,7 @@ test "whatever happens, a judge is added exactly if they could never read the st
 ) with scenarios {
   set_time_limit(5m)
   with_server(() => {
-    (scene, lee) = (gray_panel(), sign_up("lee"))
+    (scene, lee) = (gray_panel(3), sign_up("lee"))
     var watched = List<Watched>()
     for step in [Step.open] + steps + [Step.leave_lab, Step.add(0), Step.add(1)] {
       match step {
@@ -256,24 +255,14 @@ test "whatever happens, a judge is added exactly if they could never read the st
 
 test "an added judge's order is their own" with scenarios {
   with_server(() => {
-    (scene, dee) = (gray_panel(), sign_up("dee"))
+    (scene, dee) = (gray_panel(3), sign_up("dee"))
     study = scene.open(List.filled(10, "50.5 0 0"[..]))
     _ = scene.add_judge(study, "dee")
     expect Set.of((scene.judges + [dee]).map(judge => codes_of(judge, study))).size == 4
   })
 }
 
-// How one judge answers a study of two trials.
-table Habit | votes: Str | repeats: Str | identical: Str {
-  typical   | "yn"       | "yn"         | "yyyy"
-  lenient   | "yy"       | "yy"         | "yyyy"
-  strict    | "nn"       | "nn"         | "yyyn"
-  wavering  | "ny"       | "nn"         | "yyyy"
-  jumpy     | "ny"       | "ny"         | "yynn"
-  absent    | "ny"       | "ny"         | "yyy"
-}
-
-type Habits = List<Habit> where it.size <= 3
+type Latecomers = List<Juror> where it.size <= 3
 
 // All that a closing decided, apart from the ids and codes that differ between studies.
 fn Scene.outcome_of_closing(self, study: scenarios.Reply) -> List<Text> {
@@ -285,13 +274,14 @@ fn Scene.outcome_of_closing(self, study: scenarios.Reply) -> List<Text> {
 }
 
 test "a study closes the same whether its judges were added or were there from the start" (
-  third: Habit,
-  added: Habits,
+  third: Juror,
+  added: Latecomers,
 ) with scenarios {
   set_time_limit(5m)
-  habits = [Habit.typical, Habit.typical, third] + added
+  typical = Juror { conduct: :careful, accepts: [true, false] }
+  jurors = [typical, typical, third] + added
   with_server(() => {
-    whole = set_up(["ann", "bob", "cyd", "dee", "eve", "flo"][..habits.size]).with_gray()
+    whole = gray_panel(jurors.size)
     grown = Scene { ..whole, judges: whole.judges[..3] }.with_gray()
     trials: List<Str> = ["50.5 0 0", "51.5 0 0"]
     (whole_study, grown_study) = (whole.open(trials), grown.open(trials))
@@ -300,10 +290,7 @@ test "a study closes the same whether its judges were added or were there from t
         expect grown.add_judge(grown_study, judge.name).status() == 200
       }
 
-      habit = habits[at]
-      for study in [whole_study, grown_study] {
-        fill_in(judge, study, habit.votes, habit.repeats, habit.identical)
-      }
+      for study in [whole_study, grown_study] { jurors[at].answer_as(judge, study) }
     }
 
     expect grown.outcome_of_closing(grown_study) == whole.outcome_of_closing(whole_study)
@@ -312,7 +299,7 @@ test "a study closes the same whether its judges were added or were there from t
 
 test "when judges are added at once, each is seated once" with scenarios {
   with_server(() => {
-    (scene, _, _) = (gray_panel(), sign_up("dee"), sign_up("eve"))
+    (scene, _, _) = (gray_panel(3), sign_up("dee"), sign_up("eve"))
     (study, names) = (scene.open(["50.5 0 0"]), ["dee", "DEE", "eve"])
     statuses =
       simulate(only: [], () => tasks.map_index(3, i => scene.add_judge(study, names[i]).status()))
@@ -325,7 +312,7 @@ test "when judges are added at once, each is seated once" with scenarios {
 
 test "someone who's added as they join the lab gets one or the other" with scenarios {
   with_server(() => {
-    (scene, dee) = (gray_panel(), sign_up("dee"))
+    (scene, dee) = (gray_panel(3), sign_up("dee"))
     study = scene.open(["50.5 0 0"])
     statuses = simulate(only: [], () => {
       tasks.map_index(2, i => if i == 0 {
@@ -342,7 +329,7 @@ test "someone who's added as they join the lab gets one or the other" with scena
 
 test "a judge who's added as the study closes is screened, or isn't seated" with scenarios {
   with_server(() => {
-    (scene, _) = (gray_panel(), sign_up("dee"))
+    (scene, _) = (gray_panel(3), sign_up("dee"))
     study = scene.open(["50.5 0 0"])
     for judge in scene.judges { fill_in(judge, study, "y") }
     replies = simulate(only: [], () => {
@@ -363,7 +350,7 @@ test "a judge who's added as the study closes is screened, or isn't seated" with
 test "whatever fails, a judge gets both a seat and a sheet, or neither" with scenarios {
   set_time_limit(5m)
   with_server(() => {
-    (scene, dee) = (gray_panel(), sign_up("dee"))
+    (scene, dee) = (gray_panel(3), sign_up("dee"))
     study = scene.open(["50.5 0 0"])
     reply = simulate(() => scene.add_judge(study, "dee"))
     is_seated = scene.lab.get(study_path(study)).int_at("panel.size") == 4

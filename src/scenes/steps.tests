@@ -167,9 +167,14 @@ pub fn Scene.with_standard(self, reading: Str) -> Scene {
 
 pub fn Scene.with_gray(self) -> Scene { @with_standard("50 0 0") }
 
+const judge_names: List<Str> = ["ann", "bob", "cyd", "dee", "eve", "flo"]
+
+// A gray, with this many of those judges.
+pub fn gray_panel(size: Size) -> Scene { set_up(judge_names[..size]).with_gray() }
+
 // A gray with four judges, whose first study leaves hue untested.
 pub fn gray_after_first_study() -> Scene {
-  scene = set_up(["ann", "bo", "cy", "dee"]).with_gray()
+  scene = gray_panel(4)
   accepted: List<Str> = ["50.5 0 0", "49 0 0", "50 0 0.5", "50 0 -0.5"]
   _ = scene.agree(scene.open(accepted + ["51.5 0 0", "48.81 0 0", "50 0 0.7"]), "yyyynnn")
   scene
