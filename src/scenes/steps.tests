@@ -42,6 +42,19 @@ pub fn set_role(head: TestClient, name: Str, role: Str) -> Reply {
   head.put("/members/{name}/role", json.object().put("role", role).finish())
 }
 
+pub fn members_on(page: Reply) -> List<Text> { listed(page, "members", "name role") }
+
+// Follows the list through its pages.
+pub fn all_members(head: TestClient) -> List<Text> {
+  var page = head.get("/members?limit=2"), found = members_on(page)
+  while page.contains(`"next":`) {
+    page = head.get("/members?limit=2&from={page.text_at("next")}")
+    found.append(members_on(page))
+  }
+
+  found
+}
+
 pub const yellow = `{"name":"Cadmium Yellow","standard":{"l":80,"a":0,"b":80}}`
 
 // Takes a reading as "L a b", and uses that as its label too.
