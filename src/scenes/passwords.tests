@@ -26,34 +26,25 @@ test "a new password ends every earlier token, and keeps the member's answers" w
 }
 
 test "a password that couldn't join can't be changed to either" with scenarios {
-  name = "Zo\u{eb} Marchbanks"
-  password = each(
-    "x"[..],
-    "",
-    "iloveyou",
-    name,
-    "ZO\u{cb} MARCHBANKS",
-    "Zoe\u{308} Marchbanks",
-    "a".repeat(4_097),
-  )
-  with_server(() => {
-    invited = invite(log_in("head"), name)
-    expect join(invited, password).status() == 400
-    member = as_user("zoe").with_login(join(invited, "a good password"))
-    expect change_password(member, "a good password", password).status() == 400
-    expect member.get("/sheets").status() == 200
-    expect try_log_in(name, "a good password").status() == 200
-  })
-}
+  zoe = "Zo\u{eb} Marchbanks"
+  refused: List<(Text, Text)> = [
+    (zoe, "x"),
+    (zoe, ""),
+    (zoe, "iloveyou"),
+    (zoe, "a".repeat(4_097)),
 
-test "a member can't change their password to another spelling of their name" with scenarios {
-  (name, password) = each(
+    // The rest are spellings of the member's name.
+    (zoe, zoe),
+    (zoe, "ZO\u{cb} MARCHBANKS"),
+    (zoe, "Zoe\u{308} Marchbanks"),
     ("Ann Kowalski", "Ann Kowalski "),
     ("Ann Kowalski", " Ann Kowalski"),
     ("Ann Kowalski", "Ann Kowalski\n"),
     ("Ida Strauß", "Ida Strauss"),
     ("İpek Yılmaz", "İPEK YILMAZ"),
-  )
+  ]
+
+  (name, password) = each(refused)
   with_server(() => {
     invited = invite(log_in("head"), name)
     expect join(invited, password).status() == 400
