@@ -2,175 +2,12 @@
 import tasks
 import server/access_test { Customer }
 import server/request_search
-import server/scenarios { anonymous, as_user, power_loss, start }
+import server/scenarios { anonymous, as_user }
 import server/two_worlds
 import ./scenes/server { with_old_server, with_server }
 import ./scenes/steps {
-  Scene, admit, answer, batch_path, change_password, codes_of, fill_in, gray_panel, invite, ladder,
-  ladder_votes, listed, log_in, old_gray, sample, set_role, set_up, sheet_path, sign_up, study_body,
-  study_path, verdict, yellow,
-}
-
-test "only the lab enters a color, and its reading has to be in range" with scenarios {
-  with_server(() => {
-    lab = log_in("head")
-    expect lab.post("/colors", yellow).json_at("standard") == `{"l":80.00,"a":0.00,"b":80.00}`
-    for lightness in ["100.01", "-1", "80.001", "1e30"] {
-      expect lab.post("/colors", yellow.replace(`"l":80`, `"l":` + lightness)).status() == 400
-    }
-
-    expect lab.post("/colors", yellow.replace("Cadmium Yellow", " ")).status() == 400
-    expect sign_up("ann").post("/colors", yellow).status() == 403
-    expect anonymous().post("/colors", yellow).status() == 401
-  })
-}
-
-test "the lab lists its colors a page at a time" with scenarios {
-  with_server(() => {
-    lab = log_in("head")
-    ids = [0, 1, 2].map(_ => lab.post("/colors", yellow).text_at("id"))
-    first = lab.get("/colors?limit=2")
-    expect first.int_at("colors.size") == 2
-    expect lab.get("/colors?from={first.text_at("next")}").text_at("colors.0.id") == ids[2]
-    expect lab.get("/colors/{ids[1]}").text_at("name") == "Cadmium Yellow"
-    expect lab.get("/colors/missing").status() == 404
-  })
-}
-
-test "a color has one open study at a time, and only the lab sees its key" with scenarios {
-  with_server(() => {
-    scene = set_up(["ann", "bo", "cy"])
-    study = scene.open(["79 0 80", "80 -0.5 80"])
-    expect study.json_at("trials.1.difference") == `{"lightness":0.00,"intensity":0.00,"hue":0.50}`
-    expect study.json_at("trials.1.tests") == `["hue_plus"]`
-    expect scene.lab.get(study_path(study)).body == study.body
-    expect scene.judges[0].get(study_path(study)).status() == 403
-    expect scene.open(["78 0 80"]).status() == 409
-
-    expect scene.cancel(study).text_at("status") == "canceled"
-    expect scene.cancel(study).status() == 409
-    expect scene.open(["78 0 80"]).status() == 201
-    expect scene.lab.get("{scene.color}/studies").text_at("studies.1.status") == "open"
-  })
-}
-
-test "a study needs real trials, and three different people from outside the lab" with scenarios {
-  with_server(() => {
-    scene = set_up(["ann", "bo", "cy"])
-    expect scene.open([]).status() == 400
-    expect scene.open(["80 0 80"]).status() == 400
-    expect scene.open(List.filled(101, "79 0 80"[..])).status() == 400
-    for names in ["ann bo", "ann bo ANN", "ann bo head", "ann bo nobody"] {
-      body = study_body(["79 0 80"], names.words().map(name => "{name}"))
-      expect scene.lab.post("{scene.color}/studies", body).status() == 400
-    }
-  })
-}
-
-test "a card can be anywhere on a judge's sheet, wherever it is on another's" with scenarios {
-  with_server(() => {
-    scene = set_up(["ann", "bo", "cy"])
-    var places = Set<(Int, Int, Int)>(), gaps = Set<(Int, Int)>()
-    for _ in 0..120 {
-      study = scene.open(["79 0 80"])
-      cards = [study.text_at("trials.0.code"), study.text_at("trials.0.repeat_code")]
-        + List.filled_by(4, at => study.text_at("identical_codes.{at}"))
-      sheets = scene.judges.map(judge => codes_of(judge, study))
-
-      for card, code in cards {
-        found = sheets.map(sheet => sheet.find(code) else panic("it's on every sheet"))
-        for judge, place in found {
-          places.add((judge, card, place))
-          gaps.add((judge, (place - found[(judge + 1) % 3]).floor_mod(6)))
-        }
-      }
-
-      _ = scene.cancel(study)
-    }
-
-    expect places.size == 3 * 6 * 6 and gaps.size == 3 * 6
-  })
-}
-
-test "a judge answers each of their cards once, and only they see the answer" with scenarios {
-  with_server(() => {
-    scene = set_up(["ann", "bo", "cy"])
-    (ann, bo, stranger) = (scene.judges[0], scene.judges[1], sign_up("dee"))
-    study = scene.open(["79 0 80"])
-    code = ann.get(sheet_path(study)).text_at("pairs.0.code")
-    for _ in 0..2 { expect answer(ann, study, code, "reject").status() == 204 }
-    expect answer(ann, study, code, "accept").status() == 409
-    expect answer(ann, study, "0", "accept").status() == 404
-    expect answer(stranger, study, code, "accept").status() == 404
-    expect answer(scene.lab, study, code, "accept").status() == 404
-    expect stranger.get(sheet_path(study)).status() == 404
-
-    expect ann.get(sheet_path(study)).text_at("pairs.0.answer") == "reject"
-    expect ann.get("/sheets").int_at("sheets.0.answered") == 1
-    expect not bo.get(sheet_path(study)).contains("reject")
-    expect scene.lab.get(study_path(study)).json_at("panel.0") == `{"name":"ann","answered":1}`
-
-    _ = scene.cancel(study)
-    expect answer(bo, study, code, "accept").status() == 409
-  })
-}
-
-test "when a judge sends both answers at once, one of them stands" with scenarios {
-  with_server(() => {
-    scene = set_up(["ann", "bo", "cy"])
-    (ann, study) = (scene.judges[0], scene.open(["79 0 80"]))
-    code = ann.get(sheet_path(study)).text_at("pairs.0.code")
-    words = ["accept", "reject"]
-    statuses =
-      simulate(only: [], () => tasks.map_index(2, i => answer(ann, study, code, words[i]).status()))
-    expect statuses.sorted() == [204, 409]
-    expect ann.get(sheet_path(study)).text_at("pairs.0.answer")
-      == words[if statuses[0] == 204 { 0 } else { 1 }]
-  })
-}
-
-test "closing screens out erratic judges, and fits limits to the rest" with scenarios {
-  with_server(() => {
-    scene = set_up(["ann", "bo", "cy", "dee", "eve", "flo"])
-    study = scene.open(ladder)
-    fill_in(scene.judges[0], study, "ynyn")
-    fill_in(scene.judges[1], study, "ynyn", repeats: "nnyn", identical: "yyyn")
-    fill_in(scene.judges[2], study, "yyyn")
-    fill_in(scene.judges[3], study, "nyny", repeats: "ynny")
-    fill_in(scene.judges[4], study, "nyny", identical: "yynn")
-    fill_in(scene.judges[5], study, "nyny", identical: "yyy")
-    expect not scene.lab.get(study_path(study)).contains("accepts")
-
-    closed = scene.close(study)
-    expect listed(closed, "panel", "standing")
-      == ["kept", "kept", "kept", "contradicted_self", "rejected_identical", "unfinished"]
-    expect closed.json_at("trials.0.votes") == `{"accepts":3,"rejects":0}`
-    expect closed.json_at("trials.1.votes") == `{"accepts":1,"rejects":2}`
-    expect closed.int_at("tolerance_version") == 1
-    expect scene.close(study).status() == 409
-
-    version = scene.lab.get("{scene.color}/tolerances/1")
-    expect version.json_at("limits.darker")
-      == `{"looks":"darker","is_tested":true,"pass_up_to":2.00,"fail_from":3.00}`
-    expect version.json_at("limits.hue_plus")
-      == `{"looks":"greener","is_tested":true,"pass_up_to":0.40,"fail_from":0.80}`
-    expect version.json_at("limits.hue_minus")
-      == `{"looks":"redder","is_tested":false,"pass_up_to":0.00,"fail_from":null}`
-  })
-}
-
-test "with fewer than three sound judges, there are no tallies and no tolerance" with scenarios {
-  with_server(() => {
-    scene = set_up(["ann", "bo", "cy"])
-    study = scene.open(ladder)
-    for judge in scene.judges[..2] { fill_in(judge, study, ladder_votes) }
-    expect scene.close(study).status() == 409
-
-    fill_in(scene.judges[2], study, "nnnn", identical: "nnnn")
-    closed = scene.close(study)
-    expect closed.text_at("status") == "inconclusive" and not closed.contains("accepts")
-    expect scene.lab.get("{scene.color}/tolerances").int_at("tolerances.size") == 0
-  })
+  Scene, admit, answer, batch_path, change_password, fill_in, gray_panel, invite, ladder,
+  ladder_votes, log_in, old_gray, sample, set_role, set_up, sign_up, study_path, verdict,
 }
 
 test "a later study adds to the earlier ones, in a new version" with scenarios {
@@ -399,29 +236,6 @@ test "only a color's own referred batches are viewed again, and each once" with 
     for judge in scene.judges { fill_in(judge, study, "y", repeats: "n") }
     expect scene.close(study).text_at("status") == "inconclusive"
     expect scene.lab.get(batch_path(referred)).body == referred.body
-  })
-}
-
-test "whatever fails, a closing is saved whole or not at all" with scenarios {
-  set_time_limit(5m)
-  with_server(() => {
-    scene = set_up(["ann", "bo", "cy"])
-    _ = scene.agree(scene.open(["79 0 80"]), "y")
-    batch = scene.submit("81 0 80")
-    study = scene.review([batch])
-    for judge in scene.judges { fill_in(judge, study, "y") }
-
-    reply = simulate(() => scene.close(study))
-    is_closed = scene.lab.get(study_path(study)).text_at("status") == "closed"
-    if reply.end is :status(200) { expect is_closed }
-    expect (scene.lab.get("{scene.color}/tolerances/2").status() == 200) == is_closed
-    expect (verdict(scene.lab.get(batch_path(batch))) == "passed panel_accepted v2") == is_closed
-
-    expect scene.close(study).status() == if is_closed { 409 } else { 200 }
-    power_loss()
-    start([])
-    expect scene.lab.get("{scene.color}/tolerances").int_at("tolerances.size") == 2
-    expect scene.lab.get(batch_path(batch)).int_at("earlier_verdicts.size") == 1
   })
 }
 

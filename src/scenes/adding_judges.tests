@@ -1,10 +1,10 @@
-// Scenes in which a judge is added to a study that's already open.
+// Adding a judge to a study that's already open.
 import tasks
-import server/scenarios { TestClient, anonymous, move_clock, power_loss, start }
-import ./scenes/jurors { Juror }
-import ./scenes/server { start_with_head, with_old_server, with_server }
-import ./scenes/steps {
-  Scene, gray_panel, codes_of, listed, answer, fill_in, invite, log_in, old_gray, set_role, set_up,
+import server/scenarios { Reply, anonymous, move_clock, power_loss, start }
+import ./jurors { Juror }
+import ./server { start_with_head, with_old_server, with_server }
+import ./steps {
+  Scene, codes_of, fill_in, gray_panel, invite, listed, log_in, old_gray, set_role, set_up,
   sheet_path, sign_up, study_body, study_path,
 }
 
@@ -135,7 +135,7 @@ test "a panel grows to 100 judges, and no further" with scenarios {
   })
 }
 
-fn has_seen_key(refusal: scenarios.Reply) -> Bool {
+fn has_seen_key(refusal: Reply) -> Bool {
   refusal.status() == 400 and refusal.contains("were in the lab while this study was open")
 }
 
@@ -199,7 +199,7 @@ type Step = open | cancel(study: u8) | join_lab | leave_lab | add(study: u8) | r
 type Steps = List<Step> where it.size <= 16
 
 data Watched {
-  study: scenarios.Reply,
+  study: Reply,
   is_open: Bool = true,
   key_was_read: Bool = false,
   is_judged: Bool = false,
@@ -265,7 +265,7 @@ test "an added judge's order is their own" with scenarios {
 type Latecomers = List<Juror> where it.size <= 3
 
 // All that a closing decided, apart from the ids and codes that differ between studies.
-fn Scene.outcome_of_closing(self, study: scenarios.Reply) -> List<Text> {
+fn Scene.outcome_of_closing(self, study: Reply) -> List<Text> {
   reply = @close(study)
   if reply.status() != 200 { return [reply.body] }
   screening = [reply.text_at("status"), reply.json_at("panel")]
