@@ -1,9 +1,9 @@
+// Judging a color's referred batches again.
 import tasks
 import server/scenarios { Reply, anonymous, power_loss, start }
-import ./scenes/server { with_old_server, with_server }
-import ./scenes/steps {
-  Scene, gray_panel, batch_path, fill_in, gray_after_first_study, listed, old_gray, set_up,
-  study_path, verdict,
+import ./server { with_old_server, with_server }
+import ./steps {
+  Scene, batch_path, fill_in, gray_after_first_study, gray_panel, listed, old_gray, set_up, verdict,
 }
 
 fn summary(reply: Reply) -> Text {
