@@ -1,8 +1,10 @@
 // A batch's first verdict, and the one that another viewing gives it.
 import tasks
-import server/scenarios
+import server/scenarios { Reply, move_clock }
 import ./server { with_server }
-import ./steps { Scene, batch_path, fill_in, ladder, ladder_votes, set_up, verdict }
+import ./steps {
+  Scene, batch_path, fill_in, gray_panel, ladder, ladder_votes, pages, set_up, verdict,
+}
 
 test "a batch is passed, failed or referred by the direction of its error" with scenarios {
   with_server(() => {
@@ -97,5 +99,71 @@ test "only a color's own referred batches are viewed again, and each once" with 
     for judge in scene.judges { fill_in(judge, study, "y", repeats: "n") }
     expect scene.close(study).text_at("status") == "inconclusive"
     expect scene.lab.get(batch_path(referred)).body == referred.body
+  })
+}
+
+// A gray that passes up to 1 and fails from 2, both as lighter and as stronger. Its batches are A
+// to E, in that order.
+fn with_five_batches(run: fn(Scene, [Reply])) {
+  with_server(() => {
+    scene = gray_panel(3)
+    _ = scene.agree(scene.open(["51 0 0", "50 0 1", "52 0 0", "50 0 2"]), "yynn")
+    run(scene, [
+      scene.submit("51.5 0 0.1", "A"),
+      scene.submit("52 0 2", "B"),
+      scene.submit("50.5 0 0.5", "C"),
+      scene.submit("52 0 1.5", "D"),
+      scene.submit("49 0.1 2", "E"),
+    ])
+  })
+}
+
+test "a verdict names the directions behind it" with scenarios {
+  with_five_batches((_, batches) => {
+    expect batches.map(batch => "{verdict(batch)} {batch.json_at("verdict.directions")}") == [
+      `referred between_limits v1 ["lighter","stronger"]`,
+      `failed beyond_limit v1 ["lighter","stronger"]`,
+      `passed within_limits v1 []`,
+      `failed beyond_limit v1 ["lighter"]`,
+      `referred untested_direction v1 ["darker","hue_minus"]`,
+    ]
+  })
+}
+
+fn Scene.labels_by_page(self, query: Str) -> List<List<Text>> {
+  pages(@lab, "{@color}/batches?{query}", "batches", "label")
+}
+
+test "batches are listed by their latest outcome, oldest first" with scenarios {
+  with_five_batches((scene, batches) => {
+    expect scene.labels_by_page("outcome=passed") == [["C"]]
+    expect scene.labels_by_page("outcome=failed&limit=1") == [["B"], ["D"]]
+    expect scene.lab.get("{scene.color}/batches?outcome=split").status() == 400
+
+    _ = scene.agree(scene.review(batches[..1]), "n")
+    viewed = scene.lab.get(batch_path(batches[0]))
+    expect verdict(viewed) == "failed panel_rejected v2"
+    expect viewed.json_at("verdict.directions") == "[]"
+    expect viewed.json_at("earlier_verdicts.0.directions") == `["lighter","stronger"]`
+    expect scene.labels_by_page("outcome=failed") == [["A", "B", "D"]]
+    expect scene.labels_by_page("outcome=referred") == [["E"]]
+  })
+}
+
+test "a batch can be sent again with its key for a day, and then becomes another" with scenarios {
+  with_server(() => {
+    scene = gray_panel(3)
+    _ = scene.agree(scene.open(["51 0 0"]), "y")
+    keyed = scene.with_key("only")
+    first = keyed.submit("50.5 0 0")
+
+    move_clock(23h)
+    repeat = keyed.submit("50.5 0 0")
+    expect repeat.status() == 201 and repeat.body == first.body
+
+    move_clock(2h)
+    late = keyed.submit("50.5 0 0")
+    expect late.status() == 201 and late.text_at("id") != first.text_at("id")
+    expect scene.lab.get("{scene.color}/batches").int_at("batches.size") == 2
   })
 }

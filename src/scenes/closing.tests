@@ -36,6 +36,20 @@ test "closing screens out erratic judges, and fits limits to the rest" with scen
   })
 }
 
+test "a judge who's erratic in both ways is dropped for the identical pairs" with scenarios {
+  with_server(() => {
+    scene = gray_panel(4)
+    study = scene.open(["50.5 0 0"])
+    for judge in scene.judges[..3] { fill_in(judge, study, "y") }
+    fill_in(scene.judges[3], study, "y", repeats: "n", identical: "nnnn")
+
+    closed = scene.close(study)
+    expect listed(closed, "panel", "name standing")[3] == "dee rejected_identical"
+    expect closed.json_at("trials.0.votes") == `{"accepts":3,"rejects":0}`
+    expect closed.text_at("trials.0.consensus") == "accepted"
+  })
+}
+
 test "with fewer than three sound judges, there are no tallies and no tolerance" with scenarios {
   with_server(() => {
     scene = set_up(["ann", "bo", "cy"])

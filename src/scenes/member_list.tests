@@ -1,7 +1,9 @@
 // The head's list of members.
-import server/scenarios { anonymous, move_clock }
+import server/scenarios { Reply, anonymous, move_clock }
 import ./server { start_with_head, with_old_server, with_server }
-import ./steps { all_members, invite, join, log_in, members_on, set_role, sign_up, yellow }
+import ./steps { all_members, invite, join, listed, log_in, set_role, sign_up, yellow }
+
+fn members_on(page: Reply) -> List<Text> { listed(page, "members", "name role") }
 
 test "a new head can find an account that the old one put in the lab" with scenarios {
   with_server(() => {

@@ -1,9 +1,19 @@
-// Changing a password.
+// Logging out, and changing a password.
 import tasks
 import server/scenarios { TestClient, anonymous, as_user, start }
 import ./server { with_server }
 import ./steps {
   answer, change_password, invite, join, log_in, set_up, sheet_path, sign_up, try_log_in,
+}
+
+test "logging out ends that token, and no other" with scenarios {
+  with_server(() => {
+    _ = sign_up("ann")
+    (first, second) = (log_in("ann"), log_in("ann"))
+    expect first.post("/logout", "").status() == 204
+    expect first.get("/sheets").status() == 401
+    expect second.get("/sheets").status() == 200
+  })
 }
 
 test "a new password ends every earlier token, and keeps the member's answers" with scenarios {

@@ -10,6 +10,17 @@ pub fn listed(reply: Reply, list: Str, fields: Str) -> List<Text> {
   })
 }
 
+// Follows a list's `next` to its end, and reads each page as `listed` does. The path has a query.
+pub fn pages(client: TestClient, path: Str, list: Str, fields: Str) -> List<List<Text>> {
+  var page = client.get(path), found: List<List<Text>> = [listed(page, list, fields)]
+  while page.contains(`"next":`) {
+    page = client.get("{path}&from={page.text_at("next")}")
+    found.push(listed(page, list, fields))
+  }
+
+  found
+}
+
 pub fn invite(head: TestClient, name: Str) -> Reply {
   head.post("/invitations", json.object().put("name", name).finish())
 }
@@ -42,25 +53,16 @@ pub fn set_role(head: TestClient, name: Str, role: Str) -> Reply {
   head.put("/members/{name}/role", json.object().put("role", role).finish())
 }
 
-pub fn members_on(page: Reply) -> List<Text> { listed(page, "members", "name role") }
-
-// Follows the list through its pages.
 pub fn all_members(head: TestClient) -> List<Text> {
-  var page = head.get("/members?limit=2"), found = members_on(page)
-  while page.contains(`"next":`) {
-    page = head.get("/members?limit=2&from={page.text_at("next")}")
-    found.append(members_on(page))
-  }
-
-  found
+  pages(head, "/members?limit=2", "members", "name role").flat_map(page => copy page)
 }
 
 pub const yellow = `{"name":"Cadmium Yellow","standard":{"l":80,"a":0,"b":80}}`
 
-// Takes a reading as "L a b", and uses that as its label too.
-pub fn sample(reading: Str) -> Text {
+// Takes a reading as "L a b", which is its label too unless there's another.
+pub fn sample(reading: Str, label: Str? = none) -> Text {
   [l, a, b] = reading.words().list() else panic("a reading has three numbers")
-  "\{\"label\":\"{reading}\",\"measured\":\{\"l\":{l},\"a\":{a},\"b\":{b}}}"
+  "\{\"label\":\"{label else reading}\",\"measured\":\{\"l\":{l},\"a\":{a},\"b\":{b}}}"
 }
 
 // A lab with one color, and some people who have joined.
@@ -150,7 +152,9 @@ pub fn Scene.limits(self, version: Int, direction: Str) -> Text {
   ["pass_up_to", "fail_from"].map(field => reply.json_at("limits.{direction}.{field}")).join(" / ")
 }
 
-pub fn Scene.submit(self, reading: Str) -> Reply { @lab.post("{@color}/batches", sample(reading)) }
+pub fn Scene.submit(self, reading: Str, label: Str? = none) -> Reply {
+  @lab.post("{@color}/batches", sample(reading, label))
+}
 
 // Such as "failed beyond_limit v1".
 pub fn verdict(batch: Reply) -> Text {
@@ -207,9 +211,7 @@ const lots: List<(Str, Str)> = [
 
 // Returns the replies by label. That first study passes I, and refers the rest.
 pub fn Scene.submit_lots(self) -> Map<Text, Reply> {
-  Map.of(lots, ((label, reading)) => {
-    ("{label}", @lab.post("{@color}/batches", sample(reading).replace(reading, label)))
-  })
+  Map.of(lots, ((label, reading)) => ("{label}", @submit(reading, label)))
 }
 
 pub fn Scene.open_second_study(self, f: Reply) -> Reply {

@@ -135,3 +135,13 @@ test "a version that rounded its shares up still refers the rejected trial on it
     expect scene.lab.get("{scene.color}/batches").json_at("batches.0") == batch.json_at("batches.0")
   })
 }
+
+test "a rejection that uses as much of two limits lowers lighter before stronger" with scenarios {
+  with_server(() => {
+    scene = gray_panel(3)
+    accepted: List<Str> = ["50.4 0 0", "51 0 0", "50 0 0.4", "50 0 1"]
+    _ = scene.agree(scene.open(accepted + ["50.6 0 0.6"]), "yyyyn")
+    expect scene.limits(1, "lighter") == "0.40 / null"
+    expect scene.limits(1, "stronger") == "1.00 / null"
+  })
+}
