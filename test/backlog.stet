@@ -5,49 +5,15 @@ import json { Json }
 import settings
 import tasks
 import web
+import ./harness { Hundredths, Made, NewColor, NewStudy, Reading, Sample, Study }
 
-type Hundredths = Decimal(2)
-data Reading { l: Hundredths, a: Hundredths = 0, b: Hundredths = 0 }
-data Sample is Json { label: Text, measured: Reading }
-data NewColor is Json { name: Text, standard: Reading }
-data NewStudy is Json { trials: List<Sample>, panel: List<Text> }
-data Invitation is Json { code: Text }
-data Session is Json { token: Text }
-data Made is Json { id: Text }
-data Trial { code: Text, repeat_code: Text }
-data Study is Json { id: Text, trials: List<Trial>, identical_codes: List<Text> }
 data PlannedTrial { amount: Hundredths, batch: Text? }
 data DirectionPlan { direction: Text, waiting: Int, trials: List<PlannedTrial> }
 data Plan is Json { decidable: Int, directions: List<DirectionPlan> }
 data Rejudged is Json { passed: List<Made>, failed: List<Made>, referred: Int }
 
-const password = "a long password"
 const names: List<Text> = ["ann", "bo", "cy", "dee"]
 const batch_count = 10_000
-
-fn start() -> exec.Child {
-  program = settings.program("PROGRAM") else panic("PROGRAM isn't set")
-  options = exec.Start {
-    output: :pipe,
-    env: [
-      exec.Variable { name: "HEAD_NAME", value: "head" },
-      exec.Variable { name: "HEAD_PASSWORD", value: password },
-    ],
-    overrides: exec.any_environment(),
-  }
-
-  :started(server) = exec.start(program, options) else panic("the server didn't start")
-  if Exec.stream(server, :output)?.next() is none { panic("the server didn't start") }
-  server
-}
-
-fn client(url: Url, route: Url, field: Str, value: Str) -> web.Client {
-  var api = web.Client { site: web.site(url) }
-  body = json.object().put(field, value).put("password", password).finish()
-  token = api.post_json<Session>(route, body).token
-  api.auth = web.bearer_from_secret(copy token, url)
-  api
-}
 
 // No label is longer in JSON, where each of these characters takes six bytes.
 fn sample(lightness: Hundredths) -> Sample {
@@ -92,12 +58,9 @@ fn rejudge(lab: web.Client, color: Str) -> Text {
 
 fn main() {
   url = settings.url("URL") else panic("URL isn't set")
-  var server = start()
-  lab = client(url, "/login", "name", "head")
-  judges = names.map(name => {
-    invited = lab.post_json<Invitation>("/invitations", json.object().put("name", name).finish())
-    client(url, "/join", "code", invited.code)
-  })
+  var server = harness.start()
+  lab = harness.log_in_as_head(url)
+  judges = names.map(name => harness.admit(url, lab, name))
 
   gray = NewColor { name: "Gray", standard: Reading { l: 50 } }
   color = lab.post_json<Made>("/colors", json.encode(gray)).id
@@ -129,7 +92,7 @@ fn main() {
   }
 
   _ = exec.stop(server, :kill, 0s)
-  server = start()
+  server = harness.start()
   if rejudge(lab, color) != reply { panic("a repeat got another reply") }
   after = plan(lab, color)
   if after.decidable + after.directions[0].waiting > 0 { panic("a verdict is lost") }

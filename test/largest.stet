@@ -6,48 +6,13 @@ import random
 import settings
 import tasks
 import web
+import ./harness { Difference, Hundredths, Made, NewColor, NewStudy, Reading, Sample, Study }
 
-type Hundredths = Decimal(2)
-data Reading { l: Hundredths, a: Hundredths, b: Hundredths }
-data Sample is Json { label: Text, measured: Reading }
-data NewColor is Json { name: Text, standard: Reading }
-data NewStudy is Json { trials: List<Sample>, panel: List<Text> }
-data Invitation is Json { code: Text }
-data Session is Json { token: Text }
-data Made is Json { id: Text }
-data Difference { lightness: F64, intensity: F64, hue: F64 }
-data Trial { difference: Difference, code: Text, repeat_code: Text }
-data Study is Json { id: Text, trials: List<Trial>, identical_codes: List<Text> }
 data Closed is Json { tolerance_version: Int }
 data Verdict { outcome: Text, tolerance_version: Int }
 data Batch is Json { id: Text, verdict: Verdict }
 
-const password = "a long password"
 const yellow = Reading { l: 80, a: 0, b: 80 }
-
-fn start() -> exec.Child {
-  program = settings.program("PROGRAM") else panic("PROGRAM isn't set")
-  options = exec.Start {
-    output: :pipe,
-    env: [
-      exec.Variable { name: "HEAD_NAME", value: "head" },
-      exec.Variable { name: "HEAD_PASSWORD", value: password },
-    ],
-    overrides: exec.any_environment(),
-  }
-
-  :started(server) = exec.start(program, options) else panic("the server didn't start")
-  if Exec.stream(server, :output)?.next() is none { panic("the server didn't start") }
-  server
-}
-
-fn client(url: Url, route: Url, field: Str, value: Str) -> web.Client {
-  var api = web.Client { site: web.site(url) }
-  body = json.object().put(field, value).put("password", password).finish()
-  token = api.post_json<Session>(route, body).token
-  api.auth = web.bearer_from_secret(copy token, url)
-  api
-}
 
 // These judges mind an error of hue three times as much as one of lightness.
 fn is_acceptable(off: Difference) -> Bool {
@@ -89,13 +54,10 @@ fn random_trial(edit rng: random.Rng) -> Sample {
 
 fn main() {
   url = settings.url("URL") else panic("URL isn't set")
-  var server = start(), rng = random.new(1)
-  lab = client(url, "/login", "name", "head")
+  var server = harness.start(), rng = random.new(1)
+  lab = harness.log_in_as_head(url)
   names = List.filled_by(100, i => "judge{i}")
-  judges = tasks.map(names, max_tasks: 2, name => {
-    invited = lab.post_json<Invitation>("/invitations", json.object().put("name", name).finish())
-    client(url, "/join", "code", invited.code)
-  })
+  judges = tasks.map(names, max_tasks: 2, name => harness.admit(url, lab, name))
 
   color =
     lab.post_json<Made>("/colors", json.encode(NewColor { name: "Yellow", standard: yellow })).id
@@ -144,7 +106,7 @@ fn main() {
   if batches[1].verdict.outcome != "failed" { panic("a slightly greener yellow didn't fail") }
 
   _ = exec.stop(server, :kill, 0s)
-  server = start()
+  server = harness.start()
   for batch in batches {
     if lab.get_json<Batch>("/batches/{batch.id}") != batch { panic("a verdict is lost") }
   }
