@@ -48,7 +48,7 @@ pub fn answer(edit state: State, tx: Tx, id: Str, code: Str, given: Answer) {
   claim if succeeds { ballot_box.said(state, id, tx.user_id, code) == some(given) }
 
   // No judge is kept from answering a card of theirs.
-  claim if is_waiting_for(old state, tx.user_id, id, code) { succeeds }
+  claim if has_yet_to_answer(old state, tx.user_id, id, code) { succeeds }
 
   if not state.is_on_sheet(tx.user_id, id, code) { fail error.not_found() }
   _ = state.open_study(id)
@@ -57,7 +57,7 @@ pub fn answer(edit state: State, tx: Tx, id: Str, code: Str, given: Answer) {
   }
 }
 
-spec fn is_waiting_for(state: State, judge_id: Str, study_id: Str, code: Str) -> Bool {
+spec fn has_yet_to_answer(state: State, judge_id: Str, study_id: Str, code: Str) -> Bool {
   state.sheets.row((judge_id, study_id)) is some(sheet)
     and sheet.codes.has(code)
     and state.studies.row(study_id) is some(study)

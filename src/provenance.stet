@@ -3,7 +3,7 @@
 part of state
 
 // A new study seats each judge once, and gives each card a code of its own.
-pub spec fn State.has_planned_fairly(self, before: State) -> Bool {
+pub spec fn State.has_opened_fairly(self, before: State) -> Bool {
   every id: Text {
     if @studies.row(id) is some(study) and before.studies.row(id) is none {
       study.has_each_judge_once() and study.has_each_code_once()

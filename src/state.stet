@@ -218,7 +218,7 @@ pub State is saved_state.Stored {
     // The rest are only proved. Checking them on each write would do the work a second time.
     if not tx.skips_proof {
       proved require if before.is_valid() { after.is_valid() }
-      proved require after.has_planned_fairly(before)
+      proved require after.has_opened_fairly(before)
       proved require after.has_added_fairly(before)
       proved require after.has_counted_fairly(before)
       proved require after.has_used_all_evidence(before)

@@ -9,8 +9,8 @@ import ./paging { Paging }
 import ./panel { quorum }
 import ./planning { Plan }
 import ./roles { Role }
-import ./state { database, is_waiting, State }
-import ./study { Entry, Judge, max_judges, max_trials, plan, Sample, Study }
+import ./state { database, is_referred, State }
+import ./study { Entry, Judge, max_judges, max_trials, new_study, Sample, Study }
 import ./study_view { StudyView }
 
 pub fn add_routes(edit router: http.Router<Text>) {
@@ -47,7 +47,7 @@ fn open(caller: Staff<Text>, request: Request, id: Str, new: NewStudy) -> Respon
     }
 
     entries = new.trials.map(sample => Entry { sample }) + referred(state, id, new.batches)
-    study = plan(id, entries, seat(tx, new.panel))
+    study = new_study(id, entries, seat(tx, new.panel))
     study_id = tx.new_id()
     begin(edit state, study_id, study)
     Created(study_view.of(state, study_id)).respond()
@@ -55,7 +55,7 @@ fn open(caller: Staff<Text>, request: Request, id: Str, new: NewStudy) -> Respon
 }
 
 fn begin(edit state: State, study_id: Str, study: Study) {
-  proved require study.has_each_batch_once() and state.has_waiting_batches(study)
+  proved require study.has_each_batch_once() and state.has_referred_batches(study)
 
   claim if succeeds and (old state).has_one_open_study_each() { state.has_one_open_study_each() }
   claim if succeeds and (old state).views_only_referrals() { state.views_only_referrals() }
@@ -82,7 +82,7 @@ fn referred(state: State, color_id: Str, batch_ids: [Text]) -> List<Entry> {
   claim if succeeds {
     result.size == batch_ids.size and every at, entry in result {
       entry.batch == some(batch_ids[at])
-        and is_waiting(state.batches.row(batch_ids[at]), color_id, entry.sample)
+        and is_referred(state.batches.row(batch_ids[at]), color_id, entry.sample)
         and every earlier in 0..at { batch_ids[earlier] != batch_ids[at] }
     }
   }

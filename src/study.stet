@@ -94,7 +94,7 @@ spec fn is_distinct(codes: [Text]) -> Bool {
 // The order in which one judge sees the cards. It says nothing about what's on them.
 pub data Sheet { codes: List<Text> }
 
-pub fn plan(color: Str, entries: [Entry], panel: [Judge]) -> Study {
+pub fn new_study(color: Str, entries: [Entry], panel: [Judge]) -> Study {
   require 1 <= entries.size <= max_trials, quorum <= panel.size <= max_judges
 
   claim result.color == color and result.panel == panel and result.status is :open

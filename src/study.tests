@@ -1,6 +1,6 @@
-fn planned(trial_count: Size) -> Study {
+fn study_of(trial_count: Size) -> Study {
   sample = Sample { label: "T", measured: Reading { l: 50, a: 0, b: 0 } }
-  plan(
+  new_study(
     "gray",
     List.filled(trial_count, Entry { sample }),
     List.filled(3, Judge { id: "1", name: "ann" }),
@@ -9,7 +9,7 @@ fn planned(trial_count: Size) -> Study {
 
 test "a sheet has each trial twice and some identical pairs, all under different codes" {
   (trials, identical) = each((1, 4), (14, 4), (15, 5), (100, 33))
-  study = planned(trials)
+  study = study_of(trials)
   codes = Set.of(study.new_sheet().codes)
   expect study.identical_codes.size == identical
   expect study.new_sheet().codes.size == codes.size and codes.size == 2 * trials + identical
@@ -20,7 +20,7 @@ test "a sheet has each trial twice and some identical pairs, all under different
 test "neither a card's place nor its code's size gives away an identical pair" {
   var places = Set<Int>(), ranks = Set<Int>()
   for _ in 0..200 {
-    study = planned(2)
+    study = study_of(2)
     codes = study.new_sheet().codes
     places.add(codes.find(study.identical_codes[0]) else panic("it's on the sheet"))
     ranks.add(codes.count(code => code < study.identical_codes[0]))
@@ -34,7 +34,7 @@ test "no two cards give each other away, by their places or by their codes" {
   var places = Set<(Int, Int, Int, Int)>(), ranks = Set<(Int, Int, Int, Int)>()
   var last_digits = Set<(Int, Text)>()
   for _ in 0..1_000 {
-    study = planned(1)
+    study = study_of(1)
     cards = study.trials.flat_map(trial => [trial.code, trial.repeat_code]) + study.identical_codes
     codes = study.new_sheet().codes
     place = cards.map(card => codes.find(card) else panic("it's on the sheet"))

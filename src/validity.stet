@@ -25,22 +25,22 @@ pub spec fn State.has_one_open_study_each(self) -> Bool {
   }
 }
 
-// An open study shows each of its batches once, and they're still waiting for it.
+// An open study shows each of its batches once, and they're still referred.
 pub spec fn State.views_only_referrals(self) -> Bool {
   every id: Text {
     if @studies.row(id) is some(study) and study.status is :open {
-      study.has_each_batch_once() and @has_waiting_batches(study)
+      study.has_each_batch_once() and @has_referred_batches(study)
     }
   }
 }
 
-pub spec fn State.has_waiting_batches(self, study: Study) -> Bool {
+pub spec fn State.has_referred_batches(self, study: Study) -> Bool {
   every trial in study.trials {
-    if trial.batch is some(id) { is_waiting(@batches.row(id), study.color, trial.sample) }
+    if trial.batch is some(id) { is_referred(@batches.row(id), study.color, trial.sample) }
   }
 }
 
-pub spec fn is_waiting(row: Batch?, color_id: Str, sample: Sample) -> Bool {
+pub spec fn is_referred(row: Batch?, color_id: Str, sample: Sample) -> Bool {
   row is some(batch)
     and batch.color == color_id
     and batch.sample == sample
