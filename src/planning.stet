@@ -21,7 +21,13 @@ pub data Plan { tolerance_version: Int?, decidable: Int, directions: List<Direct
 pub Plan is Json { writes_null = true }
 
 // A referred batch that the latest version would still refer.
-data Referral { id: Text, difference: Difference, waits_in: List<Direction>, can_be_shown: Bool }
+data Referral {
+  id: Text,
+  difference: Difference,
+  waits_in: List<Direction>,
+  has_split_a_panel: Bool,
+  is_in_open_study: Bool,
+}
 
 pub fn plan(state: State, color_id: Str) -> Plan {
   // Each target tests just its own direction.
@@ -151,17 +157,24 @@ spec fn is_close(off: Difference, direction: Direction, amount: Amount) -> Bool 
   off.tests_only(direction) and -10 <= off.amount(direction).units - amount.units <= 10
 }
 
+spec fn is_free_and_close(referral: Referral, direction: Direction, amount: Amount) -> Bool {
+  not referral.is_in_open_study
+    and not referral.has_split_a_panel
+    and is_close(referral.difference, direction, amount)
+}
+
 fn still_referred(state: State, limits: Tolerance, id: Str) -> Referral? {
   batch = state.batch(id)
   if limits.judge(batch.difference).outcome is not :referred { return none }
 
-  // Only a panel refers a batch a second time, so one that has split a panel still says so.
-  can_be_shown = batch.verdict.reason is not :panel_split and not state.is_in_open_study(id)
   Referral {
     id,
     difference: batch.difference,
     waits_in: waits_in(limits, batch.difference),
-    can_be_shown,
+
+    // Only a panel refers a batch a second time, so one that has split a panel still says so.
+    has_split_a_panel: batch.verdict.reason is :panel_split,
+    is_in_open_study: state.is_in_open_study(id),
   }
 }
 
@@ -225,8 +238,7 @@ fn plan_for(
     if trial.batch is some(id) {
       any each in referrals {
         each.id == id
-          and each.can_be_shown
-          and is_close(each.difference, direction, trial.amount)
+          and is_free_and_close(each, direction, trial.amount)
           and each.difference.amount(direction) > limit.pass_up_to
           and not is_disputed(
             findings,
@@ -240,15 +252,12 @@ fn plan_for(
 
   waiting = referrals.filter(each => each.waits_in.has(direction))
   disputed = disputed_range(findings, direction, limit.pass_up_to)
-  worth_showing = waiting.filter(each => {
-    amount = each.difference.amount(direction)
-    amount > limit.pass_up_to and not is_in(disputed, amount)
-  })
 
   var trials = List<PlannedTrial>()
   for amount in amounts_to_try(limit, disputed) {
     target = target_for(standard, amount, direction) else continue
-    batch = stand_in(worth_showing, direction, amount, trials)
+    need = Need { direction, amount, passing: limit.pass_up_to, disputed }
+    batch = nearest_stand_in(waiting, need, trials)
     trials.push(PlannedTrial { amount, target, batch })
   }
 
@@ -316,32 +325,42 @@ fn halfway(low: Amount, high: Amount) -> List<Amount> {
   if high - low < 0.12 { [] } else { [low + (high - low).div(2, :down)] }
 }
 
+// A trial that the plan asks for, and the errors in its direction that no panel is asked about.
+data Need { direction: Direction, amount: Amount, passing: Amount, disputed: Range? }
+
 // Picks a batch to show instead of mixing a trial. The batches come oldest first, and `min_by`
 // keeps the first of a tie.
-fn stand_in(
-  batches: [Referral],
-  direction: Direction,
-  amount: Amount,
-  earlier: [PlannedTrial],
-) -> Text? {
+fn nearest_stand_in(batches: [Referral], need: Need, earlier: [PlannedTrial]) -> Text? {
   claim if result is some(id) {
     any each in batches {
-      each.id == id and each.can_be_shown and is_close(each.difference, direction, amount)
+      each.id == id
+        and is_free_and_close(each, need.direction, need.amount)
+        and each.difference.amount(need.direction) > need.passing
+        and not is_in(need.disputed, each.difference.amount(need.direction))
     }
   }
 
-  fitting = batches.filter(each => {
-    each.can_be_shown
-      and each.difference.tests_only(direction)
-      and each.distance_from(amount, direction) <= 0.1
-      and not earlier.any(trial => trial.batch == some(each.id))
-  })
-
-  fitting.min_by(each => each.distance_from(amount, direction))?.id
+  batches
+    .filter(each => each.is_stand_in_for(need, earlier))
+    .min_by(each => each.distance_from(need))?.id
 }
 
-fn Referral.distance_from(self, amount: Amount, direction: Direction) -> Hundredths {
-  (@difference.amount(direction) - amount).abs()
+const max_stand_in_distance: Amount = 0.1
+
+// This is the whole rule for whether a batch can be shown instead of a trial.
+fn Referral.is_stand_in_for(self, need: Need, earlier: [PlannedTrial]) -> Bool {
+  if @is_in_open_study or @has_split_a_panel { return false }
+
+  off = @difference.amount(need.direction)
+  off > need.passing
+    and not is_in(need.disputed, off)
+    and @distance_from(need) <= max_stand_in_distance
+    and @difference.tests_only(need.direction)
+    and not earlier.any(trial => trial.batch == some(@id))
+}
+
+fn Referral.distance_from(self, need: Need) -> Hundredths {
+  (@difference.amount(need.direction) - need.amount).abs()
 }
 
 // Rounding moves a target by under 0.01, which is too little to test another direction when no
