@@ -297,32 +297,48 @@ fn amounts_to_try(limit: Limit, disputed: Range?) -> List<Amount> {
   // The fit puts `fail_from` above every trial that wasn't rejected.
   require if disputed is some(range) {
     limit.pass_up_to < range.start <= range.end
-      and not (limit.fail_from is some(least) and range.end >= least)
+      and not (limit.fail_from is some(failing) and range.end >= failing)
   }
 
   // No panel is asked about an error that already passes, or already fails.
   claim every amount in result {
     amount.units >= limit.pass_up_to.units + 6
-      and not (limit.fail_from is some(least) and amount >= least)
+      and not (limit.fail_from is some(failing) and amount >= failing)
   }
 
   claim every amount in result { not is_in(disputed, amount) }
 
-  passing = limit.pass_up_to
-  if disputed is some(Range { start, end }) {
-    least = limit.fail_from else return halfway(passing, start) + [end + 0.4]
-    return halfway(passing, start) + halfway(end, least)
-  }
+  if disputed is some(range) { amounts_around(range, limit) } else { amounts_past(limit) }
+}
 
-  failing = limit.fail_from else return [passing + 0.4, passing + 1]
+// How far a trial goes past what's known, in a direction that has no `fail_from`.
+const short_step: Amount = 0.4
+const long_step: Amount = 1
+
+// Limits that are any closer together are settled.
+const min_gap_for_thirds: Amount = 0.2
+
+// The amounts for a direction that has no disputed range.
+fn amounts_past(limit: Limit) -> List<Amount> {
+  passing = limit.pass_up_to
+  failing = limit.fail_from else return [passing + short_step, passing + long_step]
   gap = failing - passing
-  if gap < 0.2 { return [] }  // The direction is settled.
+  if gap < min_gap_for_thirds { return [] }
   [passing + gap.div(3, :down), passing + (gap * 2).div(3, :down)]
 }
 
+// Works in from each side of a disputed range.
+fn amounts_around(disputed: Range, limit: Limit) -> List<Amount> {
+  below = halfway(limit.pass_up_to, disputed.start)
+  failing = limit.fail_from else return below + [disputed.end + short_step]
+  below + halfway(disputed.end, failing)
+}
+
+const min_gap_for_halves: Amount = 0.12
+
 // Returns nothing if the two are too close to be worth a trial.
 fn halfway(low: Amount, high: Amount) -> List<Amount> {
-  if high - low < 0.12 { [] } else { [low + (high - low).div(2, :down)] }
+  if high - low < min_gap_for_halves { [] } else { [low + (high - low).div(2, :down)] }
 }
 
 // A trial that the plan asks for, and the errors in its direction that no panel is asked about.
