@@ -9,6 +9,7 @@ import ./panel { quorum, Standing, Tally }
 import ./state { is_all_evidence, State, Verdict, Version }
 import ./study { Study }
 import ./tolerance { after_viewing }
+import ./verdicts { give_verdict, has_new_verdict }
 
 pub fn close(edit state: State, tx: Tx, study_id: Str) {
   var study = state.open_study(study_id)
@@ -73,7 +74,7 @@ fn publish(edit state: State, tx: Tx, color: Text, study_id: Str, findings: [Fin
 
 // Each is still referred, since only a color's one open study can decide its batches.
 fn decide_batches(edit state: State, tx: Tx, study: Study, tallies: [Tally], version: Int) {
-  claim has_decided(state, old state, study, tallies, version, study.trials.size)
+  claim has_decided(state, old state, study, tallies, version, tx.now, study.trials.size)
   claim every id: Text {
     (state.batches.row(id) is none) == ((old state).batches.row(id) is none)
   }
@@ -85,13 +86,11 @@ fn decide_batches(edit state: State, tx: Tx, study: Study, tallies: [Tally], ver
     }
 
     // Only the batches of the trials so far have changed.
-    invariant has_decided(state, old state, study, tallies, version, at)
+    invariant has_decided(state, old state, study, tallies, version, tx.now, at)
 
     id = trial.batch else continue
-    var batch = state.batches.get(id) else panic("a batch is never removed")
-    batch.earlier.push(batch.verdict)
-    batch.verdict = Verdict { version, reason: after_viewing(tallies[at].consensus()), at: tx.now }
-    state.batches.put(id, batch)
+    reason = after_viewing(tallies[at].consensus())
+    give_verdict(edit state, id, Verdict { version, reason, at: tx.now })
   }
 }
 
@@ -102,6 +101,7 @@ spec fn has_decided(
   study: Study,
   tallies: [Tally],
   version: Int,
+  now: Moment,
   done: Int,
 ) -> Bool {
   if study.has_each_batch_once()
@@ -109,14 +109,8 @@ spec fn has_decided(
       and study.trials.size == tallies.size {
     (every at in 0..done {
       if study.trials[at].batch is some(id) {
-        was.batches.row(id) is some(previous)
-          and state.batches.row(id) is some(batch)
-          and batch.color == previous.color
-          and batch.sample == previous.sample
-          and batch.difference == previous.difference
-          and batch.earlier == previous.earlier + [previous.verdict]
-          and batch.verdict.version == version
-          and batch.verdict.reason == after_viewing(tallies[at].consensus())
+        reason = after_viewing(tallies[at].consensus())
+        has_new_verdict(state, was, id, Verdict { version, reason, at: now })
       }
     })
       and every id: Text {

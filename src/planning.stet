@@ -117,9 +117,7 @@ spec fn can_stand_in(
     and batch.color == color_id
     and batch.verdict.reason is :between_limits | :untested_direction
     and is_close(batch.difference, direction, amount)
-    and not any study_id: Text {
-      state.studies.row(study_id) is some(study) and study.is_showing(id)
-    }
+    and not state.has_open_study_of(id)
 }
 
 spec fn latest_limits(state: State, color_id: Str) -> Tolerance {

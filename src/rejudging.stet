@@ -4,6 +4,7 @@ import json { Json }
 import server/saved_state { Tx }
 import ./state { State, Verdict }
 import ./tolerance { Outcome, Reason, Tolerance }
+import ./verdicts { give_verdict, has_new_verdict }
 
 pub data Decided { id: Text, label: Text }
 
@@ -104,10 +105,7 @@ fn save(edit state: State, due: [Decision], version: Int, now: Moment) {
   }
 
   for each in due {
-    var batch = state.batch(each.id)
-    batch.earlier.push(batch.verdict)
-    batch.verdict = Verdict { version, reason: each.reason, at: now }
-    state.batches.put(each.id, batch)
+    give_verdict(edit state, each.id, Verdict { version, reason: each.reason, at: now })
   }
 }
 
@@ -116,17 +114,5 @@ spec fn is_due(state: State, color_id: Str, limits: Tolerance, id: Str) -> Bool 
     and batch.color == color_id
     and batch.verdict.reason.outcome is :referred
     and limits.judge(batch.difference).outcome is not :referred
-    and not any study_id: Text {
-      state.studies.row(study_id) is some(study) and study.is_showing(id)
-    }
-}
-
-spec fn has_new_verdict(state: State, was: State, id: Str, verdict: Verdict) -> Bool {
-  was.batches.row(id) is some(previous)
-    and state.batches.row(id) is some(batch)
-    and batch.color == previous.color
-    and batch.sample == previous.sample
-    and batch.difference == previous.difference
-    and batch.earlier == previous.earlier + [previous.verdict]
-    and batch.verdict == verdict
+    and not state.has_open_study_of(id)
 }

@@ -109,11 +109,16 @@ pub fn State.is_open(self, study_id: Str) -> Bool {
 }
 
 pub fn State.is_in_open_study(self, batch_id: Str) -> Bool {
-  claim result == any id: Text {
-    @studies.row(id) is some(study) and study.is_showing(batch_id)
-  }
+  claim result == @has_open_study_of(batch_id)
 
   @studies.count_by(it => it.open_batch, batch_id) > 0
+}
+
+// What `is_in_open_study` has to find, stated by the rows and not by the index.
+pub spec fn State.has_open_study_of(self, batch_id: Str) -> Bool {
+  any id: Text {
+    @studies.row(id) is some(study) and study.is_showing(batch_id)
+  }
 }
 
 pub fn State.is_judging(self, member_id: Str) -> Bool {
