@@ -17,8 +17,12 @@ import ./ballot_box
 import ./batches
 import ./closing
 import ./colors
+import ./handover
 import ./invitations
+import ./member_list
+import ./passwords
 import ./rejudging
+import ./role_changes
 import ./roles { Role }
 import ./secrecy
 import ./sheets
@@ -49,22 +53,25 @@ claim never uses members.sign_up_as_guest
 claim never uses members.set_password
 claim never uses account.reset_password
 
-// Only one route changes anyone's role. Otherwise only a start does, as it adds a new head.
-claim never uses members.set_role except [accounts.set_role, accounts.hand_over]
-claim never uses accounts.hand_over except [accounts.add_head]
+// Every change of role goes through `give_role`, so nobody leaves the lab without a record of it.
+claim never uses members.set_role except [role_changes.give_role]
 
-// Nobody leaves the lab without a record of it.
-claim never uses members.set_role except [accounts.give_role]
+// Only one route calls that. Otherwise only a start does, as it adds a new head.
+claim never uses role_changes.give_role except [role_changes.set_role, handover.hand_over]
+claim never uses handover.hand_over except [handover.add_head]
 
 fn add_routes(edit router: http.Router<Text>) {
   claim before http.Router.adds(_, route, _) {
     route.entry is :staff or is_for_panelists(route.text)
   }
 
-  claim never uses accounts.add_head
+  claim never uses handover.add_head
 
   accounts.add_routes(edit router)
+  passwords.add_routes(edit router)
   invitations.add_routes(edit router)
+  member_list.add_routes(edit router)
+  role_changes.add_routes(edit router)
   colors.add_routes(edit router)
   studies.add_routes(edit router)
   sheets.add_routes(edit router)
@@ -118,7 +125,7 @@ fn main() {
   // Check the settings first, since opening the data may upgrade it, and that can't be undone.
   http_config.validate(host)
   with saved_state.Store = database.open() {
-    accounts.add_head()
+    handover.add_head()
     cores.each(config.core_count(port), _ => serve(host, port))
   }
 }
