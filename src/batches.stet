@@ -1,10 +1,11 @@
 // The lab's routes for judging production batches.
 import error
+import format { Flat }
 import json { Json }
 import server/http { Created, Reply, Request, Response, Staff }
 import server/verbs { Verbs }
 import ./cielab { Difference, difference, Direction, Reading }
-import ./paging { PageSize }
+import ./paging { Paging }
 import ./rejudging
 import ./state { Batch, database, State, Verdict }
 import ./study { Sample }
@@ -79,7 +80,8 @@ fn rejudge(caller: Staff<Text>, request: Request, id: Str) -> Response {
   })
 }
 
-data Wanted is http.Query { outcome: Outcome?, from: Text = "", limit: PageSize = 50 }
+// The paging's `from` and `limit` come beside `outcome` in the query.
+data Wanted is http.Query { outcome: Outcome?, paging: Flat<Paging> }
 data BatchList is Json { batches: List<BatchView>, next: Text? }
 
 fn list(_: Staff<Text>, request: Request, id: Str, wanted: Wanted) -> BatchList {
@@ -91,7 +93,8 @@ fn list(_: Staff<Text>, request: Request, id: Str, wanted: Wanted) -> BatchList 
       state.batches.all_with_key(it => it.color, id)
     }
 
-    page = rows.page(wanted.from, wanted.limit, (batch_id, batch) => view(state, batch_id, batch))
+    paging = wanted.paging.value
+    page = rows.page(paging.from, paging.limit, (batch_id, batch) => view(state, batch_id, batch))
     BatchList { batches: page.items, next: page.next }
   })
 }

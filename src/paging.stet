@@ -1,7 +1,7 @@
 // What every list route reads from its query.
 import server/http
 
-pub type PageSize = Int where 1 <= it <= 100
+type PageSize = Int where 1 <= it <= 100
 
 // `from` is the `next` of the page before.
 pub data Paging { from: Text = "", limit: PageSize = 50 }

@@ -139,6 +139,7 @@ test "batches are listed by their latest outcome, oldest first" with scenarios {
     expect scene.labels_by_page("outcome=passed") == [["C"]]
     expect scene.labels_by_page("outcome=failed&limit=1") == [["B"], ["D"]]
     expect scene.lab.get("{scene.color}/batches?outcome=split").status() == 400
+    expect scene.lab.get("{scene.color}/batches?limit=101").text_at("field") == "limit"
 
     _ = scene.agree(scene.review(batches[..1]), "n")
     viewed = scene.lab.get(batch_path(batches[0]))
