@@ -18,24 +18,7 @@ type Noticed = List<Amount?> where it.size == Direction.all.size
 pub fn fit(findings: [Finding]) -> Tolerance {
   claim never panics
   claim terminates
-
-  claim every direction: Direction {
-    result.limit(direction).is_tested == findings.any(each => each.difference.tests(direction))
-  }
-
-  claim every direction: Direction {
-    was_accepted(findings, direction, result.limit(direction).pass_up_to)
-  }
-
-  claim every finding in findings {
-    if finding.consensus is not :accepted { not result.is_within(finding.difference) }
-  }
-
-  claim every finding in findings {
-    if finding.consensus is not :rejected {
-      result.judge(finding.difference).outcome is not :failed
-    }
-  }
+  claim is_safe_fit(result, findings)
 
   claim every direction: Direction {
     if result.limit(direction).fail_from is some(least) {
@@ -53,8 +36,7 @@ pub fn fit(findings: [Finding]) -> Tolerance {
   claim every direction: Direction {
     if result.limit(direction).fail_from is some(least) {
       any finding in findings {
-        finding.consensus is :rejected
-          and finding.difference.tests(direction)
+        finding.is_rejected_in(direction)
           and finding.difference.amount(direction) == least
           and has_no_other_suspect(findings, result, finding.difference, direction)
       }
@@ -75,8 +57,6 @@ pub fn fit(findings: [Finding]) -> Tolerance {
     is_only_lowered_for_cause(findings, direction, result.limit(direction).pass_up_to)
   }
 
-  claim is_safe_fit(result, findings)
-
   tested = Direction.all.map(direction => findings.any(each => each.difference.tests(direction)))
   noticed: Noticed = Direction.all.map(direction => least_noticed(findings, direction))
   var passing = Tolerance.from_limits(direction => Limit {
@@ -91,7 +71,8 @@ pub fn fit(findings: [Finding]) -> Tolerance {
   })
 }
 
-// The limits are exact, rest on these findings, and contradict none of them.
+// The limits are exact. A direction is tested if a trial tested it, and passes up to an amount that
+// was accepted. No trial would pass that wasn't accepted, or fail that wasn't rejected.
 pub spec fn is_safe_fit(limits: Tolerance, findings: [Finding]) -> Bool {
   limits.is_exact
     and (every direction: Direction {
@@ -116,8 +97,7 @@ pub proof fn nothing_passes_on_a_guess(findings: [Finding], batch: Difference) {
   claim if fit(findings).judge(batch).outcome is :passed {
     every direction: Direction {
       batch.amount(direction) == 0 or any finding in findings {
-        finding.consensus is :accepted
-          and finding.difference.tests(direction)
+        finding.is_accepted_in(direction)
           and finding.difference.amount(direction) >= batch.amount(direction)
       }
     }
@@ -152,8 +132,7 @@ pub proof fn nothing_fails_on_a_guess(findings: [Finding], batch: Difference) {
   claim if fit(findings).judge(batch).outcome is :failed {
     any direction: Direction {
       any finding in findings {
-        finding.consensus is :rejected
-          and finding.difference.tests(direction)
+        finding.is_rejected_in(direction)
           and finding.difference.amount(direction) <= batch.amount(direction)
       }
     }
@@ -173,10 +152,20 @@ pub proof fn nothing_fails_for_another_error(findings: [Finding], direction: Dir
   }
 }
 
+// A panel rejected this trial, and it tests the direction.
+spec fn Finding.is_rejected_in(self, direction: Direction) -> Bool {
+  @consensus is :rejected and @difference.tests(direction)
+}
+
+// A panel accepted this trial, and it tests the direction.
+spec fn Finding.is_accepted_in(self, direction: Direction) -> Bool {
+  @consensus is :accepted and @difference.tests(direction)
+}
+
 // The trial doesn't test the direction, and no panel rejected so little in a trial that did.
 spec fn is_slight(findings: [Finding], off: Difference, direction: Direction) -> Bool {
   not off.tests(direction) and every finding in findings {
-    if finding.consensus is :rejected and finding.difference.tests(direction) {
+    if finding.is_rejected_in(direction) {
       off.amount(direction) < finding.difference.amount(direction)
     }
   }
@@ -186,7 +175,7 @@ spec fn is_slight(findings: [Finding], off: Difference, direction: Direction) ->
 spec fn has_noticed_all(findings: [Finding], noticed: Noticed) -> Bool {
   every direction: Direction {
     every finding in findings {
-      if finding.consensus is :rejected and finding.difference.tests(direction) {
+      if finding.is_rejected_in(direction) {
         noticed[Int(direction)] is some(least) and least <= finding.difference.amount(direction)
       }
     }
@@ -198,9 +187,7 @@ spec fn has_noticed_no_more(findings: [Finding], noticed: Noticed) -> Bool {
   every direction: Direction {
     if noticed[Int(direction)] is some(least) {
       any finding in findings {
-        finding.consensus is :rejected
-          and finding.difference.tests(direction)
-          and finding.difference.amount(direction) == least
+        finding.is_rejected_in(direction) and finding.difference.amount(direction) == least
       }
     }
   }
@@ -212,8 +199,7 @@ spec fn is_clear_rejection(
   finding: Finding,
   direction: Direction,
 ) -> Bool {
-  finding.consensus is :rejected
-    and finding.difference.tests(direction)
+  finding.is_rejected_in(direction)
     and has_no_other_suspect(findings, fitted, finding.difference, direction)
     and every other in findings {
       other.consensus is :rejected
@@ -243,9 +229,7 @@ spec fn is_only_lowered_for_cause(
   limit: Amount,
 ) -> Bool {
   every good in findings {
-    if good.consensus is :accepted
-        and good.difference.tests(direction)
-        and good.difference.amount(direction) > limit {
+    if good.is_accepted_in(direction) and good.difference.amount(direction) > limit {
       any doubted in findings {
         doubted.consensus is not :accepted
           and limit < doubted.difference.amount(direction) <= good.difference.amount(direction)
@@ -259,8 +243,7 @@ spec fn is_only_lowered_for_cause(
 spec fn is_unexplained(findings: [Finding], off: Difference) -> Bool {
   every direction: Direction {
     is_slight(findings, off, direction) or any finding in findings {
-      finding.consensus is :accepted
-        and finding.difference.tests(direction)
+      finding.is_accepted_in(direction)
         and finding.difference.amount(direction) >= off.amount(direction)
     }
   }
@@ -269,9 +252,7 @@ spec fn is_unexplained(findings: [Finding], off: Difference) -> Bool {
 // A panel accepted a trial that tested the direction by this amount, unless it's no error at all.
 spec fn was_accepted(findings: [Finding], direction: Direction, amount: Amount) -> Bool {
   amount == 0 or any finding in findings {
-    finding.consensus is :accepted
-      and finding.difference.tests(direction)
-      and finding.difference.amount(direction) == amount
+    finding.is_accepted_in(direction) and finding.difference.amount(direction) == amount
   }
 }
 
@@ -280,7 +261,7 @@ fn largest_accepted(findings: [Finding], direction: Direction, below: Amount?) -
   claim was_accepted(findings, direction, result)
   claim if below is some(ceiling) { result == 0 or result < ceiling }
   claim every finding in findings {
-    if finding.consensus is :accepted and finding.difference.tests(direction) {
+    if finding.is_accepted_in(direction) {
       finding.difference.amount(direction) <= result
         or (below is some(ceiling) and finding.difference.amount(direction) >= ceiling)
     }
@@ -300,16 +281,14 @@ fn largest_accepted(findings: [Finding], direction: Direction, below: Amount?) -
 // Returns none if no rejected trial tests the direction.
 fn least_noticed(findings: [Finding], direction: Direction) -> Amount? {
   claim every finding in findings {
-    if finding.consensus is :rejected and finding.difference.tests(direction) {
+    if finding.is_rejected_in(direction) {
       result is some(least) and least <= finding.difference.amount(direction)
     }
   }
 
   claim if result is some(least) {
     any finding in findings {
-      finding.consensus is :rejected
-        and finding.difference.tests(direction)
-        and finding.difference.amount(direction) == least
+      finding.is_rejected_in(direction) and finding.difference.amount(direction) == least
     }
   }
 
@@ -464,8 +443,7 @@ fn least_rejected(
 
   claim if result is some(least) {
     any finding in findings {
-      finding.consensus is :rejected
-        and finding.difference.tests(direction)
+      finding.is_rejected_in(direction)
         and finding.difference.amount(direction) == least
         and has_no_other_suspect(findings, fitted, finding.difference, direction)
     }
