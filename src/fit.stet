@@ -1,19 +1,22 @@
 // Fitting a tolerance to what panels made of their trials.
 //
+// Each `pass_up_to` starts at the largest error that was accepted. `narrow` lowers them until no
+// rejected or split trial would pass, and `fail_from_for` then finds where each direction fails.
+//
 // Nothing is interpolated: each limit is an amount that a panel really saw.
 import ./cielab { Amount, Difference, Direction }
 import ./panel { Consensus }
 import ./tolerance {
-  adds_up_to_at_most_one, is_all_tested, reaches_a_limit, Limit, Tolerance, whole_allowance,
-  worse_stays_outside,
+  adds_up_to_at_most_one, is_all_tested, reaches_a_limit, Limit, Tolerance, worse_stays_outside,
 }
 
 // What a panel made of one trial.
 pub data Finding { difference: Difference, consensus: Consensus }
   where Direction.all.any(direction => difference.tests(direction))
 
-// For each of `Direction.all`, the smallest error among the rejected trials that test it.
-type Noticed = List<Amount?> where it.size == Direction.all.size
+// For each of `Direction.all`, the smallest error among the rejected trials that test it. People
+// are known to mind that much, so it's too large to be a trace.
+type LeastRejections = List<Amount?> where it.size == Direction.all.size
 
 pub fn fit(findings: [Finding]) -> Tolerance {
   claim never panics
@@ -58,16 +61,16 @@ pub fn fit(findings: [Finding]) -> Tolerance {
   }
 
   tested = Direction.all.map(direction => findings.any(each => each.difference.tests(direction)))
-  noticed: Noticed = Direction.all.map(direction => least_noticed(findings, direction))
+  rejections: LeastRejections = Direction.all.map(direction => least_rejection(findings, direction))
   var passing = Tolerance.from_limits(direction => Limit {
     pass_up_to: largest_accepted(findings, direction, below: none),
   })
 
-  narrow(edit passing, findings, noticed)
+  narrow(edit passing, findings, rejections)
   Tolerance.from_limits(direction => Limit {
     is_tested: tested[Int(direction)],
     pass_up_to: passing.limit(direction).pass_up_to,
-    fail_from: least_rejected(findings, direction, passing, noticed),
+    fail_from: fail_from_for(findings, direction, passing, rejections),
   })
 }
 
@@ -171,21 +174,21 @@ spec fn is_slight(findings: [Finding], off: Difference, direction: Direction) ->
   }
 }
 
-// No rejected trial tests a direction by less than `noticed` says.
-spec fn has_noticed_all(findings: [Finding], noticed: Noticed) -> Bool {
+// No rejected trial tests a direction by less than `rejections` says.
+spec fn misses_no_rejection(findings: [Finding], rejections: LeastRejections) -> Bool {
   every direction: Direction {
     every finding in findings {
       if finding.is_rejected_in(direction) {
-        noticed[Int(direction)] is some(least) and least <= finding.difference.amount(direction)
+        rejections[Int(direction)] is some(least) and least <= finding.difference.amount(direction)
       }
     }
   }
 }
 
-// Each amount in `noticed` is that of a rejected trial that tests its direction.
-spec fn has_noticed_no_more(findings: [Finding], noticed: Noticed) -> Bool {
+// Each amount in `rejections` is that of a rejected trial that tests its direction.
+spec fn has_only_rejections(findings: [Finding], rejections: LeastRejections) -> Bool {
   every direction: Direction {
-    if noticed[Int(direction)] is some(least) {
+    if rejections[Int(direction)] is some(least) {
       any finding in findings {
         finding.is_rejected_in(direction) and finding.difference.amount(direction) == least
       }
@@ -279,7 +282,7 @@ fn largest_accepted(findings: [Finding], direction: Direction, below: Amount?) -
 }
 
 // Returns none if no rejected trial tests the direction.
-fn least_noticed(findings: [Finding], direction: Direction) -> Amount? {
+fn least_rejection(findings: [Finding], direction: Direction) -> Amount? {
   claim every finding in findings {
     if finding.is_rejected_in(direction) {
       result is some(least) and least <= finding.difference.amount(direction)
@@ -300,8 +303,8 @@ fn least_noticed(findings: [Finding], direction: Direction) -> Amount? {
 
 // Lowers the limits until they leave out every trial that wasn't accepted. The trial that's deepest
 // inside them goes first, and the direction that used most of its limit takes the blame.
-fn narrow(edit fitted: Tolerance, findings: [Finding], noticed: Noticed) {
-  proved require has_noticed_all(findings, noticed)
+fn narrow(edit fitted: Tolerance, findings: [Finding], rejections: LeastRejections) {
+  proved require misses_no_rejection(findings, rejections)
   proved require every direction: Direction {
     was_accepted(findings, direction, fitted.limit(direction).pass_up_to)
       and is_only_lowered_for_cause(findings, direction, fitted.limit(direction).pass_up_to)
@@ -324,12 +327,13 @@ fn narrow(edit fitted: Tolerance, findings: [Finding], noticed: Noticed) {
 
     decreases room_in(fitted)
 
-    off = deepest_doubt(findings, fitted, noticed) else return
-    proof inside_is_unexplained(findings, fitted, noticed, off)
-    blamed = Direction.all.max_by(direction => telling_share(fitted, noticed, off, direction))
-      else panic("there are six directions")
+    off = deepest_doubt(findings, fitted, rejections) else return
+    proof inside_is_unexplained(findings, fitted, rejections, off)
+    blamed = Direction.all.max_by(
+      direction => share_unless_trace(fitted, rejections, off, direction)
+    ) else panic("there are six directions")
     prove any direction: Direction { off.tests(direction) }
-    proof blame_has_room(fitted, noticed, off, blamed)
+    proof blame_has_room(fitted, rejections, off, blamed)
     spec room = room_in(fitted)
     fitted.limit(blamed).pass_up_to = largest_accepted(findings, blamed, below: off.amount(blamed))
     prove room_in(fitted) < room
@@ -347,10 +351,16 @@ spec fn room_in(fitted: Tolerance) -> Int {
 }
 
 // The direction that takes the blame always has a limit to lower, so `narrow` comes to an end.
-proof fn blame_has_room(fitted: Tolerance, noticed: Noticed, off: Difference, blamed: Direction) {
-  require is_inside(fitted, noticed, off), any direction: Direction { off.tests(direction) }
+proof fn blame_has_room(
+  fitted: Tolerance,
+  rejections: LeastRejections,
+  off: Difference,
+  blamed: Direction,
+) {
+  require is_inside(fitted, rejections, off), any direction: Direction { off.tests(direction) }
   require every direction: Direction {
-    telling_share(fitted, noticed, off, direction) <= telling_share(fitted, noticed, off, blamed)
+    share_unless_trace(fitted, rejections, off, direction)
+      <= share_unless_trace(fitted, rejections, off, blamed)
   }
 
   claim 0 < off.amount(blamed) <= fitted.limit(blamed).pass_up_to
@@ -359,10 +369,10 @@ proof fn blame_has_room(fitted: Tolerance, noticed: Noticed, off: Difference, bl
 proof fn inside_is_unexplained(
   findings: [Finding],
   fitted: Tolerance,
-  noticed: Noticed,
+  rejections: LeastRejections,
   off: Difference,
 ) {
-  require has_noticed_all(findings, noticed), is_inside(fitted, noticed, off)
+  require misses_no_rejection(findings, rejections), is_inside(fitted, rejections, off)
   require every direction: Direction {
     was_accepted(findings, direction, fitted.limit(direction).pass_up_to)
   }
@@ -371,9 +381,13 @@ proof fn inside_is_unexplained(
 }
 
 // Returns the trial that wasn't accepted and is deepest inside the limits, if any is inside.
-fn deepest_doubt(findings: [Finding], fitted: Tolerance, noticed: Noticed) -> Difference? {
+fn deepest_doubt(
+  findings: [Finding],
+  fitted: Tolerance,
+  rejections: LeastRejections,
+) -> Difference? {
   claim if result is some(off) {
-    is_inside(fitted, noticed, off) and any finding in findings {
+    is_inside(fitted, rejections, off) and any finding in findings {
       finding.consensus is not :accepted and finding.difference == off
     }
   }
@@ -385,55 +399,63 @@ fn deepest_doubt(findings: [Finding], fitted: Tolerance, noticed: Noticed) -> Di
   }
 
   inside = findings.filter(
-    each => each.consensus is not :accepted and is_inside(fitted, noticed, each.difference)
+    each => each.consensus is not :accepted and is_inside(fitted, rejections, each.difference)
   )
 
   // The difference breaks a tie, so that the order of the trials doesn't matter.
   inside
     .map(each => each.difference)
-    .min_by(off => (load(fitted, noticed, off), off.lightness, off.intensity, off.hue))
+    .min_by(off => (sum_of_shares(fitted, rejections, off), off.lightness, off.intensity, off.hue))
 }
 
-fn is_inside(fitted: Tolerance, noticed: Noticed, off: Difference) -> Bool {
+fn is_inside(fitted: Tolerance, rejections: LeastRejections, off: Difference) -> Bool {
   claim if fitted.is_within(off) { result }
 
   fitted.is_within(Difference.from_amounts(direction => {
-    if is_trace(fitted, noticed, off, direction) { 0 } else { off.amount(direction) }
+    if is_trace(fitted, rejections, off, direction) { 0 } else { off.amount(direction) }
   }))
 }
 
 // A trace of an error in a direction that has no allowance would put any trial outside the limits.
 // That mustn't explain away its rejection, so it counts for nothing here. An error as large as one
 // that a panel rejected is no trace, however much larger the trial's other errors are.
-fn is_trace(fitted: Tolerance, noticed: Noticed, off: Difference, direction: Direction) -> Bool {
+fn is_trace(
+  fitted: Tolerance,
+  rejections: LeastRejections,
+  off: Difference,
+  direction: Direction,
+) -> Bool {
   fitted.limit(direction).pass_up_to == 0
     and not off.tests(direction)
-    and not (noticed[Int(direction)] is some(least) and off.amount(direction) >= least)
+    and not (rejections[Int(direction)] is some(least) and off.amount(direction) >= least)
 }
 
-fn telling_share(
+// How much of its limit an error uses, in placing blame.
+fn share_unless_trace(
   fitted: Tolerance,
-  noticed: Noticed,
+  rejections: LeastRejections,
   off: Difference,
   direction: Direction,
 ) -> Int {
-  if is_trace(fitted, noticed, off, direction) { 0 } else { fitted.share_of(off, direction) }
+  if is_trace(fitted, rejections, off, direction) { 0 } else { fitted.share_of(off, direction) }
 }
 
-// This is rounded, so it only ranks the trials that are inside.
-fn load(fitted: Tolerance, noticed: Noticed, off: Difference) -> Int {
-  Direction.all.sum(direction => telling_share(fitted, noticed, off, direction))
+// The lower this is, the deeper a trial is inside the limits. It's rounded, so it only ranks the
+// trials that are inside.
+fn sum_of_shares(fitted: Tolerance, rejections: LeastRejections, off: Difference) -> Int {
+  Direction.all.sum(direction => share_unless_trace(fitted, rejections, off, direction))
 }
 
 // Returns the smallest error that was rejected with no other direction to blame, and that's larger
 // than any which got by a panel or split it.
-fn least_rejected(
+fn fail_from_for(
   findings: [Finding],
   direction: Direction,
   fitted: Tolerance,
-  noticed: Noticed,
+  rejections: LeastRejections,
 ) -> Amount? {
-  proved require has_noticed_all(findings, noticed), has_noticed_no_more(findings, noticed)
+  proved require misses_no_rejection(findings, rejections),
+    has_only_rejections(findings, rejections)
 
   claim if result is some(least) {
     every finding in findings {
@@ -477,9 +499,10 @@ fn least_rejected(
       }
     }
 
-    proof traces_are_overlooked(findings, fitted, noticed, finding.difference, direction)
+    proof traces_are_overlooked(findings, fitted, rejections, finding.difference, direction)
     amount = finding.difference.amount(direction)
-    if amount <= survived or not is_only_suspect(fitted, noticed, finding.difference, direction) {
+    if amount <= survived
+        or not is_only_suspect(fitted, rejections, finding.difference, direction) {
       continue
     }
 
@@ -489,26 +512,30 @@ fn least_rejected(
   least
 }
 
+// Whether a rejection can only be blamed on this direction. Each of the trial's other errors would
+// pass by itself or is a trace, so none of them explains it.
 fn is_only_suspect(
   fitted: Tolerance,
-  noticed: Noticed,
+  rejections: LeastRejections,
   off: Difference,
   direction: Direction,
 ) -> Bool {
   off.tests(direction) and Direction.all.all(other => {
-    other == direction or telling_share(fitted, noticed, off, other) <= whole_allowance
+    other == direction
+      or off.amount(other) <= fitted.limit(other).pass_up_to
+      or is_trace(fitted, rejections, off, other)
   })
 }
 
 proof fn traces_are_overlooked(
   findings: [Finding],
   fitted: Tolerance,
-  noticed: Noticed,
+  rejections: LeastRejections,
   off: Difference,
   direction: Direction,
 ) {
-  require has_noticed_all(findings, noticed), has_noticed_no_more(findings, noticed)
+  require misses_no_rejection(findings, rejections), has_only_rejections(findings, rejections)
 
-  claim is_only_suspect(fitted, noticed, off, direction)
+  claim is_only_suspect(fitted, rejections, off, direction)
     == (off.tests(direction) and has_no_other_suspect(findings, fitted, off, direction))
 }

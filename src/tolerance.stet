@@ -68,7 +68,7 @@ claim every consensus: Consensus {
     and (after_viewing(consensus).outcome is :failed) == (consensus is :rejected)
 }
 
-pub const whole_allowance = 1_000_000
+const whole_allowance = 1_000_000
 
 // How much of the whole allowance an error uses: the square of its ratio to the limit, rounded up.
 pub fn share(amount: Amount, limit: Amount) -> Int {
