@@ -4,6 +4,8 @@
 // rejected or split trial would pass, and `fail_from_for` then finds where each direction fails.
 //
 // Nothing is interpolated: each limit is an amount that a panel really saw.
+part fit_proofs, fit_specs
+
 import ./cielab { Amount, Difference, Direction }
 import ./panel { Consensus }
 import ./tolerance {
@@ -72,191 +74,6 @@ pub fn fit(findings: [Finding]) -> Tolerance {
     pass_up_to: passing.limit(direction).pass_up_to,
     fail_from: fail_from_for(findings, direction, passing, rejections),
   })
-}
-
-// The limits are exact. A direction is tested if a trial tested it, and passes up to an amount that
-// was accepted. No trial would pass that wasn't accepted, or fail that wasn't rejected.
-pub spec fn is_safe_fit(limits: Tolerance, findings: [Finding]) -> Bool {
-  limits.is_exact
-    and (every direction: Direction {
-      limits.limit(direction).is_tested == findings.any(each => each.difference.tests(direction))
-        and was_accepted(findings, direction, limits.limit(direction).pass_up_to)
-    })
-    and every finding in findings {
-      (finding.consensus is :accepted or not limits.is_within(finding.difference))
-        and (finding.consensus is :rejected
-          or limits.judge(finding.difference).outcome is not :failed)
-    }
-}
-
-// The harms that a fit must never do, whatever the panels said and whatever batch comes.
-pub proof fn nothing_passes_on_a_guess(findings: [Finding], batch: Difference) {
-  claim every direction: Direction {
-    if batch.amount(direction) > 0 and not findings.any(each => each.difference.tests(direction)) {
-      fit(findings).judge(batch).outcome is :referred
-    }
-  }
-
-  claim if fit(findings).judge(batch).outcome is :passed {
-    every direction: Direction {
-      batch.amount(direction) == 0 or any finding in findings {
-        finding.is_accepted_in(direction)
-          and finding.difference.amount(direction) >= batch.amount(direction)
-      }
-    }
-  }
-}
-
-pub proof fn nothing_passes_past_a_doubt(findings: [Finding], doubted: Finding, batch: Difference) {
-  require findings.has(doubted), doubted.consensus is not :accepted
-  require every direction: Direction {
-    doubted.difference.amount(direction) <= batch.amount(direction)
-  }
-
-  claim fit(findings).judge(batch).outcome is not :passed
-
-  worse_stays_outside(fit(findings), doubted.difference, batch)
-}
-
-// A batch passes exactly when the lab's own sum says so, with nothing rounded either way.
-pub proof fn passes_up_to_its_edge(findings: [Finding], batch: Difference) {
-  claim (fit(findings).judge(batch).outcome is :passed)
-    == (is_all_tested(fit(findings), batch) and adds_up_to_at_most_one(fit(findings), batch))
-}
-
-// A batch fails exactly when it reaches a `fail_from`, unless it's also off in an untested way.
-pub proof fn fails_at_its_limits(findings: [Finding], batch: Difference) {
-  claim (fit(findings).judge(batch).outcome is :failed)
-    == (is_all_tested(fit(findings), batch) and reaches_a_limit(fit(findings), batch))
-}
-
-// Paint is only scrapped for an error at least as large as one that a panel rejected.
-pub proof fn nothing_fails_on_a_guess(findings: [Finding], batch: Difference) {
-  claim if fit(findings).judge(batch).outcome is :failed {
-    any direction: Direction {
-      any finding in findings {
-        finding.is_rejected_in(direction)
-          and finding.difference.amount(direction) <= batch.amount(direction)
-      }
-    }
-  }
-}
-
-// Paint isn't scrapped for one error, on the word of a trial that would fail for another.
-pub proof fn nothing_fails_for_another_error(findings: [Finding], direction: Direction) {
-  claim if fit(findings).limit(direction).fail_from is some(least) {
-    any finding in findings {
-      finding.consensus is :rejected
-        and finding.difference.amount(direction) == least
-        and every other: Direction {
-          other == direction or not fit(findings).is_beyond(finding.difference, other)
-        }
-    }
-  }
-}
-
-// A panel rejected this trial, and it tests the direction.
-spec fn Finding.is_rejected_in(self, direction: Direction) -> Bool {
-  @consensus is :rejected and @difference.tests(direction)
-}
-
-// A panel accepted this trial, and it tests the direction.
-spec fn Finding.is_accepted_in(self, direction: Direction) -> Bool {
-  @consensus is :accepted and @difference.tests(direction)
-}
-
-// The trial doesn't test the direction, and no panel rejected so little in a trial that did.
-spec fn is_slight(findings: [Finding], off: Difference, direction: Direction) -> Bool {
-  not off.tests(direction) and every finding in findings {
-    if finding.is_rejected_in(direction) {
-      off.amount(direction) < finding.difference.amount(direction)
-    }
-  }
-}
-
-// No rejected trial tests a direction by less than `rejections` says.
-spec fn misses_no_rejection(findings: [Finding], rejections: LeastRejections) -> Bool {
-  every direction: Direction {
-    every finding in findings {
-      if finding.is_rejected_in(direction) {
-        rejections[Int(direction)] is some(least) and least <= finding.difference.amount(direction)
-      }
-    }
-  }
-}
-
-// Each amount in `rejections` is that of a rejected trial that tests its direction.
-spec fn has_only_rejections(findings: [Finding], rejections: LeastRejections) -> Bool {
-  every direction: Direction {
-    if rejections[Int(direction)] is some(least) {
-      any finding in findings {
-        finding.is_rejected_in(direction) and finding.difference.amount(direction) == least
-      }
-    }
-  }
-}
-
-spec fn is_clear_rejection(
-  findings: [Finding],
-  fitted: Tolerance,
-  finding: Finding,
-  direction: Direction,
-) -> Bool {
-  finding.is_rejected_in(direction)
-    and has_no_other_suspect(findings, fitted, finding.difference, direction)
-    and every other in findings {
-      other.consensus is :rejected
-        or other.difference.amount(direction) < finding.difference.amount(direction)
-    }
-}
-
-// Each of the trial's other errors would pass by itself, or is a trace.
-spec fn has_no_other_suspect(
-  findings: [Finding],
-  fitted: Tolerance,
-  off: Difference,
-  direction: Direction,
-) -> Bool {
-  every other: Direction {
-    other == direction
-      or off.amount(other) <= fitted.limit(other).pass_up_to
-      or (fitted.limit(other).pass_up_to == 0 and is_slight(findings, off, other))
-  }
-}
-
-// An accepted error is only left above the limit by a doubted trial that lies between the two, and
-// that no error of its own explains.
-spec fn is_only_lowered_for_cause(
-  findings: [Finding],
-  direction: Direction,
-  limit: Amount,
-) -> Bool {
-  every good in findings {
-    if good.is_accepted_in(direction) and good.difference.amount(direction) > limit {
-      any doubted in findings {
-        doubted.consensus is not :accepted
-          and limit < doubted.difference.amount(direction) <= good.difference.amount(direction)
-          and is_unexplained(findings, doubted.difference)
-      }
-    }
-  }
-}
-
-// Each of the trial's errors is slight, or is no more than a panel accepted.
-spec fn is_unexplained(findings: [Finding], off: Difference) -> Bool {
-  every direction: Direction {
-    is_slight(findings, off, direction) or any finding in findings {
-      finding.is_accepted_in(direction)
-        and finding.difference.amount(direction) >= off.amount(direction)
-    }
-  }
-}
-
-// A panel accepted a trial that tested the direction by this amount, unless it's no error at all.
-spec fn was_accepted(findings: [Finding], direction: Direction, amount: Amount) -> Bool {
-  amount == 0 or any finding in findings {
-    finding.is_accepted_in(direction) and finding.difference.amount(direction) == amount
-  }
 }
 
 // Returns 0 if no such trial was accepted.
@@ -339,45 +156,6 @@ fn narrow(edit fitted: Tolerance, findings: [Finding], rejections: LeastRejectio
     prove room_in(fitted) < room
     prove is_only_lowered_for_cause(findings, blamed, fitted.limit(blamed).pass_up_to)
   }
-}
-
-spec fn room_in(fitted: Tolerance) -> Int {
-  fitted.lighter.pass_up_to.units
-    + fitted.darker.pass_up_to.units
-    + fitted.stronger.pass_up_to.units
-    + fitted.duller.pass_up_to.units
-    + fitted.hue_plus.pass_up_to.units
-    + fitted.hue_minus.pass_up_to.units
-}
-
-// The direction that takes the blame always has a limit to lower, so `narrow` comes to an end.
-proof fn blame_has_room(
-  fitted: Tolerance,
-  rejections: LeastRejections,
-  off: Difference,
-  blamed: Direction,
-) {
-  require is_inside(fitted, rejections, off), any direction: Direction { off.tests(direction) }
-  require every direction: Direction {
-    share_unless_trace(fitted, rejections, off, direction)
-      <= share_unless_trace(fitted, rejections, off, blamed)
-  }
-
-  claim 0 < off.amount(blamed) <= fitted.limit(blamed).pass_up_to
-}
-
-proof fn inside_is_unexplained(
-  findings: [Finding],
-  fitted: Tolerance,
-  rejections: LeastRejections,
-  off: Difference,
-) {
-  require misses_no_rejection(findings, rejections), is_inside(fitted, rejections, off)
-  require every direction: Direction {
-    was_accepted(findings, direction, fitted.limit(direction).pass_up_to)
-  }
-
-  claim is_unexplained(findings, off)
 }
 
 // Returns the trial that wasn't accepted and is deepest inside the limits, if any is inside.
@@ -525,17 +303,4 @@ fn is_only_suspect(
       or off.amount(other) <= fitted.limit(other).pass_up_to
       or is_trace(fitted, rejections, off, other)
   })
-}
-
-proof fn traces_are_overlooked(
-  findings: [Finding],
-  fitted: Tolerance,
-  rejections: LeastRejections,
-  off: Difference,
-  direction: Direction,
-) {
-  require misses_no_rejection(findings, rejections), has_only_rejections(findings, rejections)
-
-  claim is_only_suspect(fitted, rejections, off, direction)
-    == (off.tests(direction) and has_no_other_suspect(findings, fitted, off, direction))
 }
